@@ -1,0 +1,47 @@
+# Notes
+
+## Open questions
+- **Which currency?** The brief doesn't say. There's one price list for the whole chain, in dollars. The currency is a constant in site/src/parts.stet.
+- **Which barcodes?** We take the three that are printed on groceries: EAN-8, UPC-A (12 digits) and EAN-13. A short UPC-E code would be read as an EAN-8, and a scale's label that has a weight in it would be read as an ordinary code.
+- **Can a wrong answer be taken back?** We read "exactly once" as no. A clerk can correct the product, and a new report opens a new case.
+
+## Rules that must always hold
+
+### Who may see and do what
+- **A visitor** can only sign in, or create an account.
+- **A newcomer** sees nothing, and can do nothing, until head office puts them in a store.
+- **A cashier** works at one store. They can look up a code, report it, and withdraw a report of their own that's still waiting. They see their store's reports and the answers to those.
+- **A clerk** sees every store's reports, keeps the product list and answers cases. They can also invite cashiers, put them in stores and disable them.
+- **An admin** can do all that a clerk can. Only admins add and rename stores, and give out roles.
+
+### Barcodes
+- A code that fails its check digit is never a product.
+- The suggestions for a code are just the listed products that are one wrong digit, or one swap of neighbors, away from it.
+- A suggestion isn't an answer until a clerk confirms it, and a clerk can only confirm a product that's suggested.
+
+### Reports and cases
+- A cashier never sees another store's reports, or anything that counts them.
+- A report is made in the cashier's own name, for their own store. Nobody can reword it, or move it to another case.
+- Every report is in exactly one case, which is about the same code.
+- A valid code never has two open cases.
+- Open cases are ranked by how many different stores have reported them.
+- Answering a case answers every report in it, exactly once. The answer never changes, and no report joins or leaves the case afterward.
+
+## Other rules that a user would notice
+- Spaces and hyphens in a code are ignored. A code of any length but 8, 12 or 13 is refused, and the cashier is asked to count again.
+- A 12-digit code is the same product as that code with a 0 in front, and is shown that way.
+- Each report that fails its check digit is a case of its own, since the same wrong digits can come from different products.
+- A valid code can have suggestions too, since the check digit misses a swap of two digits that differ by 5.
+- A listed code can be reported, as when a register's list is behind. Those reports are gathered too, in a queue of their own.
+- Among cases with as many stores, the one with more reports is first, and then the older one.
+- A cashier sees a suggestion's name and digits, but not its price.
+- A cashier can't report a code again while their own report of it is waiting. A colleague can.
+- A code that's reported after its case was answered opens a new case.
+- Withdrawing a case's only report removes the case.
+- Adding a product answers its open case, whether it's added from the case, from the product list or by an import.
+- An answer shows its product's current name and price, or says that it has since left the list.
+- An answer is refused if the case's reports or products have changed since the clerk saw them. They can look, and press again.
+- A product's code can't be edited. Remove the product and add another.
+- An import adds all of its new products or none, and leaves listed products as they are.
+- A cashier who moves sees the new store's reports. Their old reports stay with the old store.
+- No two stores have the same name, and a store can't be removed.
