@@ -1,0 +1,25 @@
+// These are published examples of an EAN-13, an ISBN, a UPC-A and an EAN-8.
+const real_codes: [Str] = ["4006381333931", "9780306406157", "036000291452", "96385074"]
+
+test "a real barcode passes, and fails with any other last digit" {
+  for typed in real_codes {
+    for last in 0..=9 {
+      changed = "{typed[..typed.size - 1]}{last}"
+      expect read(changed) is some(code) and passes_check(code) == (changed == typed)
+    }
+  }
+}
+
+test "a total that's already a multiple of ten has the check digit 0" {
+  expect expected_check_digit("5012345678909") == 0
+}
+
+test "gaps are ignored, and a UPC gets a 0 in front" {
+  expect read(" 4 006381-333931\n") == "4006381333931"
+  expect read(each("0 36000 29145 2", "0036000291452")) == "0036000291452"
+}
+
+test "anything but 8, 12 or 13 digits is refused" {
+  expect read(each("", "1234567", "12345678901", "12345678901234", "400638133393l")) is none
+  expect read(each("+9638507", "９６３８")) is none
+}
