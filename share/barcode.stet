@@ -24,16 +24,31 @@ pub fn read(typed: Str) -> Code? {
 // turn, and the check digit brings their total up to a multiple of ten.
 pub fn expected_check_digit(digits: [u8]) -> Int {
   var total = 0
-  for place in 0..digits.size - 1 {
-    weight = if (digits.size - place) % 2 == 0 { 3 } else { 1 }
-    total = (total + weight * value_of(digits[place])).floor_mod(10)
+  for distance in 1..=12 {
+    weight = if distance % 2 == 1 { 3 } else { 1 }
+    if distance < digits.size {
+      total += weight * value_of(digits[digits.size - 1 - distance])
+    }
   }
 
-  (10 - total) % 10
+  (-total).floor_mod(10)
 }
 
 pub fn passes_check(digits: [u8]) -> Bool {
+  claim if is_code(digits) { result == (standard_total(digits) % 10 == 0) }
+
   digits.last() is some(last) and value_of(last) == expected_check_digit(digits)
 }
 
 pub fn value_of(digit: u8) -> Int { Int(digit) - '0' }
+
+// The sum that the EAN standard gives, written out for each length.
+pub spec fn standard_total(digits: [u8]) -> Int {
+  d = digits.map(digit => Int(digit) - 48)
+  match d.size {
+    8 => 3 * (d[0] + d[2] + d[4] + d[6]) + d[1] + d[3] + d[5] + d[7]
+    13 => 3 * (d[1] + d[3] + d[5] + d[7] + d[9] + d[11])
+      + (d[0] + d[2] + d[4] + d[6] + d[8] + d[10] + d[12])
+    else => 0
+  }
+}

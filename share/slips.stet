@@ -1,4 +1,5 @@
 // The two typing slips that we look for: one wrong digit, and two neighbors swapped.
+import ./barcode { is_code, passes_check, standard_total }
 
 // A place counts from 0. A swap is of the digit at that place and the next.
 pub type Slip = wrong_digit(place: Int) | swap(place: Int)
@@ -46,24 +47,61 @@ fn next_difference(typed: [u8], meant: [u8], from: Size) -> Size? {
 
 // Returns every code that's one slip away, so that finding the products among them takes about 130
 // lookups, however long the list is.
-pub fn neighbors(code: Str) -> List<Text> {
-  var found = List<Text>()
-  for place, typed in code.bytes {
-    for digit in "0123456789".bytes {
-      if digit == typed { continue }
-      var changed: List<u8> = code.bytes
-      changed[place] = digit
-      found.push(changed.utf8_lossy())
+pub fn neighbors(code: [u8]) -> List<List<u8>> {
+  claim every other: List<u8> {
+    if is_code(other) and between(code, other) is not none { result.has(other) }
+  }
+
+  var found = List<List<u8>>()
+  for place in 0..code.size {
+    invariant every other: List<u8> {
+      if is_code(other) and between(code, other) is some(slip) and slip.first_place() < place {
+        found.has(other)
+      }
     }
 
-    if code.bytes.get(place + 1) is some(next) and next != typed {
-      var swapped: List<u8> = code.bytes
-      swapped.swap(place, place + 1)
-      found.push(swapped.utf8_lossy())
-    }
+    found.append(neighbors_at(code, place))
   }
 
   found
+}
+
+fn neighbors_at(code: [u8], place: Size) -> List<List<u8>> {
+  require place < code.size
+  claim every other: List<u8> {
+    if is_code(other) and explains(:wrong_digit(place), code, other) { result.has(other) }
+  }
+
+  claim every other: List<u8> {
+    if explains(:swap(place), code, other) { result.has(other) }
+  }
+
+  var found = List<List<u8>>()
+  for digit in u8('0')..='9' {
+    invariant every other: List<u8> {
+      if explains(:wrong_digit(place), code, other) and '0' <= other[place] < digit {
+        found.has(other)
+      }
+    }
+
+    var changed: List<u8> = code
+    changed[place] = digit
+    if digit != code[place] { found.push(changed) }
+  }
+
+  if place + 1 < code.size and code[place] != code[place + 1] {
+    var swapped: List<u8> = code
+    swapped.swap(place, place + 1)
+    found.push(swapped)
+  }
+
+  found
+}
+
+spec fn Slip.first_place(self) -> Int {
+  match self {
+    :wrong_digit(place) | :swap(place) => place
+  }
 }
 
 pub fn Slip.places(self) -> List<Int> {
@@ -78,4 +116,16 @@ pub fn Slip.description(self) -> Text {
     :wrong_digit(place) => "Digit {place + 1} differs"
     :swap(place) => "Digits {place + 1} and {place + 2} are swapped"
   }
+}
+
+// One wrong digit never turns a barcode into another, so it can't pass for a missing product.
+pub proof fn one_wrong_digit_is_caught(typed: [u8], meant: [u8], place: Int) {
+  require is_code(typed) and is_code(meant) and explains(:wrong_digit(place), typed, meant)
+  claim not (passes_check(typed) and passes_check(meant))
+
+  // The total moves by once or three times the error, and neither is a multiple of ten.
+  error = Int(typed[place]) - meant[place]
+  change = standard_total(typed) - standard_total(meant)
+  prove change == error or change == 3 * error by { cases place }
+  prove change % 10 != 0 by { cases error }
 }
