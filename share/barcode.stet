@@ -6,6 +6,8 @@ pub type Code = Text where is_code(it), "A barcode has 8, 12 or 13 digits."
 // A code whose check digit is right.
 pub type Barcode = Code where passes_check(it), "That code fails its check digit."
 
+pub const wrong_length = "A barcode has 8, 12 or 13 digits. Count the small ones at each end too."
+
 pub fn is_code(digits: [u8]) -> Bool {
   digits.size is 8 | 13 and digits.all(digit => digit.is_digit())
 }

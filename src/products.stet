@@ -1,12 +1,17 @@
 // The product list, which clerks keep.
+import calls { Edit, Seen }
 import fields
 import text_search
 import extra/data_table { Query, ServerPage }
 import server/backend { Staff }
+import ../share/barcode { Barcode }
 import ./state { State }
 
 pub type ProductName = state.ProductName
 pub type Price = state.Price
+
+// What a clerk can change about a product. Its code is fixed.
+pub data Details { name: ProductName, price: Price }
 
 pub data Product { key code: Text, name: ProductName, price: Price }
 
@@ -15,6 +20,8 @@ pub Product is fields.Fields
 fn shown(code: Str, saved: state.Product) -> Product {
   Product { code, name: saved.name, price: saved.price }
 }
+
+pub fn find(db: State, code: Str) -> Product? { shown(code, try db.products.get(code)) }
 
 export query list(_: Staff, db: State, query: Query) -> ServerPage<Product> {
   words = query.search_words()
@@ -30,4 +37,34 @@ export query list(_: Staff, db: State, query: Query) -> ServerPage<Product> {
 
   if order.is_descending { found.reverse() }
   query.page_of(found)
+}
+
+export mutation add(_: Staff, edit db: State, code: Text, name: ProductName, price: Price) {
+  valid_code = read_barcode(code)
+  if db.products.get(valid_code) is some(listed) {
+    fail calls.invalid("That code is already listed, as {listed.name}.", field: "code")
+  }
+
+  db.products.insert(valid_code, state.Product { name, price })
+}
+
+export mutation update(_: Staff, edit db: State, code: Text, change: Edit<Details>) -> Details {
+  saved = db.products.get(code) else fail calls.not_found("That product has been removed.")
+  details = change.over(Details { name: saved.name, price: saved.price })
+  db.products.put(code, state.Product { name: details.name, price: details.price })
+  details
+}
+
+export mutation remove(_: Staff, edit db: State, seen: Seen<Product>) {
+  product = find(db, seen.value.code) else return
+  seen.check_unchanged(product)
+  db.products.remove(product.code)
+}
+
+pub fn read_barcode(typed: Str) -> Barcode {
+  code = barcode.read(typed) else fail calls.invalid(barcode.wrong_length, field: "code")
+  Barcode.of(code) else fail calls.invalid(
+    "That code fails its check digit, so it can't be a product.",
+    field: "code",
+  )
 }

@@ -61,8 +61,8 @@ pub State is saved_state.Stored {
   fn invariants(before: State, after: State, edit checks: saved_state.Checks) {
     State { products, .. } = after
 
-    codes_are_valid = products.all_changes(before.products, (code, _, product) => {
-      product is none or (barcode.is_code(code) and barcode.passes_check(code))
+    codes_are_valid = products.all_changes(before.products, (code, old_product, _) => {
+      old_product is not none or (barcode.is_code(code) and barcode.passes_check(code))
     })
 
     kept_codes =

@@ -1,8 +1,10 @@
 // The clerks' product list.
+import icons { Icon }
 import extra/data_table { Query }
-import ../../src/products
+import ../../src/products { Product }
 import ./layout { Shell }
 import ./parts { Digits, money }
+import ./product_forms { NewProductDialog, ProductEditor }
 
 view ProductsScreen(
   edit search: Text = "",
@@ -31,6 +33,7 @@ view ProductsScreen(
     data_table.column("name", "Product", cell_class: "wrap"),
     data_table.column("code", "Barcode"),
     data_table.column("price", "Price", numeric: true),
+    data_table.actions_column("Edit"),
   ]
   live table = data_table.table(
     @found.rows,
@@ -42,12 +45,17 @@ view ProductsScreen(
     is_loading: @found.query != @query,
     on.query: (@search, @filter, @sort, @page, @page_size) = value.parts(),
   )
+  var is_adding = false
+  var opened: Product? = none
 
   <title>"Products"</title>
   <header>
     <hgroup>
       <h1>"Products"</h1><p>"The price list that every report is checked against."</p>
     </hgroup>
+    <button class="primary" on.click={@is_adding = true}>
+      <Icon name={icons.plus}/>"Add a product"
+    </button>
   </header>
   <data_table.Search table={@table} label="Search by name or barcode"/>
   <data_table.Table table={@table} label="Products" empty="No products are listed yet.">
@@ -55,9 +63,22 @@ view ProductsScreen(
       match field {
         "code" => <Digits code={product.code}/>
         "price" => "{money(product.price)}"
+        "actions" => <button
+          class="ghost icon small"
+          aria-label="Edit {product.name}"
+          on.click={@opened = product}
+        >
+          <Icon name={icons.pencil}/>
+        </button>
         else => "{product.name}"
       }
     }
   </data_table.Table>
   <data_table.Footer table={@table}/>
+  if @is_adding { <NewProductDialog on.close={@is_adding = false}/> }
+  if @opened is some(opened) {
+    // The editor stays open even if someone else's change moves its product off this page.
+    latest = @found.rows.first_where(product => product.code == opened.code) else opened
+    <ProductEditor product={latest} on.close={@opened = none}/>
+  }
 }

@@ -1,0 +1,2 @@
+.name-and-price { display: grid; grid-template-columns: 1fr 7rem; gap: 0.75rem }
+.apart { margin-inline-end: auto }

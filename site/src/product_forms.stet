@@ -1,0 +1,74 @@
+// The dialogs that add a product and change one.
+import calls
+import editing { Draft }
+import widgets/dialog
+import widgets/toasts
+import ../../src/products { Details, Product }
+import ./layout { Field }
+import ./parts { Digits }
+
+pub view NewProductDialog(on.close) {
+  <dialog.Dialog aria-label="New product" on.close={on.close()}>
+    <form
+      on.submit={
+        await Server.products.add(form)
+        toasts.show("It's on the list.", kind: :success)
+        on.close()
+      }
+    >
+      <h2>"New product"</h2>
+      <Field label="Barcode digits" name="code" inputmode="numeric" autocomplete="off" required/>
+      <NameAndPriceFields/>
+      <footer>
+        <button type="button" on.click={on.close()}>"Cancel"</button>
+        <button class="primary">"Add to the list"</button>
+      </footer>
+    </form>
+  </dialog.Dialog>
+}
+
+pub view NameAndPriceFields() {
+  <div class="name-and-price">
+    <Field label="Product name" name="name" autocomplete="off" required/>
+    <Field label="Shelf price" name="price" inputmode="decimal" autocomplete="off" required/>
+  </div>
+}
+
+pub view ProductEditor(product: Product, on.close) {
+  live decision = calls.deciding_on(product)
+  var draft = Draft.of(Details { name: product.name, price: product.price })
+
+  <dialog.Dialog aria-label="Edit a product" on.close={on.close()}>
+    <form
+      edits={edit @draft}
+      key={product.code}
+      on.submit={
+        await Server.products.update(product.code, form)
+        on.close()
+      }
+    >
+      <h2>"Edit " <Digits code={product.code}/></h2>
+      <div class="name-and-price">
+        <Field label="Product name" value={edit @draft.name} required/>
+        <Field label="Shelf price" value={edit @draft.price} inputmode="decimal" required/>
+      </div>
+      <footer>
+        <button
+          type="button"
+          class="ghost danger apart"
+          on.click={
+            question = "Remove {product.name} from the list?"
+            if await dialog.confirm(question, accept: "Remove it", is_destructive: true) {
+              await Server.products.remove(@decision.seen)
+              await on.close()
+            }
+          }
+        >
+          "Remove"
+        </button>
+        <button type="button" on.click={on.close()}>"Cancel"</button>
+        <button class="primary">"Save"</button>
+      </footer>
+    </form>
+  </dialog.Dialog>
+}
