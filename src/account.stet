@@ -5,17 +5,19 @@ import ../share/joining { anyone_may_join }
 import ./account_mail
 import ./roles { Role }
 import ./state { database, State }
+import ./stores
 
 pub type UserName = state.UserName
 
 pub fn name_of(db: State, user_id: Str) -> Text { db.names.get(user_id) else "" }
 
 // `is_clerk` is true of admins too.
-pub data Profile { name: Text, is_clerk: Bool, is_admin: Bool }
+pub data Profile { name: Text, store: Text?, is_clerk: Bool, is_admin: Bool }
 
 export query me(user: User, db: State) -> Profile {
   Profile {
     name: name_of(db, user.id),
+    store: db.workplaces.get(user.id).map(id => stores.name_of(db, id)),
     is_clerk: user.role >= Role.clerk.rank(),
     is_admin: user.role >= Role.admin.rank(),
   }

@@ -1,9 +1,11 @@
-// What staff and admins do to other people's accounts. Each can change those of a lower rank, and
+// What clerks and admins do to other people's accounts. Each can change those of a lower rank, and
 // admins can also demote or disable each other. Nobody can change their own, so an admin is always
 // left.
 //
 // Nothing here sets a password or an address, since whoever can do that can sign in as anyone, and
 // read what's private to them. People choose their own passwords, by a link that's mailed to them.
+import calls
+import fields
 import server/backend { After, Staff, Tx }
 import server/members
 import server/password_reset
@@ -13,6 +15,7 @@ import ./account_mail
 import ./roles
 import ./roles { Role }
 import ./state { database, State }
+import ./stores
 
 // If the role went to whoever joined first, a stranger could take over a new server. If no admin
 // can sign in, a new ADMIN_EMAIL adds another, who can then disable the old ones.
@@ -31,9 +34,18 @@ pub data Person {
   name: Text,
   email: Text,
   role: Role,
+  store_id: Text?,
+  store: Text,
   is_invited: Bool,
   is_disabled: Bool,
   may_change: Bool,
+}
+
+pub Person is fields.Fields
+
+fn workplace_name(db: State, id: Str, role: Role) -> Text {
+  if role is not :cashier { return "Head office" }
+  stores.name_of(db, db.workplaces.get(id) else return "No store yet")
 }
 
 export query list(staff: Staff) -> List<Person> {
@@ -42,6 +54,8 @@ export query list(staff: Staff) -> List<Person> {
     name: account.name_of(database.state(), member.id),
     email: member.name,
     role: roles.with_rank(member.role),
+    store_id: database.state().workplaces.get(member.id),
+    store: workplace_name(database.state(), member.id, roles.with_rank(member.role)),
     is_invited: member.invited,
     is_disabled: member.disabled,
     may_change: member.role < staff.role
@@ -52,12 +66,18 @@ export query list(staff: Staff) -> List<Person> {
 // Adds a member, and mails them a link. Until they've used it, inviting them again sends a new one.
 // Checking the mail settings needs a port, which a transaction can't use. So this returns `After`,
 // and Invitation's `save` is the transaction.
-export mutation invite(_: Staff, name: UserName, email: Text, role: Role) -> After<Invitation, ()> {
+export mutation invite(
+  _: Staff,
+  name: UserName,
+  email: Text,
+  role: Role,
+  store_id: Text? = none,
+) -> After<Invitation, ()> {
   account_mail.check_can_send()
-  After(Invitation { name, email, role })
+  After(Invitation { name, email, role, store_id })
 }
 
-data Invitation { name: UserName, email: Text, role: Role }
+data Invitation { name: UserName, email: Text, role: Role, store_id: Text? }
 
 Invitation is backend.Change {
   fn save(self, staff: Staff, edit db: State, edit tx: Tx) {
@@ -65,6 +85,7 @@ Invitation is backend.Change {
     member = password_reset.invite(edit tx, @email, members.as_staff(staff), database)
     members.set_role(edit tx, member.id, @role.rank(), members.as_staff(staff), database)
     db.names.put(member.id, @name)
+    if @role is :cashier { stores.set_workplace(edit db, member.id, @store_id) }
   }
 }
 
@@ -72,11 +93,22 @@ Invitation is backend.Change {
 export mutation withdraw(staff: Staff, edit db: State, edit tx: Tx, id: Text) {
   members.withdraw_invitation(edit tx, id, members.as_staff(staff), database)
   db.names.remove(id)
+  db.workplaces.remove(id)
 }
 
-export mutation set_role(staff: Staff, edit _db: State, edit tx: Tx, id: Text, role: Role) {
+export mutation set_store(_: Staff, edit db: State, edit tx: Tx, id: Text, store_id: Text?) {
+  member = tx.members.get(id) else fail calls.not_found("That account has been removed.")
+  if roles.with_rank(member.role) is not :cashier {
+    fail calls.invalid("Only cashiers are put in stores.")
+  }
+
+  stores.set_workplace(edit db, id, store_id)
+}
+
+export mutation set_role(staff: Staff, edit db: State, edit tx: Tx, id: Text, role: Role) {
   roles.check_at_least(staff.role, :admin)
   members.set_role(edit tx, id, role.rank(), members.as_staff(staff), database)
+  if role is not :cashier { db.workplaces.remove(id) }
 }
 
 // For someone who has left. They're signed out and can't sign in, and their rows stay.

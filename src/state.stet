@@ -1,5 +1,6 @@
 // What the server saves, and the rules that it follows. Rows are held in memory, and each change is
 // synced to a log on disk before the reply is sent.
+import unicode
 import server/members
 import server/saved_state
 import server/store
@@ -10,6 +11,9 @@ import ./roles { Role }
 pub type UserName = Text
   where not it.is_blank() and it.char_count() <= 100, "Enter a name of up to 100 characters."
 
+pub type StoreName = Text
+  where not it.is_blank() and it.char_count() <= 60, "Name the store, in up to 60 characters."
+
 pub type ProductName = Text
   where not it.is_blank() and it.char_count() <= 100, "Name the product, in up to 100 characters."
 
@@ -18,9 +22,19 @@ pub type Price = Amount where 0.01 <= it <= 99_999.99, "Enter a price from 0.01 
 
 pub data Product { name: ProductName, price: Price }
 
+pub data Store { name: StoreName }
+
+pub data StoreIndexes { name: store.Index<Text> }
+
+pub StoreIndexes is store.Indexes<Text, Store> {
+  fn add_keys(edit self, _id: Text, saved: Store) { @name.add_unique(unicode.name_key(saved.name)) }
+}
+
 pub type State {
   // By user id. Show these to others, and not email addresses.
   pub names: store.Table<Text, UserName> = store.Table(),
+  pub stores: store.Table<Text, Store, store.InMemory, StoreIndexes> = store.Table(),
+  pub workplaces: store.Table<Text, Text> = store.Table(),   // a store's id, by user id
   pub products: store.Table<Text, Product> = store.Table(),  // by barcode
 }
 
@@ -47,11 +61,24 @@ pub State is saved_state.Stored {
   // These run after every change, and nothing is saved if one is broken. Each `proved require`
   // shows that no mutation can break that rule. state.tests breaks them all on purpose.
   fn rules(before: State, after: State, edit tx: saved_state.Tx) {
-    State { names, products } = after
+    State { names, stores, workplaces, products } = after
     is_clerk = tx.role >= Role.clerk.rank()
 
     only_own_name = names.all_changes(before.names, (member_id, _, _) => member_id == tx.user_id)
     tx.guard_rule("only head office can set someone else's name", only_own_name or is_clerk)
+
+    admins_name_stores = stores.all_changes(before.stores, (_, old_store, new_store) => {
+      new_store is some(saved) and (old_store?.name == saved.name or tx.role >= Role.admin.rank())
+    })
+
+    tx.guard_rule("only admins name stores, and none is removed", admins_name_stores)
+
+    clerks_place_cashiers = workplaces.all_changes(before.workplaces, (_, _, store_id) => {
+      is_clerk and (if store_id is some(id) { stores.has(id) } else { true })
+    })
+
+    kept_places = tx.keeps_rule("only clerks put someone in a store", clerks_place_cashiers)
+    proved require kept_places
 
     clerks_keep_list = products.all_changes(before.products, (_, _, _) => is_clerk)
     kept_list = tx.keeps_rule("only clerks change the product list", clerks_keep_list)

@@ -7,6 +7,11 @@ const carton = Product { name: "Milk", price: 1.29 }
 fn sample_state() -> State {
   var sample = State {}
   sample.products.insert(milk, carton)
+  for id in ["north", "south"] { sample.stores.insert(id, Store { name: id }) }
+  for (user_id, store_id) in [("ann", "north"), ("al", "north"), ("bo", "south")] {
+    sample.workplaces.insert(user_id, store_id)
+  }
+
   sample
 }
 
@@ -42,4 +47,18 @@ test "a code that fails its check is never a product" {
   code = each("4006381333932", "96385075", "036000291452", "0", "")
   expect broken_by("admin", db => db.products.put(code, carton))
     == "a code that fails its check is never a product"
+}
+
+test "only admins name stores, and none is removed" {
+  (rule, id) = ("only admins name stores, and none is removed", each("north", "east"))
+  expect broken_by("admin", db => db.stores.put(id, Store { name: "New" })) is none
+  expect broken_by("cleo", db => db.stores.put(id, Store { name: "New" })) == rule
+  expect broken_by("admin", db => db.stores.remove("north")) == rule
+}
+
+test "only clerks put someone in a store" {
+  rule = "only clerks put someone in a store"
+  expect broken_by("cleo", db => db.workplaces.put("ann", "south")) is none
+  expect broken_by("ann", db => db.workplaces.put("ann", "south")) == rule
+  expect broken_by("cleo", db => db.workplaces.put("ann", "nowhere")) == rule
 }

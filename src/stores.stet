@@ -1,0 +1,50 @@
+// The chain's stores, and who works at each.
+import calls { Edit }
+import fields
+import unicode
+import server/backend { Staff, Tx }
+import ./roles
+import ./state { State }
+
+pub type StoreName = state.StoreName
+
+pub data Store { key id: Text, name: StoreName }
+
+pub Store is fields.Fields
+
+export query list(_: Staff, db: State) -> List<Store> {
+  db.stores.all_by(it => it.name).map(row => Store { id: row.key(), name: row.value().name })
+}
+
+export mutation add(staff: Staff, edit db: State, edit tx: Tx, name: StoreName) -> Text {
+  roles.check_at_least(staff.role, :admin)
+  id = tx.new_id()
+  check_name_is_free(db, id, name)
+  db.stores.insert(id, state.Store { name })
+  id
+}
+
+export mutation rename(staff: Staff, edit db: State, id: Text, name: Edit<StoreName>) -> StoreName {
+  roles.check_at_least(staff.role, :admin)
+  var store = db.stores.get(id) else fail calls.not_found("There's no such store.")
+  store.name = name.over(store.name)
+  check_name_is_free(db, id, store.name)
+  db.stores.put(id, store)
+  store.name
+}
+
+fn check_name_is_free(db: State, id: Str, name: Str) {
+  (other_id, other) = db.stores.find(it => it.name, unicode.name_key(name)) else return
+  if other_id != id {
+    fail calls.invalid("There's already a store called {other.name}.")
+  }
+}
+
+pub fn name_of(db: State, id: Str) -> Text { db.stores.get(id)?.name else "" }
+
+// With no store, they can no longer see or make reports.
+pub fn set_workplace(edit db: State, user_id: Str, store_id: Str?) {
+  id = store_id else return db.workplaces.remove(user_id)
+  if not db.stores.has(id) { fail calls.invalid("There's no such store.") }
+  db.workplaces.put(user_id, id)
+}

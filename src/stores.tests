@@ -1,0 +1,60 @@
+import test_tabs { css }
+import server/scenarios
+import ./account { joined, signed_in }
+import ./main { play }
+import ./people { invited }
+
+with scenarios
+
+test "an admin adds and renames stores, and no two get the same name" with test_tabs {
+  play(() => {
+    tab = signed_in("admin").open_tab("/stores")
+    for name in ["Riverside", "Northgate", "RIVERSIDE"] {
+      tab.type("New store", name)
+      tab.click("Add store")
+    }
+
+    expect tab.is_visible("There's already a store called Riverside.")
+    tab.click("Rename Riverside")
+    tab.type("Store name", "northgate")
+    tab.click("Save")
+    expect tab.is_visible("There's already a store called Northgate.")
+    tab.type("Store name", "Harbor")
+    tab.click("Save")
+    expect tab.texts(css("tbody td:first-child")) == ["Harbor", "Northgate"]
+  })
+}
+
+test "a clerk can't add or rename a store" with test_tabs {
+  play(() => {
+    (cleo, _) = invited("cleo", :clerk)
+    id = signed_in("admin").send(Server.stores.add("Riverside"))
+    tab = cleo.open_tab("/stores")
+    expect not tab.is_visible("Add store") and not tab.is_visible("Rename Riverside")
+    expect cleo.send(Server.stores.add("Harbor")) fails e
+      and e.message == "Only admins can do that."
+    expect cleo.send(Server.stores.rename(id, Edit.of("Riverside", "Harbor"))) fails e
+      and e.kind is :forbidden
+  })
+}
+
+test "a clerk puts a newcomer in a store, and takes them out again" with test_tabs {
+  play(() => {
+    _ = signed_in("admin").send(Server.stores.add("Riverside"))
+    (ann, tab) = (joined("ann"), invited("cleo", :clerk).0.open_tab("/people"))
+    tab.type("Store of ann@example.com", "Riverside")
+    expect ann.send(Server.account.me()).store == "Riverside"
+    tab.type("Store of ann@example.com", "No store yet")
+    expect ann.send(Server.account.me()).store is none
+  })
+}
+
+test "a cashier can't choose their own store, and nobody is put in one that doesn't exist" {
+  play(() => {
+    (admin, (ann, ann_id)) = (signed_in("admin"), invited("ann"))
+    store_id = admin.send(Server.stores.add("Riverside"))
+    expect ann.send(Server.people.set_store(ann_id, store_id)) fails e and e.kind is :forbidden
+    expect admin.send(Server.people.set_store(ann_id, "nowhere")) fails e and e.kind is :invalid
+    expect admin.send(Server.people.set_store("nobody", store_id)) fails e and e.kind is :not_found
+  })
+}
