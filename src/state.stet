@@ -2,9 +2,12 @@
 // synced to a log on disk before the reply is sent.
 import unicode
 import server/members
+import server/private_rows { Private }
 import server/saved_state
 import server/store
 import ../share/barcode
+import ./case_rows { Case, CaseIndexes, Report, ReportIndexes, ReportKey }
+import ./case_rules
 import ./roles { Role }
 
 // A form shows the message that follows each `where`.
@@ -22,7 +25,7 @@ pub type Price = Amount where 0.01 <= it <= 99_999.99, "Enter a price from 0.01 
 
 pub data Product { name: ProductName, price: Price }
 
-pub data Store { name: StoreName }
+pub data Store { name: StoreName, last_report_number: Int = 0 }
 
 pub data StoreIndexes { name: store.Index<Text> }
 
@@ -36,6 +39,11 @@ pub type State {
   pub stores: store.Table<Text, Store, store.InMemory, StoreIndexes> = store.Table(),
   pub workplaces: store.Table<Text, Text> = store.Table(),   // a store's id, by user id
   pub products: store.Table<Text, Product> = store.Table(),  // by barcode
+  pub cases: store.Table<Text, Case, store.InMemory, CaseIndexes> = store.Table(),
+
+  // A report's owner is its store.
+  pub reports: store.Table<ReportKey, Private<Report>, store.InMemory, ReportIndexes> =
+    store.Table(),
 }
 
 pub State is store.Tables
@@ -61,7 +69,7 @@ pub State is saved_state.Stored {
   // These run after every change, and nothing is saved if one is broken. Each `proved require`
   // shows that no mutation can break that rule. state.tests breaks them all on purpose.
   fn rules(before: State, after: State, edit tx: saved_state.Tx) {
-    State { names, stores, workplaces, products } = after
+    State { names, stores, workplaces, products, cases: _, reports: _ } = after
     is_clerk = tx.role >= Role.clerk.rank()
 
     only_own_name = names.all_changes(before.names, (member_id, _, _) => member_id == tx.user_id)
@@ -83,6 +91,46 @@ pub State is saved_state.Stored {
     clerks_keep_list = products.all_changes(before.products, (_, _, _) => is_clerk)
     kept_list = tx.keeps_rule("only clerks change the product list", clerks_keep_list)
     proved require kept_list
+
+    kept_authors = tx.keeps_rule(
+      "a report is its cashier's, at their own store",
+      case_rules.reports_are_their_cashiers(before, after, tx.user_id),
+    )
+    proved require kept_authors
+
+    kept_joining = tx.keeps_rule(
+      "a report only joins or leaves an open case for its code",
+      case_rules.reports_join_and_leave_open_cases(before, after),
+    )
+    proved require kept_joining
+
+    kept_cases = tx.keeps_rule(
+      "a report never loses its case",
+      case_rules.reports_keep_their_cases(before, after),
+    )
+    proved require kept_cases
+
+    kept_single = tx.keeps_rule(
+      "a valid code never has two open cases",
+      case_rules.valid_codes_have_one_open_case(before, after),
+    )
+    proved require kept_single
+
+    kept_final =
+      tx.keeps_rule("an answer never changes", case_rules.answers_are_final(before, after))
+    proved require kept_final
+
+    kept_clerks = tx.keeps_rule(
+      "only a clerk answers, in their own name",
+      case_rules.answers_are_from_clerks(before, after, tx.user_id, is_clerk),
+    )
+    proved require kept_clerks
+
+    kept_fit = tx.keeps_rule(
+      "an answer agrees with the product list",
+      case_rules.answers_fit_the_list(before, after),
+    )
+    proved require kept_fit
   }
 
   fn invariants(before: State, after: State, edit checks: saved_state.Checks) {

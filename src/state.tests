@@ -1,9 +1,15 @@
 // These tests break each rule in `State.rules` on purpose. The mutations never do, so nothing else
 // would notice if a rule were weakened or removed.
+import ../share/barcode { Code }
+import ./case_rows { Answer, Outcome }
 
 const milk = "4006381333931"
+const mistyped_milk = "4006381333913"
+const gum = "96385074"
 const carton = Product { name: "Milk", price: 1.29 }
 
+// Ann has made three reports. The cases for the gum and the slip are open, and the other is
+// answered.
 fn sample_state() -> State {
   var sample = State {}
   sample.products.insert(milk, carton)
@@ -12,7 +18,27 @@ fn sample_state() -> State {
     sample.workplaces.insert(user_id, store_id)
   }
 
+  for number, (id, code) in [("gum", gum), ("slip", mistyped_milk), ("answered", milk)] {
+    open_case(edit sample, id, code)
+    put_report(edit sample, ("north", number), "ann", id, code)
+  }
+
+  answer(edit sample, "answered", :already_listed)
   sample
+}
+
+fn open_case(edit db: State, id: Str, code: Code) {
+  db.cases.put(id, Case { code, opened_at: Moment.epoch() })
+}
+
+fn put_report(edit db: State, key: ReportKey, cashier_id: Str, case_id: Str, code: Code) {
+  report = Report { code, words: "An item", cashier_id, case_id, made_at: Moment.epoch() }
+  db.reports.put(key, Private(key.0, report))
+}
+
+fn answer(edit db: State, id: Str, outcome: Outcome, clerk_id: Str = "cleo") {
+  given = Answer { outcome, note: "", clerk_id, given_at: Moment.epoch() }
+  _ = db.cases.update(id, case => { case.answer = given })
 }
 
 table role_of(user_id: Str) -> Role {
@@ -38,8 +64,8 @@ test "only head office can set someone else's name" {
 
 test "only clerks change the product list" {
   rule = "only clerks change the product list"
-  expect broken_by("cleo", db => db.products.put("96385074", carton)) is none
-  expect broken_by("ann", db => db.products.put("96385074", carton)) == rule
+  expect broken_by("cleo", db => db.products.put(gum, carton)) is none
+  expect broken_by("ann", db => db.products.put(gum, carton)) == rule
   expect broken_by("ann", db => db.products.remove(milk)) == rule
 }
 
@@ -61,4 +87,58 @@ test "only clerks put someone in a store" {
   expect broken_by("cleo", db => db.workplaces.put("ann", "south")) is none
   expect broken_by("ann", db => db.workplaces.put("ann", "south")) == rule
   expect broken_by("cleo", db => db.workplaces.put("ann", "nowhere")) == rule
+}
+
+test "a report is its cashier's, at their own store" {
+  rule = "a report is its cashier's, at their own store"
+  expect broken_by("bo", db => put_report(edit db, ("south", 1), "bo", "gum", gum)) is none
+  expect broken_by("bo", db => put_report(edit db, ("north", 9), "bo", "gum", gum)) == rule
+  expect broken_by("al", db => put_report(edit db, ("north", 9), "ann", "gum", gum)) == rule
+  expect broken_by("al", db => put_report(edit db, ("north", 0), "al", "gum", gum)) == rule
+  expect broken_by(each("al", "admin"), db => db.reports.remove(("north", 0))) == rule
+}
+
+test "a report only joins or leaves an open case for its code" {
+  rule = "a report only joins or leaves an open case for its code"
+  case_id = each("answered", "gum", "nowhere")
+  expect broken_by("bo", db => put_report(edit db, ("south", 1), "bo", case_id, milk)) == rule
+  expect broken_by("ann", db => db.reports.remove(("north", 0))) is none
+  expect broken_by("ann", db => db.reports.remove(("north", 2))) == rule
+}
+
+test "a report never loses its case" {
+  rule = "a report never loses its case"
+  expect broken_by("cleo", db => db.cases.remove("gum")) == rule
+  expect broken_by("cleo", db => open_case(edit db, "gum", milk)) == rule
+}
+
+test "a valid code never has two open cases" {
+  expect broken_by("bo", db => open_case(edit db, "new", gum))
+    == "a valid code never has two open cases"
+  code = each(milk, mistyped_milk)
+  expect broken_by("bo", db => open_case(edit db, "new", code)) is none
+}
+
+test "an answer never changes" {
+  rule = "an answer never changes"
+  expect broken_by("cleo", db => answer(edit db, "answered", :check_again)) == rule
+  expect broken_by("admin", db => open_case(edit db, "answered", milk)) == rule
+}
+
+test "only a clerk answers, in their own name" {
+  rule = "only a clerk answers, in their own name"
+  expect broken_by("cleo", db => answer(edit db, "slip", :matched(milk))) is none
+  expect broken_by("ann", db => answer(edit db, "slip", :matched(milk), clerk_id: "ann")) == rule
+  expect broken_by("admin", db => answer(edit db, "slip", :matched(milk))) == rule
+}
+
+test "an answer agrees with the product list" {
+  rule = "an answer agrees with the product list"
+  outcome =
+    each(Outcome.added, Outcome.already_listed, Outcome.matched(milk), Outcome.matched("96835074"))
+  expect broken_by("cleo", db => answer(edit db, "gum", outcome)) == rule
+  expect rule == broken_by("cleo", db => {
+    db.products.put(gum, carton)
+    answer(edit db, "gum", :not_sold)
+  })
 }

@@ -1,0 +1,81 @@
+// The rules about reports and cases. `State.rules` holds every change to each of them.
+import server/private_rows { Private }
+import ../share/barcode
+import ../share/slips
+import ./case_rows { Outcome, Report }
+import ./state { State }
+
+// The rules have to see every store's reports. main.stet lets no other code reach this.
+fn opened(stored: Private<Report>) -> Report {
+  stored.read(private_rows.read_as(stored.owner)) else panic("its owner can read it")
+}
+
+fn is_open(db: State, case_id: Str) -> Bool {
+  db.cases.get(case_id) is some(case) and case.answer is none
+}
+
+// A report is only ever made or withdrawn, and only by its cashier, at the store where they work.
+pub fn reports_are_their_cashiers(before: State, after: State, user_id: Str) -> Bool {
+  after.reports.all_changes(before.reports, (key, old_report, new_report) => {
+    match (old_report, new_report) {
+      (none, some(stored)) | (some(stored), none) => opened(stored).cashier_id == user_id
+        and stored.owner == key.0
+        and before.workplaces.get(user_id) == stored.owner
+      else => false
+    }
+  })
+}
+
+pub fn reports_join_and_leave_open_cases(before: State, after: State) -> Bool {
+  after.reports.all_changes(before.reports, (_, old_report, new_report) => {
+    if old_report is some(left) and not is_open(before, opened(left).case_id) { return false }
+    report = opened(new_report else return true)
+    is_open(after, report.case_id) and after.cases.get(report.case_id)?.code == report.code
+  })
+}
+
+// A case keeps its code, and stays for as long as it has reports.
+pub fn reports_keep_their_cases(before: State, after: State) -> Bool {
+  after.cases.all_changes(before.cases, (id, old_case, new_case) => {
+    case = new_case else return after.reports.count_by(it => it.case, id) == 0
+    old_case is none or old_case?.code == case.code
+  })
+}
+
+pub fn valid_codes_have_one_open_case(before: State, after: State) -> Bool {
+  after.cases.all_new_values(
+    before.cases,
+    case => case.code,
+    code => {
+      not barcode.passes_check(code) or after.cases.count_by(it => it.open, code) <= 1
+    },
+  )
+}
+
+pub fn answers_are_final(before: State, after: State) -> Bool {
+  after.cases.all_old_rows(before.cases, case => case.answer is none)
+}
+
+pub fn answers_are_from_clerks(before: State, after: State, user_id: Str, is_clerk: Bool) -> Bool {
+  after.cases.all_changes(before.cases, (_, _, case) => {
+    answer = case?.answer else return true
+    is_clerk and answer.clerk_id == user_id
+  })
+}
+
+pub fn answers_fit_the_list(before: State, after: State) -> Bool {
+  after.cases.all_changes(before.cases, (_, _, new_case) => {
+    case = new_case else return true
+    answer = case.answer else return true
+    fits(after, case.code, answer.outcome)
+  })
+}
+
+fn fits(db: State, code: Str, outcome: Outcome) -> Bool {
+  match outcome {
+    :matched(meant) => db.products.has(meant) and slips.between(code, meant) is not none
+    :added | :already_listed => db.products.has(code)
+    :not_sold => not db.products.has(code)
+    :check_again => true
+  }
+}
