@@ -1,9 +1,12 @@
+import calls { Seen }
 import server/access_test { Customer }
 import server/scenarios { anonymous }
 import server/two_worlds
 import ./account { joined, signed_in }
-import ./chain { milk, soap }
+import ./chain { gum, milk, pens, reports_of, send_report, soap }
 import ./products
+import ./reports
+import ./stores
 import ./main { play }
 import ./people { invited }
 
@@ -43,7 +46,11 @@ const only_for_admins = """
 // This is called for each of two users, on one server. If the test can't make an export work, it
 // prints a line to add here, and a release waits for that.
 fn set_up_users(name: Str) -> Customer {
-  (user, signed_out, admin) = (joined(name), joined("old-{name}"), signed_in("admin"))
+  (signed_out, admin) = (joined("old-{name}"), signed_in("admin"))
+  (user, _) = invited(name, store_id: admin.send(Server.stores.add("{name} street")))
+  send_report(user, pens, "{name}'s pens")
+  user.send(Server.reports.withdraw(Seen.of(reports_of(user)[0].entry)))
+  send_report(user, gum, "{name}'s gum")
   expect signed_out.post("/_calls/sign_out", "").status() == 204
   ((clerk, _), (leaver, leaver_id)) =
     (invited("clerk-{name}", :clerk), invited("left-{name}", :clerk))

@@ -2,6 +2,7 @@
 import calls
 import server/backend { Password, Session, User }
 import ../share/joining { anyone_may_join }
+import ./access
 import ./account_mail
 import ./roles { Role }
 import ./state { database, State }
@@ -18,7 +19,7 @@ export query me(user: User, db: State) -> Profile {
   Profile {
     name: name_of(db, user.id),
     store: db.workplaces.get(user.id).map(id => stores.name_of(db, id)),
-    is_clerk: user.role >= Role.clerk.rank(),
+    is_clerk: access.is_clerk(user),
     is_admin: user.role >= Role.admin.rank(),
   }
 }

@@ -10,10 +10,6 @@ fn opened(stored: Private<Report>) -> Report {
   stored.read(private_rows.read_as(stored.owner)) else panic("its owner can read it")
 }
 
-fn is_open(db: State, case_id: Str) -> Bool {
-  db.cases.get(case_id) is some(case) and case.answer is none
-}
-
 // A report is only ever made or withdrawn, and only by its cashier, at the store where they work.
 pub fn reports_are_their_cashiers(before: State, after: State, user_id: Str) -> Bool {
   after.reports.all_changes(before.reports, (key, old_report, new_report) => {
@@ -28,9 +24,9 @@ pub fn reports_are_their_cashiers(before: State, after: State, user_id: Str) -> 
 
 pub fn reports_join_and_leave_open_cases(before: State, after: State) -> Bool {
   after.reports.all_changes(before.reports, (_, old_report, new_report) => {
-    if old_report is some(left) and not is_open(before, opened(left).case_id) { return false }
+    if old_report is some(left) and not before.is_open(opened(left).case_id) { return false }
     report = opened(new_report else return true)
-    is_open(after, report.case_id) and after.cases.get(report.case_id)?.code == report.code
+    after.is_open(report.case_id) and after.cases.get(report.case_id)?.code == report.code
   })
 }
 

@@ -1,13 +1,52 @@
 // The supermarket chain that the scenes are set in.
 import extra/data_table { Query }
 import server/scenarios { TestClient }
+import ./account { signed_in }
+import ./people { invited }
 import ./products { Product }
+import ./reports { StoreReport, Words }
+import ./stores
 
 // These all pass their check digits.
 pub const milk = "5012345678900"
 pub const pens = "4006381333931"
 pub const soap = "0036000291452"
 pub const gum = "96385074"
+
+// Cleo is a clerk. Ann and Al work at Northgate, Bo at Southbank, and Wes at Westfield.
+pub data Chain {
+  cleo: TestClient,
+  ann: TestClient,
+  al: TestClient,
+  bo: TestClient,
+  wes: TestClient,
+  north_id: Text,
+  south_id: Text,
+}
+
+pub fn new_chain() -> Chain {
+  admin = signed_in("admin")
+  north_id = admin.send(Server.stores.add("Northgate"))
+  south_id = admin.send(Server.stores.add("Southbank"))
+  west_id = admin.send(Server.stores.add("Westfield"))
+  Chain {
+    cleo: invited("cleo", :clerk).0,
+    ann: invited("ann", store_id: north_id).0,
+    al: invited("al", store_id: north_id).0,
+    bo: invited("bo", store_id: south_id).0,
+    wes: invited("wes", store_id: west_id).0,
+    north_id,
+    south_id,
+  }
+}
+
+pub fn send_report(cashier: TestClient, digits: Str, words: Words = "An item") {
+  _ = cashier.send(Server.reports.add(digits, words))
+}
+
+pub fn reports_of(cashier: TestClient) -> List<StoreReport> {
+  cashier.send(Server.reports.list()).reports
+}
 
 pub fn listed(clerk: TestClient) -> List<Product> {
   clerk.send(Server.products.list(Query {})).rows

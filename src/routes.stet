@@ -5,6 +5,7 @@ import ./account
 import ./account_mail
 import ./people
 import ./products
+import ./reports
 import ./reset
 import ./state { database }
 import ./stores
@@ -21,6 +22,7 @@ pub fn add(edit router: backend.Router) {
   account.add_routes(edit router)
   people.add_routes(edit router)
   products.add_routes(edit router)
+  reports.add_routes(edit router)
   reset.add_routes(edit router)
   stores.add_routes(edit router)
   backend.add_sign_out(edit router, database)

@@ -48,6 +48,18 @@ pub type State {
 
 pub State is store.Tables
 
+pub fn State.is_open(self, case_id: Str) -> Bool {
+  // The rules and the mutations both call this, so only this claim would notice a mistake in it.
+  claim result == (@cases.row(case_id) is some(row) and row.answer is none)
+
+  @cases.get(case_id) is some(case) and case.answer is none
+}
+
+// A valid code has at most one open case.
+pub fn State.open_case_id(self, code: Str) -> Text? {
+  @cases.all_with_key(it => it.open, code).keys().first()
+}
+
 pub const database = saved_state.Database<State>.new()
 
 // Users sign in with an email address that they've shown is theirs. Their session is in a cookie.

@@ -1,0 +1,100 @@
+// What a cashier does: report a code, follow their store's reports, and withdraw their own.
+import calls { Seen }
+import text_search
+import extra/data_table { Query, ServerPage }
+import server/backend { Tx, User }
+import server/private_rows { Private }
+import ../share/barcode { Code }
+import ./access
+import ./account
+import ./case_rows { Case, Report, ReportKey }
+import ./state { State }
+
+pub type Words = case_rows.Words
+
+// The part of a report that the cashier typed, and its number in their store.
+pub data Entry { number: Int, code: Text, words: Text }
+
+pub data StoreReport { entry: Entry, cashier: Text, made_at: Moment, may_withdraw: Bool }
+
+const page_size = 10
+
+fn shown(db: State, user: User, key: ReportKey) -> StoreReport? {
+  saved = try access.report(db, user, key)
+  StoreReport {
+    entry: Entry { number: key.1, code: saved.code, words: saved.words },
+    cashier: account.name_of(db, saved.cashier_id),
+    made_at: saved.made_at,
+    may_withdraw: access.withdrawal_refusal(db, user, saved) is none,
+  }
+}
+
+pub data ReportPage { reports: List<StoreReport>, page_count: Size }
+
+// Gives the reports of the user's store, newest first.
+export query list(user: User, db: State, search: Text = "", page: Int = 1) -> ReportPage {
+  query = Query { search, page, page_size }
+  var keys = db.reports.all().under(access.workplace(db, user)).reversed().keys()
+  words = query.search_words()
+  if not words.is_empty() {
+    keys.retain(key => {
+      saved = access.report(db, user, key) else return false
+      words.all(word => text_search.contains("{saved.code} {saved.words}", word))
+    })
+  }
+
+  ReportPage {
+    reports: query.page_of(keys).rows.filter_map(key => shown(db, user, key)),
+    page_count: keys.size.ceil_div(page_size),
+  }
+}
+
+// Returns the new report's number.
+export mutation add(user: User, edit db: State, edit tx: Tx, digits: Text, words: Words) -> Int {
+  store_id = access.workplace(db, user)
+  code = barcode.read(digits) else fail calls.invalid(barcode.wrong_length, field: "digits")
+  if of_code(db, user, code).any(earlier => earlier.may_withdraw) {
+    fail calls.invalid(
+      "You've already reported this code, and it's still waiting.",
+      field: "digits",
+    )
+  }
+
+  case_id = case_for(edit db, edit tx, code)
+  number = take_number(edit db, store_id)
+  report = Report { code, words, cashier_id: tx.user_id, case_id, made_at: tx.now }
+  db.reports.insert((store_id, number), Private(store_id, report))
+  number
+}
+
+// Returns the reports of this code from the user's store, oldest first.
+fn of_code(db: State, user: User, code: Str) -> List<StoreReport> {
+  key = (access.workplace(db, user), Text(code))
+  db.reports.all_with_key(it => it.store_and_code, key).keys().filter_map(it => shown(db, user, it))
+}
+
+// A valid code joins its open case, if it has one. A mistyped code always gets a new case, since
+// the same wrong digits can come from different products.
+fn case_for(edit db: State, edit tx: Tx, code: Code) -> Text {
+  if barcode.passes_check(code) and db.open_case_id(code) is some(open_id) { return open_id }
+  id = tx.new_id()
+  db.cases.insert(id, Case { code, opened_at: tx.now })
+  id
+}
+
+fn take_number(edit db: State, store_id: Str) -> Int {
+  var store = db.stores.get(store_id) else panic("a store is never removed")
+  store.last_report_number += 1
+  db.stores.put(store_id, store)
+  store.last_report_number
+}
+
+export mutation withdraw(user: User, edit db: State, seen: Seen<Entry>) {
+  key = (access.workplace(db, user), seen.value.number)
+  saved = access.report(db, user, key) else fail calls.not_found("That report is no longer there.")
+  if access.withdrawal_refusal(db, user, saved) is some(reason) { fail calls.forbidden(reason) }
+  seen.check_unchanged(Entry { number: key.1, code: saved.code, words: saved.words })
+
+  db.reports.remove(key)
+  if db.reports.count_by(it => it.case, saved.case_id) == 0 { db.cases.remove(saved.case_id) }
+}
