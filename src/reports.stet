@@ -68,7 +68,7 @@ export mutation add(user: User, edit db: State, edit tx: Tx, digits: Text, words
 }
 
 // Returns the reports of this code from the user's store, oldest first.
-fn of_code(db: State, user: User, code: Str) -> List<StoreReport> {
+pub fn of_code(db: State, user: User, code: Str) -> List<StoreReport> {
   key = (access.workplace(db, user), Text(code))
   db.reports.all_with_key(it => it.store_and_code, key).keys().filter_map(it => shown(db, user, it))
 }

@@ -1,6 +1,6 @@
 // Small pieces that several screens draw.
 import locale
-import ../../src/products { Price }
+import ../../src/products { Price, Product }
 
 const currency = "USD"
 
@@ -14,4 +14,14 @@ pub view Digits(code: Str, marked: [Int] = []) {
       <span class.gap={starts_group} class.marked={marked.has(place)}>"{Char(digit)}"</span>
     }
   </span>
+}
+
+pub view ShelfLabel(product: Product) {
+  <div class="shelf-label light">
+    <div class="label-words">
+      <strong>{product.name}</strong>
+      <span class="price">{money(product.price)}</span>
+    </div>
+    <div class="label-code"><Digits code={product.code}/></div>
+  </div>
 }

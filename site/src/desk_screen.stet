@@ -1,0 +1,75 @@
+// A cashier's screen, which has the form for a new report beside their store's earlier ones.
+import calls
+import extra/data_table/pagination { Pagination }
+import widgets/dialog
+import widgets/relative_time { RelativeTime }
+import ../../src/account
+import ../../src/reports { StoreReport }
+import ./layout { Shell }
+import ./parts { Digits }
+import ./report_form { ReportForm }
+
+view DeskScreen(edit search: Text = "", edit page: Int = 1) at "/desk" in Shell {
+  live me = await Server.account.me()
+  live found = await Server.reports.list(search: @search, page: @page)
+
+  <title>"Report an item"</title>
+  <div class="desk">
+    <ReportForm/>
+    <div class="stack">
+      <div class="row">
+        <h2>"Reports from {@me.store else "your store"}"</h2>
+        <input
+          type="search"
+          class="end"
+          aria-label="Search reports"
+          placeholder="Search"
+          value={edit @search}
+          on.input={@page = 1}
+        />
+      </div>
+      if @found.reports.is_empty() { <p class="empty">"There are no reports to show."</p> }
+      <ul class="reports">
+        for report in @found.reports key report.entry.number { <ReportCard report={report}/> }
+      </ul>
+      if @found.page_count > 1 {
+        <Pagination
+          page={Size(@page.clamp(1, @found.page_count))}
+          page_count={@found.page_count}
+          on.change={@page = value}
+        />
+      }
+    </div>
+  </div>
+}
+
+view ReportCard(report: StoreReport) {
+  live entry = report.entry
+  live decision = calls.deciding_on(@entry)
+
+  <li>
+    <div class="row">
+      <h3>{@entry.words}</h3>
+    </div>
+    <div class="row">
+      <Digits code={@entry.code}/>
+      <small class="muted">
+        "No. {@entry.number} · {report.cashier} · "
+        <RelativeTime at={report.made_at} is_past={true}/>
+      </small>
+      if report.may_withdraw {
+        <button
+          class="ghost small end"
+          aria-label="Withdraw report {@entry.number}"
+          on.click={
+            if await dialog.confirm("Withdraw “{@entry.words}”?", accept: "Withdraw it") {
+              await Server.reports.withdraw(@decision.seen)
+            }
+          }
+        >
+          "Withdraw"
+        </button>
+      }
+    </div>
+  </li>
+}

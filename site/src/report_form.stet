@@ -1,0 +1,123 @@
+// The form where a cashier types a code, learns what's known about it, and reports it.
+import icons { Icon }
+import widgets/toasts
+import ../../share/barcode { Code }
+import ../../src/lookup { Hint }
+import ../../src/reports
+import ./layout { Field }
+import ./parts { Digits, ShelfLabel }
+
+pub view ReportForm() {
+  var typed = ""
+  live digits = barcode.without_gaps(@typed)
+  var has_paused = true
+
+  // Every 13-digit code has 8 and then 12 digits on the way, so those wait for a pause in the
+  // typing.
+  live finished_code = if @digits.size == 13 or @has_paused { barcode.read(@digits) } else { none }
+
+  action note_typing(text: Text) {
+    restart if running
+
+    @typed = text
+    @has_paused = false
+    await sleep(900ms)
+    @has_paused = true
+  }
+
+  <form
+    class="card"
+    aria-label="New report"
+    on.submit={
+      // allow(unchecked-edit): This only adds a report, and its fields start empty.
+      number = await Server.reports.add(form)
+      form.reset()
+      @typed = ""
+      toasts.show("Report {number} is with head office.", kind: :success)
+      Window.focus("digits")
+    }
+  >
+    <h1>"What wouldn't scan?"</h1>
+    <Field
+      label="Digits under the bars"
+      id="digits"
+      name="digits"
+      class="code-field"
+      inputmode="numeric"
+      autocomplete="off"
+      required
+      autofocus
+      on.input={note_typing(value)}
+    />
+    <div class="stack findings" role="status">
+      if @finished_code is some(code) {
+        <Findings code={code}/>
+      } else {
+        <p class="muted">{progress(@digits)}</p>
+      }
+    </div>
+    <Field
+      label="What is it?"
+      name="words"
+      placeholder="Brand, name and size"
+      autocomplete="off"
+      required
+    />
+    <button class="primary"><Icon name={icons.send}/>"Send to head office"</button>
+  </form>
+}
+
+fn progress(digits: Str) -> Text {
+  if digits.is_empty() {
+    return "Type all 8, 12 or 13, including the small ones at each end."
+  }
+
+  if not digits.bytes.all(digit => digit.is_digit()) { return "A barcode has only digits." }
+  "That's {digits.size.with_noun("digit", "digits")}. A barcode has 8, 12 or 13."
+}
+
+view Findings(code: Code) {
+  live findings = Server.lookup.find(code)
+
+  // The page tests the check digit itself, so this shows without waiting for the server.
+  if not barcode.passes_check(code) {
+    <Verdict class="warning" title="These digits don't add up">
+      "If that's the whole code, there's a typing slip in it. Compare it with the pack."
+    </Verdict>
+  }
+
+  found = @findings else return
+
+  if found.product is some(product) {
+    <Verdict class="success" title="This is on the price list">
+      "If your register still won't take it, send a report."
+    </Verdict>
+    <ShelfLabel product={product}/>
+  } else if barcode.passes_check(code) {
+    <Verdict title="This isn't on the price list">
+      "The digits add up, so the product may be missing."
+    </Verdict>
+  }
+  if found.product is none and not found.hints.is_empty() { <Hints hints={found.hints}/> }
+  if found.earlier is some(earlier) {
+    <p class="earlier">"{earlier.cashier} reported this code as “{earlier.entry.words}”."</p>
+  }
+}
+
+view Verdict(title: Str, children: view(), ...div) {
+  <div class="alert" ...><div><strong>{title}</strong><p>children()</p></div></div>
+}
+
+view Hints(hints: [Hint]) {
+  <div>
+    <p class="muted">"Close matches. A clerk has to confirm one before you use it."</p>
+    <ul class="list hints">
+      for hint in hints {
+        <li>
+          <div>{hint.name}<small>{hint.slip.description()}</small></div>
+          <Digits code={hint.code} marked={hint.slip.places()}/>
+        </li>
+      }
+    </ul>
+  </div>
+}

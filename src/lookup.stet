@@ -1,0 +1,24 @@
+// What a cashier is told about a code as they type it.
+import server/backend { User }
+import ../share/barcode { Code }
+import ../share/slips { Slip }
+import ./products { Product }
+import ./reports { StoreReport }
+import ./state { State }
+import ./suggestions
+
+// A suggestion that no clerk has confirmed. It has no price, so that nobody rings it up.
+pub data Hint { key code: Text, name: Text, slip: Slip }
+
+// `earlier` is the latest report of the code from the cashier's own store.
+pub data Findings { product: Product?, hints: List<Hint>, earlier: StoreReport? }
+
+export query find(user: User, db: State, code: Code) -> Findings {
+  earlier = reports.of_code(db, user, code)  // This refuses anyone who isn't in a store.
+  Findings {
+    product: products.find(db, code),
+    hints: suggestions.for_code(db, code)
+      .map(it => Hint { code: it.product.code, name: it.product.name, slip: it.slip }),
+    earlier: earlier.last(),
+  }
+}
