@@ -41,6 +41,7 @@ test "only staff can tell what a member's email address is" with scenarios {
 const only_for_admins = """
   /_calls/people/* /_calls/stores/* except /_calls/people/list /_calls/people/invite
   /_calls/people/withdraw /_calls/people/set_disabled /_calls/people/set_store /_calls/stores/list
+  /_calls/stores/count
   """
 
 // This is called for each of two users, on one server. If the test can't make an export work, it
@@ -60,7 +61,7 @@ fn set_up_users(name: Str) -> Customer {
   Customer {
     people: [user],
     staff: [copy admin, copy clerk],  // They may see every user's data.
-    staff_only: ["/_calls/people/* /_calls/products/* /_calls/stores/*"],
+    staff_only: ["/_calls/people/* /_calls/products/* /_calls/stores/* /_calls/queues/*"],
     refused: [(signed_out, "/_calls/account/me"), (clerk, only_for_admins)],
     leavers: [(leaver, admin.new_call(Server.people.set_disabled(leaver_id, true)))],
   }

@@ -4,6 +4,7 @@ import server/scenarios { TestClient }
 import ./account { signed_in }
 import ./people { invited }
 import ./products { Product }
+import ./queues { CaseRow, Queue }
 import ./reports { StoreReport, Words }
 import ./stores
 
@@ -12,6 +13,9 @@ pub const milk = "5012345678900"
 pub const pens = "4006381333931"
 pub const soap = "0036000291452"
 pub const gum = "96385074"
+
+// The 7 and the 8 are swapped.
+pub const mistyped_milk = "5012345687900"
 
 // Cleo is a clerk. Ann and Al work at Northgate, Bo at Southbank, and Wes at Westfield.
 pub data Chain {
@@ -50,4 +54,8 @@ pub fn reports_of(cashier: TestClient) -> List<StoreReport> {
 
 pub fn listed(clerk: TestClient) -> List<Product> {
   clerk.send(Server.products.list(Query {})).rows
+}
+
+pub fn cases_in(clerk: TestClient, queue: Queue) -> List<CaseRow> {
+  clerk.send(Server.queues.list(queue, Query {})).rows
 }

@@ -1,6 +1,5 @@
 // What a cashier does: report a code, follow their store's reports, and withdraw their own.
 import calls { Seen }
-import text_search
 import extra/data_table { Query, ServerPage }
 import server/backend { Tx, User }
 import server/private_rows { Private }
@@ -37,10 +36,7 @@ export query list(user: User, db: State, search: Text = "", page: Int = 1) -> Re
   var keys = db.reports.all().under(access.workplace(db, user)).reversed().keys()
   words = query.search_words()
   if not words.is_empty() {
-    keys.retain(key => {
-      saved = access.report(db, user, key) else return false
-      words.all(word => text_search.contains("{saved.code} {saved.words}", word))
-    })
+    keys.retain(key => access.report(db, user, key) is some(saved) and saved.has_all(words))
   }
 
   ReportPage {

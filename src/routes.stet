@@ -6,6 +6,7 @@ import ./account_mail
 import ./lookup
 import ./people
 import ./products
+import ./queues
 import ./reports
 import ./reset
 import ./state { database }
@@ -24,6 +25,7 @@ pub fn add(edit router: backend.Router) {
   lookup.add_routes(edit router)
   people.add_routes(edit router)
   products.add_routes(edit router)
+  queues.add_routes(edit router)
   reports.add_routes(edit router)
   reset.add_routes(edit router)
   stores.add_routes(edit router)

@@ -16,6 +16,8 @@ export query list(_: Staff, db: State) -> List<Store> {
   db.stores.all_by(it => it.name).map(row => Store { id: row.key(), name: row.value().name })
 }
 
+export query count(_: Staff, db: State) -> Int { db.stores.size() }
+
 export mutation add(staff: Staff, edit db: State, edit tx: Tx, name: StoreName) -> Text {
   roles.check_at_least(staff.role, :admin)
   id = tx.new_id()

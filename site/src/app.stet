@@ -8,6 +8,7 @@ import ./desk_screen
 import ./home_screen
 import ./people_screen
 import ./products_screen
+import ./queues_screen
 import ./reset_screens
 import ./sign_in { SignInForm }
 import ./stores_screen

@@ -11,7 +11,7 @@ view HomeScreen() at "/" in Shell {
     restart on @me
 
     if @me.is_clerk {
-      router.replace("/products")
+      router.replace("/cases")
     } else if @me.store is not none {
       router.replace("/desk")
     }

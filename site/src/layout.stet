@@ -45,6 +45,7 @@ pub view Shell(children: view()) in Layout {
 
 view OfficeLinks() {
   <nav>
+    <SectionLink section="cases"><Icon name={icons.inbox}/>"Cases"</SectionLink>
     <SectionLink section="products"><Icon name={icons.tags}/>"Products"</SectionLink>
     <SectionLink section="stores"><Icon name={icons.store}/>"Stores"</SectionLink>
     <SectionLink section="people"><Icon name={icons.users}/>"People"</SectionLink>
