@@ -38,6 +38,11 @@ test "only staff can tell what a member's email address is" with scenarios {
 }
 
 // List what a lower role may use after `except`, so that a route that's added later is refused too.
+const only_for_head_office = """
+  /_calls/* except /_calls/account/* /_calls/reset/* /_calls/sign_out /_calls/live /_calls/lookup/*
+  /_calls/reports/* /_calls/session
+  """
+
 const only_for_admins = """
   /_calls/people/* /_calls/stores/* except /_calls/people/list /_calls/people/invite
   /_calls/people/withdraw /_calls/people/set_disabled /_calls/people/set_store /_calls/stores/list
@@ -61,7 +66,7 @@ fn set_up_users(name: Str) -> Customer {
   Customer {
     people: [user],
     staff: [copy admin, copy clerk],  // They may see every user's data.
-    staff_only: ["/_calls/people/* /_calls/products/* /_calls/stores/* /_calls/queues/*"],
+    staff_only: [only_for_head_office],
     refused: [(signed_out, "/_calls/account/me"), (clerk, only_for_admins)],
     leavers: [(leaver, admin.new_call(Server.people.set_disabled(leaver_id, true)))],
   }

@@ -2,6 +2,7 @@
 import extra/data_table { Query }
 import server/scenarios { TestClient }
 import ./account { signed_in }
+import ./cases { CaseFile }
 import ./people { invited }
 import ./products { Product }
 import ./queues { CaseRow, Queue }
@@ -58,4 +59,16 @@ pub fn listed(clerk: TestClient) -> List<Product> {
 
 pub fn cases_in(clerk: TestClient, queue: Queue) -> List<CaseRow> {
   clerk.send(Server.queues.list(queue, Query {})).rows
+}
+
+pub fn first_case(clerk: TestClient, queue: Queue) -> CaseFile {
+  clerk.send(Server.cases.get(cases_in(clerk, queue)[0].id))
+}
+
+// Names the product in the answer to each of a store's reports, newest first.
+pub fn answers_to(cashier: TestClient) -> List<Text> {
+  reports_of(cashier).map(report => {
+    answer = report.answer else return Text("waiting")
+    Text(answer.product?.name else "no product")
+  })
 }

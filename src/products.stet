@@ -3,8 +3,9 @@ import calls { Edit, Seen }
 import fields
 import text_search
 import extra/data_table { Query, ServerPage }
-import server/backend { Staff }
-import ../share/barcode { Barcode }
+import server/backend { Staff, Tx }
+import ../share/barcode { Barcode, Code }
+import ./answers
 import ./state { State }
 
 pub type ProductName = state.ProductName
@@ -39,13 +40,22 @@ export query list(_: Staff, db: State, query: Query) -> ServerPage<Product> {
   query.page_of(found)
 }
 
-export mutation add(_: Staff, edit db: State, code: Text, name: ProductName, price: Price) {
-  valid_code = read_barcode(code)
-  if db.products.get(valid_code) is some(listed) {
-    fail calls.invalid("That code is already listed, as {listed.name}.", field: "code")
-  }
+export mutation add(
+  _: Staff,
+  edit db: State,
+  edit tx: Tx,
+  code: Text,
+  name: ProductName,
+  price: Price,
+) {
+  digits = barcode.read(code) else fail calls.invalid(barcode.wrong_length, field: "code")
+  add_and_answer(edit db, tx, unlisted_barcode(db, digits), state.Product { name, price })
+}
 
-  db.products.insert(valid_code, state.Product { name, price })
+// Stores may be waiting for this very product, so this answers their case too.
+pub fn add_and_answer(edit db: State, tx: Tx, code: Barcode, product: state.Product) {
+  db.products.insert(code, product)
+  if db.open_case_id(code) is some(case_id) { answers.record(edit db, tx, case_id, :added, "") }
 }
 
 export mutation update(_: Staff, edit db: State, code: Text, change: Edit<Details>) -> Details {
@@ -61,10 +71,13 @@ export mutation remove(_: Staff, edit db: State, seen: Seen<Product>) {
   db.products.remove(product.code)
 }
 
-pub fn read_barcode(typed: Str) -> Barcode {
-  code = barcode.read(typed) else fail calls.invalid(barcode.wrong_length, field: "code")
-  Barcode.of(code) else fail calls.invalid(
-    "That code fails its check digit, so it can't be a product.",
-    field: "code",
-  )
+// Refuses a code that can't be a new product's.
+pub fn unlisted_barcode(db: State, code: Code) -> Barcode {
+  if db.products.get(code) is some(listed) {
+    fail calls.invalid("That code is already listed, as {listed.name}.", field: "code")
+  }
+
+  Barcode.of(code) else fail calls.invalid(failed_check, field: "code")
 }
+
+pub const failed_check = "That code fails its check digit, so it can't be a product."

@@ -6,6 +6,7 @@ import server/private_rows { Private }
 import ../share/barcode { Code }
 import ./access
 import ./account
+import ./answers { ShownAnswer }
 import ./case_rows { Case, Report, ReportKey }
 import ./state { State }
 
@@ -14,7 +15,13 @@ pub type Words = case_rows.Words
 // The part of a report that the cashier typed, and its number in their store.
 pub data Entry { number: Int, code: Text, words: Text }
 
-pub data StoreReport { entry: Entry, cashier: Text, made_at: Moment, may_withdraw: Bool }
+pub data StoreReport {
+  entry: Entry,
+  cashier: Text,
+  made_at: Moment,
+  answer: ShownAnswer?,
+  may_withdraw: Bool,
+}
 
 const page_size = 10
 
@@ -24,6 +31,7 @@ fn shown(db: State, user: User, key: ReportKey) -> StoreReport? {
     entry: Entry { number: key.1, code: saved.code, words: saved.words },
     cashier: account.name_of(db, saved.cashier_id),
     made_at: saved.made_at,
+    answer: answers.shown(db, saved.case_id),
     may_withdraw: access.withdrawal_refusal(db, user, saved) is none,
   }
 }

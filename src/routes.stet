@@ -3,6 +3,8 @@ import server/backend
 import server/http
 import ./account
 import ./account_mail
+import ./answers
+import ./cases
 import ./lookup
 import ./people
 import ./products
@@ -22,6 +24,8 @@ pub fn config() -> http.Config {
 // A file's add_routes serves its queries and mutations.
 pub fn add(edit router: backend.Router) {
   account.add_routes(edit router)
+  answers.add_routes(edit router)
+  cases.add_routes(edit router)
   lookup.add_routes(edit router)
   people.add_routes(edit router)
   products.add_routes(edit router)

@@ -1,0 +1,109 @@
+// Answering a case, and what an answer shows.
+import calls { Seen }
+import server/backend { Staff, Tx }
+import ./account
+import ./case_rows { Answer, Case, Outcome, ReportKey }
+import ./products { Price, Product, ProductName }
+import ./state { State }
+import ./suggestions { Suggestion }
+
+pub type Note = case_rows.Note
+
+// What a clerk's answer depends on. Their screen may be out of date, so the page passes this back,
+// and the answer is refused if any of it has changed.
+pub data Evidence {
+  case_id: Text,
+  reports: List<ReportKey>,
+  listed: Product?,
+  suggestions: List<Suggestion>,
+}
+
+pub fn evidence(db: State, case_id: Str, case: Case) -> Evidence {
+  Evidence {
+    case_id,
+    reports: db.reports.all_with_key(it => it.case, case_id).keys(),
+    listed: products.find(db, case.code),
+    suggestions: suggestions.for_code(db, case.code),
+  }
+}
+
+// Gives any answer that leaves the product list as it is.
+export mutation give(
+  _: Staff,
+  edit db: State,
+  edit tx: Tx,
+  seen: Seen<Evidence>,
+  outcome: Outcome,
+  note: Note = "",
+) {
+  case = case_to_answer(db, seen)
+  if refusal(db, case.code, outcome) is some(reason) { fail calls.invalid(reason) }
+  record(edit db, tx, seen.value.case_id, outcome, note)
+}
+
+export mutation add_product(
+  _: Staff,
+  edit db: State,
+  edit tx: Tx,
+  seen: Seen<Evidence>,
+  name: ProductName,
+  price: Price,
+  note: Note = "",
+) {
+  code = products.unlisted_barcode(db, case_to_answer(db, seen).code)
+  db.products.insert(code, state.Product { name, price })
+  record(edit db, tx, seen.value.case_id, :added, note)
+}
+
+fn case_to_answer(db: State, seen: Seen<Evidence>) -> Case {
+  id = seen.value.case_id
+  case = db.cases.get(id) else fail calls.not_found("That case's reports have been withdrawn.")
+  if case.answer is some(answer) {
+    fail calls.invalid("{account.name_of(db, answer.clerk_id)} has already answered this case.")
+  }
+
+  seen.check_unchanged(
+    evidence(db, id, case),
+    message: "This case's reports or products have just changed. Have another look.",
+  )
+  case
+}
+
+// Returns why `give` won't answer this code that way, or none if it will.
+pub fn refusal(db: State, code: Str, outcome: Outcome) -> Str? {
+  match outcome {
+    :added => "Enter the product's name and price to add it."
+    :matched(meant) if not suggestions.is_suggested(db, code, meant) =>
+      "That isn't one of the suggested products."
+    :already_listed if not db.products.has(code) => "That code isn't on the list."
+    :not_sold if db.products.has(code) => "That code is on the list. Remove its product first."
+    else => none
+  }
+}
+
+pub fn record(edit db: State, tx: Tx, case_id: Str, outcome: Outcome, note: Note) {
+  answer = Answer { outcome, note, clerk_id: tx.user_id, given_at: tx.now }
+  _ = db.cases.update(case_id, case => { case.answer = answer })
+}
+
+// `product` is as it's listed now, so that a corrected price reaches the cashier.
+pub data ShownAnswer {
+  outcome: Outcome,
+  product: Product?,
+  note: Text,
+  clerk: Text,
+  given_at: Moment,
+}
+
+// Returns none while the case is open.
+pub fn shown(db: State, case_id: Str) -> ShownAnswer? {
+  case = try db.cases.get(case_id)
+  Answer { outcome, note, clerk_id, given_at } = try case.answer
+  product = match outcome {
+    :added | :already_listed => products.find(db, case.code)
+    :matched(meant) => products.find(db, meant)
+    :not_sold | :check_again => none
+  }
+
+  ShownAnswer { outcome, product, note, clerk: account.name_of(db, clerk_id), given_at }
+}

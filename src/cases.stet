@@ -1,0 +1,62 @@
+// One case in full, for a clerk.
+import calls
+import server/backend { Staff }
+import ./access
+import ./account
+import ./answers { Evidence, ShownAnswer }
+import ./case_rows { Case, Outcome }
+import ./queues { Queue }
+import ./ranking
+import ./state { State }
+import ./stores
+
+pub data CaseReport { store: Text, number: Int, words: Text, cashier: Text, made_at: Moment }
+
+pub data CaseFile {
+  code: Text,
+  queue: Queue,
+  store_count: Int,
+  reports: List<CaseReport>,
+  evidence: Evidence,
+  choices: List<Outcome>,
+  answer: ShownAnswer?,
+  other_answer: ShownAnswer?,  // from the latest other case for the same code
+}
+
+export query get(staff: Staff, db: State, id: Text) -> CaseFile {
+  case = db.cases.get(id)
+    else fail calls.not_found("There's no such case. Its reports may have been withdrawn.")
+  evidence = answers.evidence(db, id, case)
+  other_id = db.cases.all_with_key(it => it.answered, case.code).keys().last_where(it => it != id)
+  CaseFile {
+    code: case.code,
+    queue: queues.queue_of(db, case),
+    store_count: ranking.count_stores(evidence.reports),
+    reports: reports_in(db, staff, id),
+    choices: choices(db, case, evidence),
+    evidence,
+    answer: answers.shown(db, id),
+    other_answer: if other_id is some(other) { answers.shown(db, other) } else { none },
+  }
+}
+
+fn reports_in(db: State, staff: Staff, id: Str) -> List<CaseReport> {
+  access.reports_in(db, staff, id).map(((key, report)) => CaseReport {
+    store: stores.name_of(db, key.0),
+    number: key.1,
+    words: report.words,
+    cashier: account.name_of(db, report.cashier_id),
+    made_at: report.made_at,
+  })
+}
+
+// Returns the answers that the server would accept, with the likeliest first.
+fn choices(db: State, case: Case, evidence: Evidence) -> List<Outcome> {
+  if case.answer is not none { return [] }
+  var found = evidence.suggestions.map(it => Outcome.matched(it.product.code))
+  found.insert(0, :already_listed)
+  found.extend([Outcome.check_again, Outcome.not_sold])
+  found.retain(outcome => answers.refusal(db, case.code, outcome) is none)
+  if queues.queue_of(db, case) is :missing { found.insert(0, :added) }
+  found
+}
