@@ -4,7 +4,7 @@ import extra/data_table { Query, ServerPage }
 import server/backend { Staff }
 import ../share/barcode
 import ./access
-import ./case_rows { Case }
+import ./case_rows { Case, Outcome }
 import ./ranking { Standing }
 import ./state { State }
 import ./suggestions
@@ -27,6 +27,7 @@ pub data CaseRow {
   reports: Int,
   suggested: List<Text>,
   opened_at: Moment,
+  outcome: Outcome?,
 }
 
 pub CaseRow is fields.Fields
@@ -85,5 +86,6 @@ fn row_for(db: State, staff: Staff, id: Str) -> CaseRow {
     reports,
     suggested: suggestions.for_code(db, case.code).map(it => Text(it.product.name)),
     opened_at: case.opened_at,
+    outcome: case.answer?.outcome,
   }
 }

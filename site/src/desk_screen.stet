@@ -5,6 +5,7 @@ import widgets/dialog
 import widgets/relative_time { RelativeTime }
 import ../../src/account
 import ../../src/reports { StoreReport }
+import ./answer_card { AnswerCard, OutcomeBadge }
 import ./layout { Shell }
 import ./parts { Digits }
 import ./report_form { ReportForm }
@@ -50,6 +51,7 @@ view ReportCard(report: StoreReport) {
   <li>
     <div class="row">
       <h3>{@entry.words}</h3>
+      <OutcomeBadge outcome={report.answer?.outcome}/>
     </div>
     <div class="row">
       <Digits code={@entry.code}/>
@@ -71,5 +73,6 @@ view ReportCard(report: StoreReport) {
         </button>
       }
     </div>
+    if report.answer is some(answer) { <AnswerCard answer={answer}/> }
   </li>
 }

@@ -4,6 +4,7 @@ import widgets/relative_time { RelativeTime }
 import widgets/tabs
 import ../../src/queues { CaseRow, Queue }
 import ../../src/stores
+import ./answer_card { OutcomeBadge }
 import ./layout { Shell }
 import ./parts { Digits }
 import ./wording { queue_summary, queue_title }
@@ -71,7 +72,14 @@ fn columns_for(queue: Queue) -> List<data_table.Column> {
     columns.push(data_table.column("reports", "Reports", sortable: false))
   }
 
-  columns.push(data_table.column("suggested", "Close matches", sortable: false, cell_class: "wrap"))
+  if queue is :answered {
+    columns.push(data_table.column("outcome", "Answer", has_data: false))
+  } else {
+    columns.push(
+      data_table.column("suggested", "Close matches", sortable: false, cell_class: "wrap")
+    )
+  }
+
   columns.push(data_table.column("opened_at", "First reported", sortable: false))
   columns
 }
@@ -82,6 +90,7 @@ view CaseCell(row: CaseRow, field: Str, store_count: Int) {
     "code" => <Digits code={row.code}/>
     "stores" => <Reach met={row.stores} total={store_count}/>
     "reports" => "{row.reports}"
+    "outcome" => <OutcomeBadge outcome={row.outcome}/>
     "suggested" => if row.suggested.is_empty() {
       <span class="muted">"None"</span>
     } else {

@@ -4,6 +4,7 @@ import widgets/toasts
 import ../../share/barcode { Code }
 import ../../src/lookup { Hint }
 import ../../src/reports
+import ./answer_card { OutcomeBadge }
 import ./layout { Field }
 import ./parts { Digits, ShelfLabel }
 
@@ -100,7 +101,10 @@ view Findings(code: Code) {
   }
   if found.product is none and not found.hints.is_empty() { <Hints hints={found.hints}/> }
   if found.earlier is some(earlier) {
-    <p class="earlier">"{earlier.cashier} reported this code as “{earlier.entry.words}”."</p>
+    <div class="row">
+      <p>"{earlier.cashier} reported this code as “{earlier.entry.words}”."</p>
+      <OutcomeBadge outcome={earlier.answer?.outcome}/>
+    </div>
   }
 }
 

@@ -1,4 +1,5 @@
 // What the screens call each queue and each kind of answer.
+import ../../src/case_rows { Outcome }
 import ../../src/queues { Queue }
 
 pub table queue_title(queue: Queue) -> Str {
@@ -13,4 +14,35 @@ pub table queue_summary(queue: Queue) -> Str {
   :slips    => "Codes that fail their check digit, oldest first."
   :listed   => "Codes that are on the list, but that a register wouldn't take."
   :answered => "Every case that has been answered, latest first."
+}
+
+// A match's product follows its words.
+pub table choice_title(outcome: Outcome) -> Str {
+  :added          => "Add it to the price list"
+  :matched(_)     => "It's a slip for"
+  :already_listed => "It's listed correctly"
+  :not_sold       => "We don't sell this"
+  :check_again    => "Ask them to check the digits"
+}
+
+pub table outcome_title(outcome: Outcome) -> Str {
+  :added          => "Added to the list"
+  :matched(_)     => "Typing slip"
+  :already_listed => "Already listed"
+  :not_sold       => "Not sold here"
+  :check_again    => "Check the digits"
+}
+
+pub table outcome_tone(outcome: Outcome) -> Literal {
+  :not_sold    => "danger"
+  :check_again => "warning"
+  else         => "success"
+}
+
+pub table outcome_advice(outcome: Outcome) -> Str {
+  :added          => "It was missing, and is now on the price list."
+  :matched(_)     => "The digits were mistyped. This is the product."
+  :already_listed => "The code is right. Ring it up at this price."
+  :not_sold       => "This isn't one of our products, so don't ring it up."
+  :check_again    => "Compare the digits with the pack, and send a new report."
 }

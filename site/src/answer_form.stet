@@ -1,0 +1,75 @@
+// The form that answers a case. Nothing is chosen at first, so a match is always the clerk's
+// choice.
+import calls
+import router
+import widgets/toasts
+import ../../src/answers { Evidence }
+import ../../src/case_rows { Outcome }
+import ../../src/cases { CaseFile }
+import ./layout { Field }
+import ./parts { Digits, money }
+import ./product_forms { NameAndPriceFields }
+import ./wording { choice_title }
+
+pub view AnswerForm(file: CaseFile) {
+  live decision = calls.deciding_on(file.evidence)
+  var picked: Outcome? = none
+
+  // Someone else's change to the product list can take a choice away.
+  live choice = file.choices.first_where(outcome => outcome == @picked)
+  live report_count = file.reports.size.with_noun("report", "reports")
+
+  <form
+    class="card"
+    aria-label="Answer"
+    on.submit={
+      outcome = copy (@choice else fail calls.invalid("Choose an answer first."))
+      (queue, answered) = (file.queue, copy @report_count)
+      if outcome is :added {
+        await Server.answers.add_product(@decision.seen, form)
+      } else {
+        await Server.answers.give(@decision.seen, outcome, form)
+      }
+
+      toasts.show("You've answered {answered}.", kind: :success)
+      router.push("/cases?queue={queue.name}")
+    }
+  >
+    <h2>"What's the answer?"</h2>
+    <div class="choices" role="radiogroup" aria-label="Answers">
+      for i, outcome in file.choices key i {
+        <label class="choice">
+          <input type="radio" checked={outcome == @choice} on.change={@picked = outcome}/>
+          <ChoiceText outcome={outcome} typed={file.code} evidence={file.evidence}/>
+        </label>
+      }
+    </div>
+    if @choice == Outcome.added { <NameAndPriceFields/> }
+    <Field label="Note for the cashiers" name="note" placeholder="Optional" autocomplete="off"/>
+    <div class="row">
+      <button class="primary">"Answer {@report_count}"</button>
+      <small class="muted">"An answer can't be changed."</small>
+    </div>
+  </form>
+}
+
+view ChoiceText(outcome: Outcome, typed: Str, evidence: Evidence) {
+  suggested = evidence.suggestions.first_where(it => outcome == Outcome.matched(it.product.code))
+
+  <span class="choice-text">
+    if suggested is some(suggestion) {
+      <strong>
+        "{choice_title(outcome)} {suggestion.product.name}, {money(suggestion.product.price)}"
+      </strong>
+      <span class="comparison">
+        <small>"Typed"</small>
+        <Digits code={typed} marked={suggestion.slip.places()}/>
+        <small>"Listed"</small>
+        <Digits code={suggestion.product.code} marked={suggestion.slip.places()}/>
+      </span>
+      <small>{suggestion.slip.description()}</small>
+    } else {
+      <strong>{choice_title(outcome)}</strong>
+    }
+  </span>
+}

@@ -1,0 +1,75 @@
+// One case, with its reports on one side and its answer on the other.
+import icons { Icon }
+import widgets/relative_time { RelativeTime }
+import ../../share/barcode
+import ../../src/cases { CaseFile, CaseReport }
+import ./answer_card { AnswerCard, OutcomeBadge }
+import ./answer_form { AnswerForm }
+import ./layout { Shell }
+import ./parts { Digits, ShelfLabel }
+import ./wording { queue_title }
+
+view CaseScreen(id: Text) at "/cases/{id}" in Shell {
+  live file = await Server.cases.get(id)
+
+  <title>"Case {@file.code}"</title>
+  <a class="back" href="/cases?queue={@file.queue.name}">
+    <Icon name={icons.arrow_left}/>
+    {queue_title(@file.queue)}
+  </a>
+  <div class="case">
+    <div class="stack">
+      <h1><Digits code={@file.code}/></h1>
+      <p class="diagnosis">{diagnosis(@file)}</p>
+      if @file.answer is none and @file.evidence.listed is some(product) {
+        <ShelfLabel product={product}/>
+      }
+      <h2 class="reach">
+        "{@file.reports.size.with_noun("report", "reports")} from "
+        {@file.store_count.with_noun("store", "stores")}
+      </h2>
+      <ul class="list">
+        for report in @file.reports key (report.store, report.number) {
+          <ReportRow report={report}/>
+        }
+      </ul>
+    </div>
+    <div class="stack">
+      if @file.answer is some(answer) {
+        <div class="row"><h2>"The answer"</h2><OutcomeBadge outcome={answer.outcome}/></div>
+        <AnswerCard answer={answer}/>
+      } else {
+        <AnswerForm file={@file}/>
+      }
+      if @file.other_answer is some(other) {
+        <div class="row">
+          <h3>"Another case for this code"</h3><OutcomeBadge outcome={other.outcome}/>
+        </div>
+        <AnswerCard answer={other}/>
+      }
+    </div>
+  </div>
+}
+
+fn diagnosis(file: CaseFile) -> Text {
+  if not barcode.passes_check(file.code) {
+    expected = barcode.expected_check_digit(file.code)
+    return "The check digit fails: the other digits call for {expected}. This code can't be a product."
+  }
+
+  if file.evidence.listed is none {
+    "The check digit is right, but the code isn't on the price list."
+  } else {
+    "The check digit is right, and the code is on the price list."
+  }
+}
+
+view ReportRow(report: CaseReport) {
+  <li>
+    <div>
+      <span class="words">{report.words}</span>
+      <small>"{report.store} · {report.cashier} · No. {report.number}"</small>
+    </div>
+    <RelativeTime at={report.made_at} is_past={true} class="muted"/>
+  </li>
+}

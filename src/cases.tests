@@ -1,0 +1,111 @@
+// A case's screen, and what cashiers see of its answer.
+import calls { Seen }
+import test_tabs { css }
+import server/scenarios { becomes_true, wait }
+import ./account { signed_in }
+import ./chain { answers_to, first_case, gum, milk, mistyped_milk, new_chain, pens, send_report }
+import ./main { play }
+import ./products
+
+with scenarios, test_tabs
+
+test "a clerk adds a missing product, and each store that met it is told" {
+  play(() => {
+    chain = new_chain()
+    send_report(chain.bo, milk, "Blue carton")
+    send_report(chain.ann, milk, "Oat drink")
+    send_report(chain.al, milk, "Oat milk 1 L")
+    (desk, office) = (chain.bo.open_tab("/"), chain.cleo.open_tab("/"))
+    office.click("Blue carton")
+    expect office.is_visible("3 reports from 2 stores")
+    expect office.texts(css(".list small"))
+      == ["Southbank · bo · No. 1", "Northgate · ann · No. 1", "Northgate · al · No. 2"]
+    expect desk.texts(css(".reports .outcome")) == ["Waiting"]
+
+    office.click("Add it to the price list")
+    office.type("Product name", "Oat milk")
+    office.type("Shelf price", "1.29")
+    office.type("Note for the cashiers", "New this week")
+    office.set_network(each(:ok, :lost_reply(1)))
+    office.click("Answer 3 reports")
+    wait(45s)
+    expect office.is_visible("There are no cases here.")
+    office.click("Answered 1")
+    expect office.texts(css("tbody .outcome")) == ["Added to the list"]
+    expect desk.texts(css(".reports .outcome")) == ["Added to the list"]
+    expect desk.is_visible("$1.29") and desk.is_visible("“New this week”")
+    expect not desk.is_visible("Withdraw report 1")
+  })
+}
+
+test "a clerk confirms one of two matches, and the cashier gets that product" {
+  play(() => {
+    chain = new_chain()
+    chain.cleo.send(Server.products.add(milk, "Oat milk", 1.29))
+    chain.cleo.send(Server.products.add("5012345687902", "Rice milk", 1.49))
+    send_report(chain.ann, mistyped_milk, "Rice drink")
+    office = chain.cleo.open_tab("/cases?queue=slips")
+    office.click("Rice drink")
+    expect office.has_text(css(".diagnosis"), "the other digits call for 2.")
+    expect office.texts(css(".choice strong")) == [
+      "It's a slip for Oat milk, $1.29",
+      "It's a slip for Rice milk, $1.49",
+      "Ask them to check the digits",
+      "We don't sell this",
+    ]
+
+    office.click("Answer 1 report")
+    expect office.is_visible("Choose an answer first.")
+    office.click(css(".choice:nth-child(2) input"))
+    office.click("Answer 1 report")
+    desk = chain.ann.open_tab("/")
+    expect desk.texts(css(".reports .digits")) == [mistyped_milk, "5012345687902"]
+    expect desk.texts(css(".price")) == ["$1.49"]
+  })
+}
+
+test "a swap that passes the check digit can be confirmed as a slip" {
+  play(() => {
+    chain = new_chain()
+    chain.cleo.send(Server.products.add(pens, "Gel pens", 4.00))
+    send_report(chain.ann, "4006831333931")
+    send_report(chain.ann, pens)
+    file = first_case(chain.cleo, :missing)
+    expect file.choices == [:added, :matched(pens), :check_again, :not_sold]
+    expect first_case(chain.cleo, :listed).choices == [:already_listed, :check_again]
+    chain.cleo.send(Server.answers.give(Seen.of(file.evidence), :matched(pens)))
+    expect answers_to(chain.ann) == ["waiting", "Gel pens"]
+  })
+}
+
+test "a clerk is stopped once if a report arrives while they decide" {
+  play(() => {
+    chain = new_chain()
+    send_report(chain.ann, gum, "Gum")
+    office = chain.cleo.open_tab("/")
+    office.click("Gum")
+    office.click("We don't sell this")
+    send_report(chain.bo, gum, "It's on our shelf")
+    expect becomes_true(15s, () => office.is_visible("Answer 2 reports"))
+    office.click("Answer 2 reports")
+    expect office.has_text(css("body"), "changed") and answers_to(chain.bo) == ["waiting"]
+    office.click("Answer 2 reports")
+    expect answers_to(chain.bo) == ["no product"]
+  })
+}
+
+test "a clerk whose answer is overtaken is told who answered, and how" {
+  play(() => {
+    (chain, admin) = (new_chain(), signed_in("admin"))
+    send_report(chain.ann, gum, "Gum")
+    office = chain.cleo.open_tab("/")
+    office.click("Gum")
+    office.click("We don't sell this")
+    office.set_network(:late_request(5s))
+    office.click("Answer 1 report")
+    admin.send(Server.products.add(gum, "Mint gum", 0.89))
+    wait(15s)
+    expect office.has_text(css("body"), "Admin has already answered this case.")
+    expect office.texts(css(".outcome")) == ["Added to the list"]
+  })
+}
