@@ -26,6 +26,9 @@ test "a cashier is told whether a code is mistyped, missing or listed" {
     tab.type(digits_field, milk)
     expect tab.texts(verdict) == ["This is on the price list"]
     expect tab.is_visible("Oat milk") and tab.is_visible("$1.29")
+
+    // The guards have 6 black stripes, the left half 21, and the right half 20.
+    expect tab.count(css(".bars rect")) == 47
   })
 }
 

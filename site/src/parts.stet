@@ -1,5 +1,7 @@
 // Small pieces that several screens draw.
 import locale
+import ../../share/barcode { Barcode }
+import ../../share/bars
 import ../../src/products { Price, Product }
 
 const currency = "USD"
@@ -22,6 +24,29 @@ pub view ShelfLabel(product: Product) {
       <strong>{product.name}</strong>
       <span class="price">{money(product.price)}</span>
     </div>
-    <div class="label-code"><Digits code={product.code}/></div>
+    <div class="label-code">
+      if Barcode.of(product.code) is some(code) { <Bars code={code}/> }
+      <Digits code={product.code}/>
+    </div>
   </div>
+}
+
+// A scanner needs this many blank stripes on each side.
+const margin = 11
+
+view Bars(code: Barcode) {
+  stripes = bars.stripes(code)
+  width = stripes.size + 2 * margin
+
+  <svg
+    class="bars"
+    viewBox="0 0 {width} 24"
+    width={2 * width}
+    shape-rendering="crispEdges"
+    aria-hidden="true"
+  >
+    for i, is_black in stripes key i {
+      if is_black { <rect x={margin + i} width="1" height="24"/> }
+    }
+  </svg>
 }
