@@ -7,6 +7,7 @@ import ./answers
 import ./cases
 import ./lookup
 import ./people
+import ./product_import
 import ./products
 import ./queues
 import ./reports
@@ -28,6 +29,7 @@ pub fn add(edit router: backend.Router) {
   cases.add_routes(edit router)
   lookup.add_routes(edit router)
   people.add_routes(edit router)
+  product_import.add_routes(edit router)
   products.add_routes(edit router)
   queues.add_routes(edit router)
   reports.add_routes(edit router)

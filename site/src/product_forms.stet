@@ -1,8 +1,9 @@
-// The dialogs that add a product and change one.
+// The dialogs that add, import and change products.
 import calls
 import editing { Draft }
 import widgets/dialog
 import widgets/toasts
+import ../../src/product_import { Summary }
 import ../../src/products { Details, Product }
 import ./layout { Field }
 import ./parts { Digits }
@@ -32,6 +33,42 @@ pub view NameAndPriceFields() {
     <Field label="Product name" name="name" autocomplete="off" required/>
     <Field label="Shelf price" name="price" inputmode="decimal" autocomplete="off" required/>
   </div>
+}
+
+pub view ImportDialog(on.close) {
+  <dialog.Dialog aria-label="Import products" on.close={on.close()}>
+    <form
+      on.submit={
+        summary = await Server.product_import.add_all(form)
+        toasts.show(describe(summary), kind: :success)
+        on.close()
+      }
+    >
+      <h2>"Import products"</h2>
+      <p class="muted">
+        "Paste three columns from a spreadsheet or a CSV file: barcode, name and price. "
+        "Products that are already listed stay as they are."
+      </p>
+      <div>
+        <textarea
+          name="rows"
+          aria-label="Rows"
+          placeholder="5012345678900,Oat milk 1 L,2.29"
+          required
+        ></textarea>
+      </div>
+      <footer>
+        <button type="button" on.click={on.close()}>"Cancel"</button>
+        <button class="primary">"Import these"</button>
+      </footer>
+    </form>
+  </dialog.Dialog>
+}
+
+fn describe(summary: Summary) -> Text {
+  added = "Added {summary.added.with_noun("product", "products")}"
+  if summary.already_listed == 0 { return "{added}." }
+  "{added}, and left {summary.already_listed} that the list already had."
 }
 
 pub view ProductEditor(product: Product, on.close) {

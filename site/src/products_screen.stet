@@ -4,7 +4,7 @@ import extra/data_table { Query }
 import ../../src/products { Product }
 import ./layout { Shell }
 import ./parts { Digits, money }
-import ./product_forms { NewProductDialog, ProductEditor }
+import ./product_forms { ImportDialog, NewProductDialog, ProductEditor }
 
 view ProductsScreen(
   edit search: Text = "",
@@ -46,6 +46,7 @@ view ProductsScreen(
     on.query: (@search, @filter, @sort, @page, @page_size) = value.parts(),
   )
   var is_adding = false
+  var is_importing = false
   var opened: Product? = none
 
   <title>"Products"</title>
@@ -53,6 +54,7 @@ view ProductsScreen(
     <hgroup>
       <h1>"Products"</h1><p>"The price list that every report is checked against."</p>
     </hgroup>
+    <button on.click={@is_importing = true}><Icon name={icons.clipboard_paste}/>"Import"</button>
     <button class="primary" on.click={@is_adding = true}>
       <Icon name={icons.plus}/>"Add a product"
     </button>
@@ -76,6 +78,7 @@ view ProductsScreen(
   </data_table.Table>
   <data_table.Footer table={@table}/>
   if @is_adding { <NewProductDialog on.close={@is_adding = false}/> }
+  if @is_importing { <ImportDialog on.close={@is_importing = false}/> }
   if @opened is some(opened) {
     // The editor stays open even if someone else's change moves its product off this page.
     latest = @found.rows.first_where(product => product.code == opened.code) else opened

@@ -1,0 +1,49 @@
+import test_tabs { css }
+import server/scenarios
+import ./chain { answers_to, gum, listed, milk, mistyped_milk, new_chain, pens, send_report, soap }
+import ./main { play }
+
+test "rows may have commas or tabs, a heading, quotes and blank lines" {
+  text = each(
+    "Barcode,Name,Price\r\n036000291452,\"Soap, 2 bars\", 2.5\r\n\r\n,,\r\n",
+    "0 36000 29145 2\tSoap, 2 bars\t2.50",
+  )
+  expect read_rows(text).keys() == [soap]
+  expect read_rows(text).values() == [Product { name: "Soap, 2 bars", price: 2.50 }]
+}
+
+test "a bad row is refused by its line" {
+  row = each(
+    "{mistyped_milk},Milk,1.29",
+    "5.01235E+12,Milk,1.29",
+    "{milk}, ,1.29",
+    "{milk},Milk,0",
+    "{milk},Milk,1.299",
+    "{milk},Milk,1,29",
+    "{milk},\"Milk,1.29",
+    "{gum},Gum again,0.99",
+  )
+  expect read_rows("{gum},Gum,0.89\n{row}") fails BadLine { line: 2, .. }
+}
+
+test "an import adds all of its new products or none, and answers their cases"
+    with scenarios, test_tabs {
+  play(() => {
+    chain = new_chain()
+    chain.cleo.send(Server.products.add(pens, "Pens", 4.00))
+    send_report(chain.ann, gum)
+    tab = chain.cleo.open_tab("/products")
+    tab.click("Import")
+    tab.type("Rows", "{gum},Gum,0.89\n{mistyped_milk},Milk,1.29")
+    tab.click("Import these")
+    expect tab.has_text(css("dialog"), "Line 2: That code fails its check digit")
+    expect listed(chain.cleo).size == 1 and answers_to(chain.ann) == ["waiting"]
+
+    tab.type("Rows", "{gum},Gum,0.89\n{milk},Milk,1.29\n{pens},Other pens,9.99")
+    tab.click("Import these")
+    expect tab.has_text(css("body"), "Added 2 products, and left 1 that the list already had.")
+    expect listed(chain.cleo).map(it => "{it.name} {it.price}")
+      == ["Gum 0.89", "Milk 1.29", "Pens 4.00"]
+    expect answers_to(chain.ann) == ["Gum"]
+  })
+}
