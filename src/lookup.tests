@@ -97,6 +97,27 @@ test "a store's reports come in pages, and can be searched" {
   })
 }
 
+test "a cashier can see just what's waiting, or the latest answers first" {
+  play(() => {
+    chain = new_chain()
+    for (code, words) in [(milk, "Milk"), (pens, "Pens"), (gum, "Gum")] {
+      send_report(chain.ann, code, words)
+    }
+
+    chain.cleo.send(Server.products.add(gum, "Mint gum", 0.89))
+    wait(1h)
+    chain.cleo.send(Server.products.add(milk, "Oat milk", 1.29))
+
+    (tab, titles) = (chain.al.open_tab("/"), css(".reports h3"))
+    expect tab.texts(titles) == ["Gum", "Pens", "Milk"]
+    tab.click("Still waiting")
+    expect tab.texts(titles) == ["Pens"]
+    tab.click("Latest answers")
+    expect tab.texts(titles) == ["Milk", "Gum"]
+    expect chain.cleo.open_tab("/cases?queue=answered").texts(css("tbody a")) == ["Milk", "Gum"]
+  })
+}
+
 test "a newcomer can look nothing up, and gets the form once they're put in a store" {
   play(() => {
     (chain, (di, di_id)) = (new_chain(), invited("di"))

@@ -38,10 +38,18 @@ fn shown(db: State, user: User, key: ReportKey) -> StoreReport? {
 
 pub data ReportPage { reports: List<StoreReport>, page_count: Size }
 
-// Gives the reports of the user's store, newest first.
-export query list(user: User, db: State, search: Text = "", page: Int = 1) -> ReportPage {
+pub type Showing = everything | waiting | answered
+
+// Gives the reports of the user's store.
+export query list(
+  user: User,
+  db: State,
+  showing: Showing = :everything,
+  search: Text = "",
+  page: Int = 1,
+) -> ReportPage {
   query = Query { search, page, page_size }
-  var keys = db.reports.all().under(access.workplace(db, user)).reversed().keys()
+  var keys = keys_for(db, user, showing)
   words = query.search_words()
   if not words.is_empty() {
     keys.retain(key => access.report(db, user, key) is some(saved) and saved.has_all(words))
@@ -51,6 +59,24 @@ export query list(user: User, db: State, search: Text = "", page: Int = 1) -> Re
     reports: query.page_of(keys).rows.filter_map(key => shown(db, user, key)),
     page_count: keys.size.ceil_div(page_size),
   }
+}
+
+// The newest report is first, or else the newest answer, since that may be to an old report.
+fn keys_for(db: State, user: User, showing: Showing) -> List<ReportKey> {
+  keys = db.reports.all().under(access.workplace(db, user)).reversed().keys()
+  match showing {
+    :everything => keys
+    :waiting => keys.filter(key => answered_at(db, user, key) is none)
+    :answered => {
+      timed = keys.filter_map(key => (try answered_at(db, user, key), key))
+      timed.sorted().reversed().map(((_, key)) => key)
+    }
+  }
+}
+
+fn answered_at(db: State, user: User, key: ReportKey) -> Moment? {
+  saved = try access.report(db, user, key)
+  db.cases.get(saved.case_id)?.answer?.given_at
 }
 
 // Returns the new report's number.

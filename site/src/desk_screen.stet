@@ -3,16 +3,21 @@ import calls
 import extra/data_table/pagination { Pagination }
 import widgets/dialog
 import widgets/relative_time { RelativeTime }
+import widgets/tabs
 import ../../src/account
-import ../../src/reports { StoreReport }
+import ../../src/reports { Showing, StoreReport }
 import ./answer_card { AnswerCard, OutcomeBadge }
 import ./layout { Shell }
 import ./parts { Digits }
 import ./report_form { ReportForm }
 
-view DeskScreen(edit search: Text = "", edit page: Int = 1) at "/desk" in Shell {
+view DeskScreen(
+  edit showing: Showing = :everything,
+  edit search: Text = "",
+  edit page: Int = 1,
+) at "/desk" in Shell {
   live me = await Server.account.me()
-  live found = await Server.reports.list(search: @search, page: @page)
+  live found = await Server.reports.list(showing: @showing, search: @search, page: @page)
 
   <title>"Report an item"</title>
   <div class="desk">
@@ -29,10 +34,16 @@ view DeskScreen(edit search: Text = "", edit page: Int = 1) at "/desk" in Shell 
           on.input={@page = 1}
         />
       </div>
-      if @found.reports.is_empty() { <p class="empty">"There are no reports to show."</p> }
-      <ul class="reports">
-        for report in @found.reports key report.entry.number { <ReportCard report={report}/> }
-      </ul>
+      <tabs.Tabs
+        id="showing"
+        aria-label="Reports"
+        items={Showing.all}
+        selected={@showing}
+        on.select={(@showing, @page) = (value, 1)}
+      >
+        view label(tab) { "{tab_title(tab)}" }
+      </tabs.Tabs>
+      <tabs.Panel id="showing"><ReportList listed={@found.reports}/></tabs.Panel>
       if @found.page_count > 1 {
         <Pagination
           page={Size(@page.clamp(1, @found.page_count))}
@@ -42,6 +53,19 @@ view DeskScreen(edit search: Text = "", edit page: Int = 1) at "/desk" in Shell 
       }
     </div>
   </div>
+}
+
+table tab_title(showing: Showing) -> Str {
+  :everything => "All reports"
+  :waiting    => "Still waiting"
+  :answered   => "Latest answers"
+}
+
+view ReportList(listed: [StoreReport]) {
+  if listed.is_empty() { <p class="empty">"There are no reports to show."</p> }
+  <ul class="reports">
+    for report in listed key report.entry.number { <ReportCard report={report}/> }
+  </ul>
 }
 
 view ReportCard(report: StoreReport) {
