@@ -1,18 +1,19 @@
 import calls { Seen }
 import server/access_test { Customer }
-import server/scenarios { anonymous }
+import server/scenarios { TestClient, anonymous }
 import server/two_worlds
+import ../share/barcode { Code }
 import ./account { joined, signed_in }
-import ./chain { gum, milk, pens, reports_of, send_report, soap }
+import ./chain { gum, milk, new_chain, pens, reports_of, send_report, soap }
 import ./products
 import ./reports
 import ./stores
+import ./lookup
 import ./main { play }
 import ./people { invited }
 
-// This fails if a user can see or change what's another's, or use what's only for staff. It finds
-// each export by itself, so keep it when you replace the example. If the app is meant to share
-// something, list that here.
+// This fails if a cashier can see or change what's another store's, or use what's only for head
+// office. It finds each export by itself.
 test "each route keeps users apart" with scenarios {
   set_time_limit(5m)
   access_test.run(play, set_up_users, [
@@ -21,10 +22,29 @@ test "each route keeps users apart" with scenarios {
   ])
 }
 
-// The test above lets a `:shared` route send anything. This one plays a scene twice, changing only
-// a secret, and fails if any route then sends an outsider something different. Copy it for each
-// thing that your app hides, such as a private title or a bid.
-test "only staff can tell what a member's email address is" with scenarios {
+// Each of these plays a scene twice, changing only a secret, and fails if any route then sends an
+// outsider something different.
+test "a cashier can't tell whether another store has reported a code" with scenarios {
+  set_time_limit(5m)
+  two_worlds.run(play, worlds => {
+    chain = new_chain()
+    outsiders = [copy chain.bo, joined("mal"), anonymous()]
+    _ = worlds.secretly(
+      owner: chain.ann,
+      outsiders: outsiders,
+      () => chain.ann.post_call(Server.reports.add(milk, "Oat milk")),
+    )
+    for outsider in outsiders { try_code(outsider, milk) }
+
+    // Bo's reports leave and join Ann's case in one world, and have their own cases in the other.
+    chain.bo.send(Server.reports.withdraw(Seen.of(reports_of(chain.bo)[0].entry)))
+    send_report(chain.bo, milk)
+    chain.cleo.send(Server.products.add(milk, "Milk", 1.29))
+    try_code(chain.bo, milk)
+  })
+}
+
+test "only head office can tell what a cashier's email address is" with scenarios {
   set_time_limit(5m)
   two_worlds.run(play, worlds => {
     (admin, (bo, _)) = (signed_in("admin"), invited("bo"))
@@ -34,7 +54,15 @@ test "only staff can tell what a member's email address is" with scenarios {
       () => admin.post_call(Server.people.invite("Ann", "ann@example.com", :cashier)),
       () => admin.post_call(Server.people.invite("Ann", "amy@example.com", :cashier)),
     )
+    for outsider in [bo, anonymous()] { try_code(outsider, milk) }
   })
+}
+
+// These calls need a real code, which two_worlds can't make up. It compares their replies.
+fn try_code(outsider: TestClient, code: Code) {
+  _ = outsider.post_call(Server.lookup.find(code))
+  _ = outsider.post_call(Server.reports.add(code, "An item"))
+  _ = outsider.post_call(Server.products.add(code, "An item", 1.00))
 }
 
 // List what a lower role may use after `except`, so that a route that's added later is refused too.
