@@ -13,14 +13,27 @@ export mutation add_all(_: Staff, edit db: State, edit tx: Tx, rows: Text) -> Su
     fail calls.invalid("Line {problem.line}: {problem.reason} Nothing was added.", field: "rows")
   }
 
+  spec original = db
   var added = 0
   for code, product in pasted {
+    invariant every id: Text { is_unchanged_or_added(original, db, id) }
+
     if db.products.has(code) { continue }
     products.add_and_answer(edit db, tx, code, product)
     added += 1
   }
 
   Summary { added, already_listed: pasted.size - added }
+}
+
+// All that an import does to a case is answer that its product has been added.
+spec fn is_unchanged_or_added(before: State, after: State, case_id: Str) -> Bool {
+  case = after.cases.row(case_id) else return before.cases.row(case_id) is none
+  earlier = before.cases.row(case_id) else return false
+  identical(case, earlier)
+    or (case.code == earlier.code
+      and case.answer?.outcome is some(:added)
+      and after.products.has(case.code))
 }
 
 data BadLine { line: Int, reason: Text }
