@@ -36,6 +36,12 @@ test "a cashier can't tell whether another store has reported a code" with scena
     )
     for outsider in outsiders { try_code(outsider, milk) }
 
+    for showing in reports.Showing.all {
+      for search in ["", "oat", milk] {
+        _ = chain.bo.post_call(Server.reports.list(showing: showing, search: search))
+      }
+    }
+
     // Bo's reports leave and join Ann's case in one world, and have their own cases in the other.
     chain.bo.send(Server.reports.withdraw(Seen.of(reports_of(chain.bo)[0].entry)))
     send_report(chain.bo, milk)
