@@ -80,7 +80,7 @@ const only_for_head_office = """
 const only_for_admins = """
   /_calls/people/* /_calls/stores/* except /_calls/people/list /_calls/people/invite
   /_calls/people/withdraw /_calls/people/set_disabled /_calls/people/set_store /_calls/stores/list
-  /_calls/stores/count
+  /_calls/stores/count /_calls/stores/figures
   """
 
 // This is called for each of two users, on one server. If the test can't make an export work, it

@@ -2,7 +2,9 @@
 import calls { Edit }
 import fields
 import unicode
-import server/backend { Staff, Tx }
+import server/backend { Staff, Tx, User }
+import ../share/barcode
+import ./access
 import ./roles
 import ./state { State }
 
@@ -10,13 +12,30 @@ pub type StoreName = state.StoreName
 
 pub data Store { key id: Text, name: StoreName }
 
-pub Store is fields.Fields
-
 export query list(_: Staff, db: State) -> List<Store> {
   db.stores.all_by(it => it.name).map(row => Store { id: row.key(), name: row.value().name })
 }
 
 export query count(_: Staff, db: State) -> Int { db.stores.size() }
+
+// `mistyped` counts the reports that fail their check digit.
+pub data StoreFigures { key id: Text, name: StoreName, reports: Int, waiting: Int, mistyped: Int }
+
+pub StoreFigures is fields.Fields
+
+export query figures(staff: Staff, db: State) -> List<StoreFigures> {
+  db.stores.all().map(row => {
+    keys = db.reports.all().under(row.key()).keys()
+    made = keys.filter_map(key => access.report(db, User.of_staff(staff), key))
+    StoreFigures {
+      id: row.key(),
+      name: row.value().name,
+      reports: made.size,
+      waiting: made.count(report => db.is_open(report.case_id)),
+      mistyped: made.count(report => not barcode.passes_check(report.code)),
+    }
+  })
+}
 
 export mutation add(staff: Staff, edit db: State, edit tx: Tx, name: StoreName) -> Text {
   roles.check_at_least(staff.role, :admin)

@@ -1,8 +1,10 @@
 import test_tabs { css }
 import server/scenarios
 import ./account { joined, signed_in }
+import ./chain { gum, milk, mistyped_milk, new_chain, send_report }
 import ./main { play }
 import ./people { invited }
+import ./products
 
 with scenarios
 
@@ -56,5 +58,37 @@ test "a cashier can't choose their own store, and nobody is put in one that does
     expect ann.send(Server.people.set_store(ann_id, store_id)) fails e and e.kind is :forbidden
     expect admin.send(Server.people.set_store(ann_id, "nowhere")) fails e and e.kind is :invalid
     expect admin.send(Server.people.set_store("nobody", store_id)) fails e and e.kind is :not_found
+  })
+}
+
+test "each store's figures count just its own reports" with test_tabs {
+  play(() => {
+    chain = new_chain()
+    for code in [milk, gum, mistyped_milk] { send_report(chain.ann, code) }
+    send_report(chain.bo, milk)
+    chain.cleo.send(Server.products.add(milk, "Milk", 1.29))
+    cells = chain.cleo.open_tab("/stores").texts(css("tbody td"))
+    expect cells.filter(cell => cell != "").join(" ")
+      == "Northgate 3 2 1 Southbank 1 0 0 Westfield 0 0 0"
+  })
+}
+
+test "an invitation can name a store, which a promotion takes away" with test_tabs {
+  play(() => {
+    admin = signed_in("admin")
+    store_id = admin.send(Server.stores.add("Riverside"))
+    tab = admin.open_tab("/people")
+    tab.click("Invite someone")
+    tab.type("Their name", "Ann")
+    tab.type("Their email", "ann@example.com")
+    tab.type("Their store", "Riverside")
+    tab.click("Invite")
+    expect tab.value("Store of ann@example.com") == store_id
+    for role in ["clerk", "cashier"] {
+      tab.click("Change ann@example.com")
+      tab.click("Make {role}")
+    }
+
+    expect tab.value("Store of ann@example.com") == ""
   })
 }

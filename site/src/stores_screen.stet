@@ -4,14 +4,17 @@ import icons { Icon }
 import extra/data_table
 import widgets/dialog
 import ../../src/account
-import ../../src/stores { Store }
+import ../../src/stores { StoreFigures }
 import ./layout { Field, Shell }
 
 view StoresScreen() at "/stores" in Shell {
-  live all_stores = await Server.stores.list()
+  live all_stores = await Server.stores.figures()
   live me = await Server.account.me()
   live columns = [
     data_table.column("name", "Store"),
+    data_table.column("reports", "Reports"),
+    data_table.column("waiting", "Still waiting"),
+    data_table.column("mistyped", "Failed the check digit"),
     data_table.actions_column("Rename"),
   ]
   live table = data_table.table(@all_stores, store => store.id, @columns, default_sort: "name")
@@ -19,7 +22,7 @@ view StoresScreen() at "/stores" in Shell {
 
   <title>"Stores"</title>
   <header>
-    <h1>"Stores"</h1>
+    <hgroup><h1>"Stores"</h1><p>"What each store has reported so far."</p></hgroup>
     if @me.is_admin { <NewStoreForm/> }
   </header>
   <data_table.Table table={@table} label="Stores" empty="An admin hasn't added any stores yet.">
@@ -56,7 +59,7 @@ view NewStoreForm() {
   </form>
 }
 
-view StoreEditor(store: Store, on.close) {
+view StoreEditor(store: StoreFigures, on.close) {
   var draft = Draft.of(store.name)
 
   <dialog.Dialog aria-label="Rename a store" on.close={on.close()}>
