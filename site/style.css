@@ -1,11 +1,21 @@
 @import "stet/look";
 
-/* The red of a scanner's beam, with buttons as black as the bars. */
-@palette { color: #c8321f; gray: warm; buttons: ink }
+/* A grocer's green. */
+@palette { color: #17703f; gray: warm }
 
-:root { --font-digits: ui-monospace, "SF Mono", Menlo, Consolas, "DejaVu Sans Mono", monospace }
+:root {
+  --font-size: 15px;
+  --font-digits: ui-monospace, "SF Mono", Menlo, Consolas, "DejaVu Sans Mono", monospace;
+  --beam: light-dark(#c8321f, #ff7a66);
+}
 
+.table-search { width: 19rem; max-width: 100% }
+.table-search > * { width: 100%; max-width: none }
 .short-form { max-width: 28rem }
+
+.welcome { display: grid; justify-items: center; gap: 0.75rem; max-width: 24rem; margin: 6vh auto 1.75rem; text-align: center }
+.welcome > * { margin: 0 }
+.welcome svg { width: 3.5rem; height: 3.5rem; color: var(--primary-text) }
 
 .sign-in { width: 100%; max-width: 24rem; margin-inline: auto }
 .signed-out { visibility: hidden }

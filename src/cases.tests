@@ -56,7 +56,9 @@ test "a clerk confirms one of two matches, and the cashier gets that product" {
 
     office.click("Answer 1 report")
     expect office.is_visible("Choose an answer first.")
+    office.click("We don't sell this")
     office.click(css(".choice:nth-child(2) input"))
+    expect not office.is_checked("We don't sell this")
     office.click("Answer 1 report")
     desk = chain.ann.open_tab("/")
     expect desk.texts(css(".reports .digits")) == [mistyped_milk, "5012345687902"]

@@ -12,7 +12,7 @@
 }
 
 .choice:hover { background: var(--muted) }
-.choice:has(:checked) { border-color: var(--foreground); box-shadow: 0 0 0 1px var(--foreground) }
+.choice:has(:checked) { border-color: var(--primary); box-shadow: 0 0 0 1px var(--primary) }
 .choice-text { display: grid; gap: 0.4rem; overflow-wrap: anywhere }
 .choice-text small { color: var(--muted-foreground); font-size: 0.8rem }
 .comparison { display: grid; grid-template-columns: max-content 1fr; align-items: baseline; gap: 0.2rem 0.75rem; font-size: 1.1rem }

@@ -1,6 +1,7 @@
 // The page. Each screen is a view with an address. To add one, write it in a file of its own and
 // import that file here.
 import calls { CallError }
+import icons { Icon }
 import site
 import ./layout { Lobby }
 import ./account_screen
@@ -22,6 +23,13 @@ const config = site.Config {}
 view ErrorPage(error: CallError) at else in Lobby {
   // If a session has just ended, the layout is already offering a sign-in.
   if error.kind is :signed_out and not Server.session_ended {
+    <div class="welcome">
+      <Icon name={icons.scan_barcode}/>
+      <h1>"It Wouldn't Scan"</h1>
+      <p class="muted">
+        "Report a barcode that failed at the checkout, and hear back from head office."
+      </p>
+    </div>
     <SignInForm/>
   } else {
     <h1>{error.message}</h1>

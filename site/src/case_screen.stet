@@ -20,7 +20,9 @@ view CaseScreen(id: Text) at "/cases/{id}" in Shell {
   <div class="case">
     <div class="stack">
       <h1><Digits code={@file.code}/></h1>
-      <p class="diagnosis">{diagnosis(@file)}</p>
+      <p class="alert diagnosis" class.warning={not barcode.passes_check(@file.code)}>
+        {diagnosis(@file)}
+      </p>
       if @file.answer is none and @file.evidence.listed is some(product) {
         <ShelfLabel product={product}/>
       }

@@ -27,7 +27,6 @@ view DeskScreen(
         <h2>"Reports from {@me.store else "your store"}"</h2>
         <input
           type="search"
-          class="end"
           aria-label="Search reports"
           placeholder="Search"
           value={edit @search}

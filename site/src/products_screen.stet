@@ -59,7 +59,9 @@ view ProductsScreen(
       <Icon name={icons.plus}/>"Add a product"
     </button>
   </header>
-  <data_table.Search table={@table} label="Search by name or barcode"/>
+  <div class="table-search">
+    <data_table.Search table={@table} label="Search by name or barcode"/>
+  </div>
   <data_table.Table table={@table} label="Products" empty="No products are listed yet.">
     view cell(product, field) {
       match field {

@@ -34,8 +34,11 @@ view QueuesScreen(
   <title>"Cases"</title>
   <header>
     <h1>"Cases"</h1>
-    <data_table.Search table={@table} label="Search by words or digits"/>
+    <div class="table-search">
+      <data_table.Search table={@table} label="Search by words or digits"/>
+    </div>
   </header>
+  if @store_count == 0 { <FirstSteps/> }
   <tabs.Tabs
     id="queues"
     aria-label="Queues"
@@ -59,6 +62,15 @@ view QueuesScreen(
     </data_table.Table>
     <data_table.Footer table={@table}/>
   </tabs.Panel>
+}
+
+view FirstSteps() {
+  <div class="alert primary">
+    <p>
+      "To get started, add your " <a href="/stores">"stores"</a> ", import your "
+      <a href="/products">"products"</a> " and invite your " <a href="/people">"cashiers"</a> "."
+    </p>
+  </div>
 }
 
 // The order is the point of a queue, so no column sorts.
