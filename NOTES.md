@@ -42,6 +42,6 @@
 - An answer shows its product's current name and price, or says that it has since left the list.
 - An answer is refused if the case's reports or products have changed since the clerk saw them. They can look, and press again.
 - A product's code can't be edited. Remove the product and add another.
-- An import adds all of its new products or none, and leaves listed products as they are.
+- An import adds all of its new products or none, and leaves listed products as they are. It takes up to 10,000 rows, and skips a first line that has no digits.
 - A cashier who moves sees the new store's reports. Their old reports stay with the old store.
 - No two stores have the same name, and a store can't be removed.

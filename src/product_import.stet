@@ -6,6 +6,9 @@ import ../share/barcode { Barcode }
 import ./products
 import ./state { Amount, Price, Product, ProductName, State }
 
+// An import is one change, and cashiers' reports wait for it. This many rows also fit in a request.
+const max_rows = 10_000
+
 pub data Summary { added: Int, already_listed: Int }
 
 export mutation add_all(_: Staff, edit db: State, edit tx: Tx, rows: Text) -> Summary {
@@ -39,13 +42,20 @@ spec fn is_unchanged_or_added(before: State, after: State, case_id: Str) -> Bool
 data BadLine { line: Int, reason: Text }
 
 fn read_rows(text: Str) -> Map<Barcode, Product> {
-  var reader = csv.reader(text, if text.has('\t') { '\t' } else { ',' })
   var found = Map<Barcode, Product>()
-  while next_row(edit reader) {
-    if reader.row.all(cell => cell.is_blank()) or is_heading(reader) { continue }
-    (code, product) = read_row(reader.row, reader.line)
+  for index, row in text.lines() {
+    line = index + 1
+    cells = cells_in(row, line)
+    is_heading = line == 1 and not row.bytes.any(byte => byte.is_digit())
+    if is_heading or cells.all(cell => cell.is_blank()) { continue }
+
+    (code, product) = read_row(cells, line)
     if found.has(code) {
-      fail BadLine { line: reader.line, reason: "That code is on an earlier line too." }
+      fail BadLine { line, reason: "That code is on an earlier line too." }
+    }
+
+    if found.size == max_rows {
+      fail BadLine { line, reason: "Import at most {max_rows.with_commas()} products at a time." }
     }
 
     found[code] = product
@@ -54,17 +64,14 @@ fn read_rows(text: Str) -> Map<Barcode, Product> {
   found
 }
 
-fn next_row(edit reader: csv.Reader) -> Bool {
-  reader.next() catch error {
-    fail BadLine {
-      line: error.line,
-      reason: "That can't be read as a row. Check its quotes and columns.",
-    }
+// A spreadsheet pastes its cells between tabs, and doesn't escape the quote in a 12" pizza.
+fn cells_in(row: Str, line: Int) -> List<Text> {
+  if row.has('\t') { return row.split('\t').list().map(cell => Text(cell)) }
+  parsed = csv.rows(row, ',') catch _ {
+    fail BadLine { line, reason: "A quotation mark is out of place." }
   }
-}
 
-fn is_heading(reader: csv.Reader) -> Bool {
-  reader.line == 1 and not reader.row.any(cell => cell.bytes.any(byte => byte.is_digit()))
+  parsed.first() else []
 }
 
 fn read_row(cells: [Text], line: Int) -> (Barcode, Product) {

@@ -12,6 +12,10 @@ test "rows may have commas or tabs, a heading, quotes and blank lines" {
   expect read_rows(text).values() == [Product { name: "Soap, 2 bars", price: 2.50 }]
 }
 
+test "a name that's pasted from a spreadsheet may have a lone quote" {
+  expect read_rows("{gum}\t12\" pizza\t5").values() == [Product { name: "12\" pizza", price: 5.00 }]
+}
+
 test "a bad row is refused by its line" {
   row = each(
     "{mistyped_milk},Milk,1.29",
