@@ -18,6 +18,7 @@ test "a clerk adds a missing product, and each store that met it is told" {
     (desk, office) = (chain.bo.open_tab("/"), chain.cleo.open_tab("/"))
     office.click("Blue carton")
     expect office.is_visible("3 reports from 2 stores")
+    expect office.has_text(css(".diagnosis"), "the code isn't on the price list")
     expect office.texts(css(".list small"))
       == ["Southbank · bo · No. 1", "Northgate · ann · No. 1", "Northgate · al · No. 2"]
     expect desk.texts(css(".reports .outcome")) == ["Waiting"]
@@ -47,6 +48,9 @@ test "a clerk confirms one of two matches, and the cashier gets that product" {
     office = chain.cleo.open_tab("/cases?queue=slips")
     office.click("Rice drink")
     expect office.has_text(css(".diagnosis"), "the other digits call for 2.")
+    expect office.texts(css(".comparison .digits"))
+      == [mistyped_milk, milk, mistyped_milk, "5012345687902"]
+    expect office.texts(css(".comparison .marked")) == ["8", "7", "7", "8", "0", "2"]
     expect office.texts(css(".choice strong")) == [
       "It's a slip for Oat milk, $1.29",
       "It's a slip for Rice milk, $1.49",
@@ -63,6 +67,26 @@ test "a clerk confirms one of two matches, and the cashier gets that product" {
     desk = chain.ann.open_tab("/")
     expect desk.texts(css(".reports .digits")) == [mistyped_milk, "5012345687902"]
     expect desk.texts(css(".price")) == ["$1.49"]
+  })
+}
+
+test "a clerk tells a store that a code is listed correctly" {
+  play(() => {
+    chain = new_chain()
+    chain.cleo.send(Server.products.add(gum, "Mint gum", 0.89))
+    send_report(chain.ann, gum, "Gum")
+    office = chain.cleo.open_tab("/cases?queue=listed")
+    office.click("Gum")
+    expect office.has_text(css(".diagnosis"), "the code is on the price list")
+    expect office.texts(css(".price")) == ["$0.89"]
+
+    seen = Seen.of(first_case(chain.cleo, :listed).evidence)
+    expect chain.cleo.send(Server.answers.give(seen, :not_sold)) fails e
+      and e.message == "That code is on the list. Remove its product first."
+    office.click("It's listed correctly")
+    office.click("Answer 1 report")
+    desk = chain.ann.open_tab("/")
+    expect desk.texts(css(".outcome")) == ["Already listed"] and desk.is_visible("$0.89")
   })
 }
 
