@@ -39,7 +39,12 @@ pub view AnswerForm(file: CaseFile) {
     <div class="choices" role="radiogroup" aria-label="Answers">
       for i, outcome in file.choices key i {
         <label class="choice">
-          <input type="radio" name="choice" checked={outcome == @choice} on.change={@picked = outcome}/>
+          <input
+            type="radio"
+            name="choice"
+            checked={outcome == @choice}
+            on.change={@picked = outcome}
+          />
           <ChoiceText outcome={outcome} typed={file.code} evidence={file.evidence}/>
         </label>
       }
