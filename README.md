@@ -13,7 +13,7 @@ Anyone can create an account, but sees nothing until head office puts them in a 
 - A code that fails its check digit is never added as a product.
 - Only clerks and admins change the product list, put people in stores and answer cases.
 - A confirmed match is a listed product that's one wrong digit or one swap from the reported code.
-- A valid code never gets a second open case.
+- A valid code never gets a second open case. The indexes that find a code's open case and a case's reports are only tested.
 - A report only joins an open case for its code, and can't leave it once it's answered. The case holds the one answer for all its reports, and that never changes.
 - A report is made or withdrawn only by its own cashier, at their own store, and is never edited.
 
