@@ -1,4 +1,5 @@
 // Barcodes and their check digits. The page uses this as someone types, and the server decides.
+part proofs/barcode
 
 // The digits of an EAN-8 or an EAN-13, which may have been mistyped.
 pub type Code = Text where is_code(it), "A barcode has 8, 12 or 13 digits."
@@ -13,13 +14,40 @@ pub fn is_code(digits: [u8]) -> Bool {
 }
 
 // Leaves out the gaps that people copy from a label.
-pub fn without_gaps(typed: Str) -> Text { typed.trim().replace(" ", "").replace("-", "") }
+pub fn without_gaps(typed: Str) -> Text {
+  claim digits_in(result) == digits_in(typed)
+  claim if has_only_digits_and_gaps(typed) { result.bytes == digits_in(typed) }
+
+  proof trimming_keeps_digits(typed)
+  proof dropping_a_gap_keeps_digits(typed.trim(), ' ')
+  unspaced = typed.trim().replace(" ", "")
+  proof dropping_a_gap_keeps_digits(unspaced, '-')
+  unspaced.replace("-", "")
+}
 
 // A 12-digit UPC is the same product as the EAN-13 that has a 0 in front, so both get that
 // spelling.
 pub fn read(typed: Str) -> Code? {
+  spec typed_digits = digits_in(typed)
+
+  // The code depends on the typed digits alone, and none of them is lost, moved or changed.
+  claim if result is some(code) {
+    code.bytes == if typed_digits.size == 12 { "0".bytes + typed_digits } else { typed_digits }
+  }
+
+  // Spaces and hyphens are allowed anywhere.
+  claim if has_only_digits_and_gaps(typed) {
+    (result is not none) == (typed_digits.size is 8 | 12 | 13)
+  }
+
   digits = without_gaps(typed)
   Code.of(if digits.size == 12 { "0{digits}" } else { digits })
+}
+
+spec fn digits_in(typed: [u8]) -> [u8] { typed.filter(byte => byte is '0'..='9') }
+
+spec fn has_only_digits_and_gaps(typed: [u8]) -> Bool {
+  typed.all(byte => byte is '0'..='9' | ' ' | '-')
 }
 
 // Works out what the last digit should be. From the right, the others count three times and once in
