@@ -52,8 +52,18 @@ pub fn neighbors(code: [u8]) -> List<List<u8>> {
     if is_code(other) and between(code, other) is not none { result.has(other) }
   }
 
+  claim result.all_distinct(other => other)
+  claim if is_code(code) {
+    every other in result { is_code(other) }
+  }
+
   var found = List<List<u8>>()
   for place in 0..code.size {
+    invariant found.all_distinct(other => other)
+    invariant every other in found {
+      between(code, other) is some(slip) and slip.first_place() < place
+    }
+
     invariant every other: List<u8> {
       if is_code(other) and between(code, other) is some(slip) and slip.first_place() < place {
         found.has(other)
@@ -76,8 +86,22 @@ fn neighbors_at(code: [u8], place: Size) -> List<List<u8>> {
     if explains(:swap(place), code, other) { result.has(other) }
   }
 
+  claim result.all_distinct(other => other)
+  claim every other in result {
+    between(code, other) is some(slip) and slip.first_place() == place
+  }
+
+  claim if is_code(code) {
+    every other in result { is_code(other) }
+  }
+
   var found = List<List<u8>>()
   for digit in u8('0')..='9' {
+    invariant found.all_distinct(other => other)
+    invariant every other in found {
+      explains(:wrong_digit(place), code, other) and '0' <= other[place] < digit
+    }
+
     invariant every other: List<u8> {
       if explains(:wrong_digit(place), code, other) and '0' <= other[place] < digit {
         found.has(other)
@@ -92,6 +116,7 @@ fn neighbors_at(code: [u8], place: Size) -> List<List<u8>> {
   if place + 1 < code.size and code[place] != code[place + 1] {
     var swapped: List<u8> = code
     swapped.swap(place, place + 1)
+    prove explains(:swap(place), code, swapped)
     found.push(swapped)
   }
 

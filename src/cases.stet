@@ -1,6 +1,7 @@
 // One case in full, for a clerk.
 import calls
 import server/backend { Staff }
+import ../share/barcode { Code }
 import ./access
 import ./account
 import ./answers { Evidence, ShownAnswer }
@@ -9,6 +10,7 @@ import ./queues { Queue }
 import ./ranking
 import ./state { State }
 import ./stores
+import ./suggestions
 
 pub data CaseReport { store: Text, number: Int, words: Text, cashier: Text, made_at: Moment }
 
@@ -24,6 +26,19 @@ pub data CaseFile {
 }
 
 export query get(staff: Staff, db: State, id: Text) -> CaseFile {
+  claim succeeds == db.cases.has(id)
+  claim if succeeds {
+    db.cases.row(id)?.code == result.code
+      and suggestions.are_right(result.evidence.suggestions, db, result.code)
+  }
+
+  // The clerk is offered each close match to confirm, and no other product.
+  claim if succeeds and db.is_open(id) {
+    every meant: Code {
+      result.choices.has(:matched(meant)) == suggestions.is_close_match(db, result.code, meant)
+    }
+  }
+
   case = db.cases.get(id)
     else fail calls.not_found("There's no such case. Its reports may have been withdrawn.")
   evidence = answers.evidence(db, id, case)
@@ -52,10 +67,21 @@ fn reports_in(db: State, staff: Staff, id: Str) -> List<CaseReport> {
 
 // Returns the answers that the server would accept, with the likeliest first.
 fn choices(db: State, case: Case, evidence: Evidence) -> List<Outcome> {
+  claim every outcome in result {
+    outcome is :added or answers.refusal(db, case.code, outcome) is none
+  }
+
+  claim every it in evidence.suggestions {
+    if case.answer is none and suggestions.is_close_match(db, case.code, it.product.code) {
+      result.has(:matched(it.product.code))
+    }
+  }
+
   if case.answer is not none { return [] }
   var found = evidence.suggestions.map(it => Outcome.matched(it.product.code))
   found.insert(0, :already_listed)
   found.extend([Outcome.check_again, Outcome.not_sold])
+  prove every it in evidence.suggestions { found.has(:matched(it.product.code)) }
   found.retain(outcome => answers.refusal(db, case.code, outcome) is none)
   if queues.queue_of(db, case) is :missing { found.insert(0, :added) }
   found

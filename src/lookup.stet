@@ -14,6 +14,19 @@ pub data Hint { key code: Text, name: Text, slip: Slip }
 pub data Findings { product: Product?, hints: List<Hint>, earlier: StoreReport? }
 
 export query find(user: User, db: State, code: Code) -> Findings {
+  claim if succeeds {
+    every other: Code {
+      (any hint in result.hints { hint.code == other })
+        == suggestions.is_close_match(db, code, other)
+    }
+  }
+
+  claim if succeeds {
+    every hint in result.hints {
+      db.products.row(hint.code)?.name == hint.name and slips.between(code, hint.code) == hint.slip
+    }
+  }
+
   earlier = reports.of_code(db, user, code)  // This refuses anyone who isn't in a store.
   Findings {
     product: products.find(db, code),

@@ -76,6 +76,9 @@ pub fn standing(db: State, case_id: Str, case: Case) -> Standing {
 }
 
 fn row_for(db: State, staff: Staff, id: Str) -> CaseRow {
+  claim result.id == id and db.cases.row(id)?.code == result.code
+  claim result.suggested == suggestions.for_code(db, result.code).map(it => Text(it.product.name))
+
   case = db.cases.get(id) else panic("its id has just been read from the table")
   Standing { stores, reports, .. } = standing(db, id, case)
   CaseRow {
