@@ -8,6 +8,7 @@ import ./access
 import ./account
 import ./answers { ShownAnswer }
 import ./case_rows { Case, Report, ReportKey }
+import ./consistency
 import ./state { State }
 
 pub type Words = case_rows.Words
@@ -124,7 +125,14 @@ export mutation withdraw(user: User, edit db: State, seen: Seen<Entry>) {
   saved = access.report(db, user, key) else fail calls.not_found("That report is no longer there.")
   if access.withdrawal_refusal(db, user, saved) is some(reason) { fail calls.forbidden(reason) }
   seen.check_unchanged(Entry { number: key.1, code: saved.code, words: saved.words })
+  remove(edit db, key, saved.case_id)
+}
+
+// A case goes with its last report.
+fn remove(edit db: State, key: ReportKey, case_id: Str) {
+  claim if consistency.holds(old db) { consistency.holds(db) }
 
   db.reports.remove(key)
-  if db.reports.count_by(it => it.case, saved.case_id) == 0 { db.cases.remove(saved.case_id) }
+  prove if consistency.holds(old db) { consistency.holds(db) }
+  if db.report_count(case_id) == 0 { db.cases.remove(case_id) }
 }

@@ -8,6 +8,7 @@ import server/store
 import ../share/barcode
 import ./case_rows { Case, CaseIndexes, Report, ReportIndexes, ReportKey }
 import ./case_rules
+import ./consistency
 import ./roles { Role }
 
 // A form shows the message that follows each `where`.
@@ -57,7 +58,21 @@ pub fn State.is_open(self, case_id: Str) -> Bool {
 
 // A valid code has at most one open case.
 pub fn State.open_case_id(self, code: Str) -> Text? {
+  claim if result is some(id) {
+    consistency.is_open_for(self, id, code)
+  } else {
+    every id: Text { not consistency.is_open_for(self, id, code) }
+  }
+
   @cases.all_with_key(it => it.open, code).keys().first()
+}
+
+pub fn State.report_count(self, case_id: Str) -> Int {
+  claim every key: ReportKey {
+    if consistency.is_in_case(self, key, case_id) { result > 0 }
+  }
+
+  @reports.count_by(it => it.case, case_id)
 }
 
 pub const database = saved_state.Database<State>.new()
@@ -155,5 +170,14 @@ pub State is saved_state.Stored {
     kept_codes =
       checks.keeps_rule("a code that fails its check is never a product", codes_are_valid)
     proved require kept_codes
+
+    // A start's `before` is empty. No change needs this walk, since it's proved to keep the rows
+    // consistent.
+    had_rows = before.cases.size() > 0
+    rows_agree = had_rows or consistency.all_rows_pass(after)
+    checks.guard_rule("the saved reports and cases agree", rows_agree)
+    proved require if consistency.holds(before) and rows_agree and checks.have_passed() {
+      consistency.holds(after)
+    }
   }
 }

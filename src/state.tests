@@ -142,3 +142,32 @@ test "an answer agrees with the product list" {
     answer(edit db, "gum", :not_sold)
   })
 }
+
+// Returns whether the server would start on the sample, if another release had made this edit.
+fn would_start(make_edit: fn(edit State)) -> Bool {
+  var saved = sample_state()
+  make_edit(edit saved)
+  consistency.all_rows_pass(saved)
+}
+
+test "a start refuses a report that has lost its case, or a second open case" {
+  code = each(milk, mistyped_milk)
+  expect would_start(db => {
+    open_case(edit db, "new", code)
+    put_report(edit db, ("south", 1), "bo", "new", code)
+  })
+
+  expect not would_start(db => db.cases.remove("gum"))
+  expect not would_start(db => open_case(edit db, "gum", milk))
+  expect not would_start(db => {
+    open_case(edit db, "new", gum)
+    put_report(edit db, ("south", 1), "bo", "new", gum)
+  })
+}
+
+test "every row is tested if there were no cases before, as at a start" {
+  var saved = State {}, tx = saved_state.fake_tx("ann", Moment.epoch())
+  put_report(edit saved, ("north", 1), "ann", "nowhere", gum)
+  saved_state.run_rules(saved, saved, edit tx)
+  expect tx.broken_rule.map(rule => "{rule.text()}") == "the saved reports and cases agree"
+}

@@ -1,0 +1,64 @@
+// What's always true of the saved reports and cases. The rules in case_rules.stet count by indexes,
+// to be quick. This speaks only of the rows, so its proof would notice a wrong index too.
+import server/private_rows
+import ../share/barcode
+import ./case_rows { Report, ReportKey }
+import ./state { State }
+
+pub spec fn holds(db: State) -> Bool {
+  every_report_has_its_case(db) and no_valid_code_has_two_open_cases(db)
+}
+
+pub proof fn holds_at_first() { claim holds(State {}) }
+
+pub spec fn report_at(db: State, key: ReportKey) -> Report? {
+  stored = try db.reports.row(key)
+  stored.read(private_rows.read_as(stored.owner))
+}
+
+pub spec fn is_in_case(db: State, key: ReportKey, case_id: Str) -> Bool {
+  report_at(db, key) is some(report) and report.case_id == case_id
+}
+
+pub spec fn is_open_for(db: State, case_id: Str, code: Str) -> Bool {
+  db.cases.row(case_id) is some(case) and case.answer is none and case.code == code
+}
+
+spec fn every_report_has_its_case(db: State) -> Bool {
+  every key: ReportKey {
+    if report_at(db, key) is some(report) { db.cases.row(report.case_id)?.code == report.code }
+  }
+}
+
+spec fn no_valid_code_has_two_open_cases(db: State) -> Bool {
+  every id: Text { has_no_rival(db, id) }
+}
+
+spec fn has_no_rival(db: State, id: Str) -> Bool {
+  if db.cases.row(id) is some(case) and case.answer is none and barcode.passes_check(case.code) {
+    every other_id: Text {
+      if is_open_for(db, other_id, case.code) { other_id == id }
+    }
+  }
+}
+
+// A start tests the rows that it finds with this, since another release may have saved them.
+pub fn all_rows_pass(db: State) -> Bool {
+  claim if result { holds(db) }
+
+  db.reports.all().keys().all(key => report_passes(db, key))
+    and db.cases.all().keys().all(id => case_passes(db, id))
+}
+
+fn report_passes(db: State, key: ReportKey) -> Bool {
+  stored = db.reports.get(key) else return true
+  report = stored.read(private_rows.read_as(stored.owner)) else return false
+  db.cases.get(report.case_id)?.code == report.code
+}
+
+fn case_passes(db: State, id: Str) -> Bool {
+  claim if result { has_no_rival(db, id) }
+
+  case = db.cases.get(id) else return true
+  not barcode.passes_check(case.code) or db.cases.count_by(it => it.open, case.code) <= 1
+}
