@@ -48,6 +48,28 @@ pub fn valid_codes_have_one_open_case(before: State, after: State) -> Bool {
   )
 }
 
+// The same wrong digits can come from different products, so one answer can't serve two of them.
+pub fn mistyped_reports_are_alone(before: State, after: State) -> Bool {
+  after.reports.all_changes(before.reports, (_, _, new_report) => {
+    report = opened(new_report else return true)
+    barcode.passes_check(report.code) or after.report_count(report.case_id) <= 1
+  })
+}
+
+// A case is opened with its first report, and goes with its last.
+pub fn cases_have_reports(before: State, after: State) -> Bool {
+  none_begins_empty = after.cases.all_changes(before.cases, (id, old_case, _) => {
+    old_case is not none or after.report_count(id) > 0
+  })
+
+  none_is_left_empty = after.reports.all_old_rows(before.reports, left => {
+    case_id = opened(left).case_id
+    not after.cases.has(case_id) or after.report_count(case_id) > 0
+  })
+
+  none_begins_empty and none_is_left_empty
+}
+
 pub fn answers_are_final(before: State, after: State) -> Bool {
   after.cases.all_old_rows(before.cases, case => case.answer is none)
 }

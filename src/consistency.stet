@@ -6,7 +6,10 @@ import ./case_rows { Report, ReportKey }
 import ./state { State }
 
 pub spec fn holds(db: State) -> Bool {
-  every_report_has_its_case(db) and no_valid_code_has_two_open_cases(db)
+  every_report_has_its_case(db)
+    and every_case_has_a_report(db)
+    and no_valid_code_has_two_open_cases(db)
+    and no_mistyped_reports_share_a_case(db)
 }
 
 pub proof fn holds_at_first() { claim holds(State {}) }
@@ -30,6 +33,16 @@ spec fn every_report_has_its_case(db: State) -> Bool {
   }
 }
 
+spec fn every_case_has_a_report(db: State) -> Bool {
+  every id: Text {
+    if db.cases.row(id) is not none { has_report(db, id) }
+  }
+}
+
+pub spec fn has_report(db: State, case_id: Str) -> Bool {
+  any key: ReportKey { is_in_case(db, key, case_id) }
+}
+
 spec fn no_valid_code_has_two_open_cases(db: State) -> Bool {
   every id: Text { has_no_rival(db, id) }
 }
@@ -38,6 +51,18 @@ spec fn has_no_rival(db: State, id: Str) -> Bool {
   if db.cases.row(id) is some(case) and case.answer is none and barcode.passes_check(case.code) {
     every other_id: Text {
       if is_open_for(db, other_id, case.code) { other_id == id }
+    }
+  }
+}
+
+spec fn no_mistyped_reports_share_a_case(db: State) -> Bool {
+  every key: ReportKey { is_alone_if_mistyped(db, key) }
+}
+
+spec fn is_alone_if_mistyped(db: State, key: ReportKey) -> Bool {
+  if report_at(db, key) is some(report) and not barcode.passes_check(report.code) {
+    every other: ReportKey {
+      if is_in_case(db, other, report.case_id) { other == key }
     }
   }
 }
@@ -51,14 +76,18 @@ pub fn all_rows_pass(db: State) -> Bool {
 }
 
 fn report_passes(db: State, key: ReportKey) -> Bool {
+  claim if result { is_alone_if_mistyped(db, key) }
+
   stored = db.reports.get(key) else return true
   report = stored.read(private_rows.read_as(stored.owner)) else return false
   db.cases.get(report.case_id)?.code == report.code
+    and (barcode.passes_check(report.code) or db.report_count(report.case_id) <= 1)
 }
 
 fn case_passes(db: State, id: Str) -> Bool {
   claim if result { has_no_rival(db, id) }
 
   case = db.cases.get(id) else return true
+  if db.report_count(id) == 0 { return false }
   not barcode.passes_check(case.code) or db.cases.count_by(it => it.open, case.code) <= 1
 }

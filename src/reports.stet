@@ -8,7 +8,7 @@ import ./access
 import ./account
 import ./answers { ShownAnswer }
 import ./case_rows { Case, Report, ReportKey }
-import ./consistency
+import ./consistency { is_open_for, report_at }
 import ./state { State }
 
 pub type Words = case_rows.Words
@@ -91,11 +91,33 @@ export mutation add(user: User, edit db: State, edit tx: Tx, digits: Text, words
     )
   }
 
-  case_id = case_for(edit db, edit tx, code)
   number = take_number(edit db, store_id)
-  report = Report { code, words, cashier_id: tx.user_id, case_id, made_at: tx.now }
-  db.reports.insert((store_id, number), Private(store_id, report))
+  file(edit db, edit tx, (store_id, number), code, words)
   number
+}
+
+// Saves a report in an open case for its code.
+fn file(edit db: State, edit tx: Tx, key: ReportKey, code: Code, words: Words) {
+  claim if consistency.holds(old db) { consistency.holds(db) }
+  claim db.reports.differs_only_at(old db.reports, key)
+  claim (old db).reports.row(key) is none and db.reports.row(key)?.owner == key.0
+  claim report_at(db, key) is some(filed)
+    and filed.code == code
+    and filed.words == words
+    and filed.cashier_id == tx.user_id
+    and is_open_for(db, filed.case_id, code)
+    and db.cases.differs_only_at(old db.cases, filed.case_id)
+    and (identical(db.cases, old db.cases) or (old db).cases.row(filed.case_id) is none)
+
+  case_id = case_for(edit db, edit tx, code)
+  report = Report { code, words, cashier_id: tx.user_id, case_id, made_at: tx.now }
+  spec saved = report
+  db.reports.insert(key, Private(key.0, report))
+  prove every other: ReportKey {
+    other == key or identical(report_at(db, other), report_at(old db, other))
+  }
+
+  prove consistency.is_in_case(db, key, saved.case_id)
 }
 
 // Returns the reports of this code from the user's store, oldest first.
@@ -130,9 +152,13 @@ export mutation withdraw(user: User, edit db: State, seen: Seen<Entry>) {
 
 // A case goes with its last report.
 fn remove(edit db: State, key: ReportKey, case_id: Str) {
+  proved require consistency.is_in_case(db, key, case_id)
   claim if consistency.holds(old db) { consistency.holds(db) }
 
   db.reports.remove(key)
-  prove if consistency.holds(old db) { consistency.holds(db) }
+  prove every other: ReportKey {
+    identical(report_at(db, other), if other == key { none } else { report_at(old db, other) })
+  }
+
   if db.report_count(case_id) == 0 { db.cases.remove(case_id) }
 }

@@ -72,6 +72,16 @@ pub fn State.report_count(self, case_id: Str) -> Int {
     if consistency.is_in_case(self, key, case_id) { result > 0 }
   }
 
+  claim if result > 0 { consistency.has_report(self, case_id) }
+  claim every key: ReportKey {
+    every other: ReportKey {
+      if consistency.is_in_case(self, key, case_id)
+          and consistency.is_in_case(self, other, case_id) {
+        key == other or result > 1
+      }
+    }
+  }
+
   @reports.count_by(it => it.case, case_id)
 }
 
@@ -142,6 +152,13 @@ pub State is saved_state.Stored {
       case_rules.valid_codes_have_one_open_case(before, after),
     )
     proved require kept_single
+
+    // `consistency.holds` has these two, and `invariants` proves that.
+    tx.guard_rule("a case always has a report", case_rules.cases_have_reports(before, after))
+    tx.guard_rule(
+      "a code that fails its check has a case for each report",
+      case_rules.mistyped_reports_are_alone(before, after),
+    )
 
     kept_final =
       tx.keeps_rule("an answer never changes", case_rules.answers_are_final(before, after))

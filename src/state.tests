@@ -36,6 +36,16 @@ fn put_report(edit db: State, key: ReportKey, cashier_id: Str, case_id: Str, cod
   db.reports.put(key, Private(key.0, report))
 }
 
+fn report_in_new_case(edit db: State, code: Code) {
+  open_case(edit db, "new", code)
+  put_report(edit db, ("south", 1), "bo", "new", code)
+}
+
+fn withdraw_gum(edit db: State) {
+  db.reports.remove(("north", 0))
+  db.cases.remove("gum")
+}
+
 fn answer(edit db: State, id: Str, outcome: Outcome, clerk_id: Str = "cleo") {
   given = Answer { outcome, note: "", clerk_id, given_at: Moment.epoch() }
   _ = db.cases.update(id, case => { case.answer = given })
@@ -102,7 +112,7 @@ test "a report only joins or leaves an open case for its code" {
   rule = "a report only joins or leaves an open case for its code"
   case_id = each("answered", "gum", "nowhere")
   expect broken_by("bo", db => put_report(edit db, ("south", 1), "bo", case_id, milk)) == rule
-  expect broken_by("ann", db => db.reports.remove(("north", 0))) is none
+  expect broken_by("ann", db => withdraw_gum(edit db)) is none
   expect broken_by("ann", db => db.reports.remove(("north", 2))) == rule
 }
 
@@ -116,7 +126,18 @@ test "a valid code never has two open cases" {
   expect broken_by("bo", db => open_case(edit db, "new", gum))
     == "a valid code never has two open cases"
   code = each(milk, mistyped_milk)
-  expect broken_by("bo", db => open_case(edit db, "new", code)) is none
+  expect broken_by("bo", db => report_in_new_case(edit db, code)) is none
+}
+
+test "a case always has a report" {
+  rule = "a case always has a report"
+  expect broken_by("bo", db => open_case(edit db, "new", milk)) == rule
+  expect broken_by("ann", db => db.reports.remove(("north", 0))) == rule
+}
+
+test "a code that fails its check has a case for each report" {
+  expect broken_by("bo", db => put_report(edit db, ("south", 1), "bo", "slip", mistyped_milk))
+    == "a code that fails its check has a case for each report"
 }
 
 test "an answer never changes" {
@@ -152,17 +173,16 @@ fn would_start(make_edit: fn(edit State)) -> Bool {
 
 test "a start refuses a report that has lost its case, or a second open case" {
   code = each(milk, mistyped_milk)
-  expect would_start(db => {
-    open_case(edit db, "new", code)
-    put_report(edit db, ("south", 1), "bo", "new", code)
-  })
+  expect would_start(db => report_in_new_case(edit db, code))
 
   expect not would_start(db => db.cases.remove("gum"))
   expect not would_start(db => open_case(edit db, "gum", milk))
-  expect not would_start(db => {
-    open_case(edit db, "new", gum)
-    put_report(edit db, ("south", 1), "bo", "new", gum)
-  })
+  expect not would_start(db => report_in_new_case(edit db, gum))
+}
+
+test "a start refuses a case that has no report, or two that are mistyped" {
+  expect not would_start(db => db.reports.remove(("north", 0)))
+  expect not would_start(db => put_report(edit db, ("south", 1), "bo", "slip", mistyped_milk))
 }
 
 test "every row is tested if there were no cases before, as at a start" {
