@@ -70,6 +70,22 @@ pub fn cases_have_reports(before: State, after: State) -> Bool {
   none_begins_empty and none_is_left_empty
 }
 
+pub fn new_products_answer_their_cases(before: State, after: State) -> Bool {
+  after.products.all_changes(before.products, (code, old_product, _) => {
+    if old_product is not none { return true }
+    case_id = before.open_case_id(code) else return true
+    after.cases.get(case_id)?.answer?.outcome is some(:added)
+  })
+}
+
+// The same rule for one case, without the index that the guard and the mutations both rely on.
+pub spec fn is_answered_if_added(before: State, after: State, case_id: Str) -> Bool {
+  case = before.cases.row(case_id) else return true
+  if case.answer is none and after.products.has(case.code) and not before.products.has(case.code) {
+    after.cases.row(case_id)?.answer?.outcome is some(:added)
+  }
+}
+
 pub fn answers_are_final(before: State, after: State) -> Bool {
   after.cases.all_old_rows(before.cases, case => case.answer is none)
 }

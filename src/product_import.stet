@@ -3,6 +3,8 @@ import calls
 import csv
 import server/backend { Staff, Tx }
 import ../share/barcode { Barcode }
+import ./case_rules
+import ./consistency
 import ./products
 import ./state { Amount, Price, Product, ProductName, State }
 
@@ -20,6 +22,9 @@ export mutation add_all(_: Staff, edit db: State, edit tx: Tx, rows: Text) -> Su
   var added = 0
   for code, product in pasted {
     invariant every id: Text { is_unchanged_or_added(original, db, id) }
+    invariant if consistency.holds(original) {
+      every id: Text { case_rules.is_answered_if_added(original, db, id) }
+    }
 
     if db.products.has(code) { continue }
     products.add_and_answer(edit db, tx, code, product)

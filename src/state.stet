@@ -175,6 +175,16 @@ pub State is saved_state.Stored {
       case_rules.answers_fit_the_list(before, after),
     )
     proved require kept_fit
+
+    tx.guard_rule(
+      "adding a product answers its open case",
+      case_rules.new_products_answer_their_cases(before, after),
+    )
+    if not tx.skips_proof {
+      proved require if consistency.holds(before) {
+        every id: Text { case_rules.is_answered_if_added(before, after, id) }
+      }
+    }
   }
 
   fn invariants(before: State, after: State, edit checks: saved_state.Checks) {

@@ -6,6 +6,7 @@ import ./case_rows { Answer, Outcome }
 const milk = "4006381333931"
 const mistyped_milk = "4006381333913"
 const gum = "96385074"
+const soap = "0036000291452"
 const carton = Product { name: "Milk", price: 1.29 }
 
 // Ann has made three reports. The cases for the gum and the slip are open, and the other is
@@ -51,6 +52,11 @@ fn answer(edit db: State, id: Str, outcome: Outcome, clerk_id: Str = "cleo") {
   _ = db.cases.update(id, case => { case.answer = given })
 }
 
+fn add_gum(edit db: State, outcome: Outcome) {
+  db.products.put(gum, carton)
+  answer(edit db, "gum", outcome)
+}
+
 table role_of(user_id: Str) -> Role {
   "admin" => :admin
   "cleo"  => :clerk
@@ -74,7 +80,7 @@ test "only head office can set someone else's name" {
 
 test "only clerks change the product list" {
   rule = "only clerks change the product list"
-  expect broken_by("cleo", db => db.products.put(gum, carton)) is none
+  expect broken_by("cleo", db => db.products.put(soap, carton)) is none
   expect broken_by("ann", db => db.products.put(gum, carton)) == rule
   expect broken_by("ann", db => db.products.remove(milk)) == rule
 }
@@ -140,6 +146,13 @@ test "a code that fails its check has a case for each report" {
     == "a code that fails its check has a case for each report"
 }
 
+test "adding a product answers its open case" {
+  rule = "adding a product answers its open case"
+  expect broken_by("cleo", db => add_gum(edit db, :added)) is none
+  expect broken_by("cleo", db => add_gum(edit db, :check_again)) == rule
+  expect broken_by("cleo", db => db.products.put(gum, carton)) == rule
+}
+
 test "an answer never changes" {
   rule = "an answer never changes"
   expect broken_by("cleo", db => answer(edit db, "answered", :check_again)) == rule
@@ -158,10 +171,7 @@ test "an answer agrees with the product list" {
   outcome =
     each(Outcome.added, Outcome.already_listed, Outcome.matched(milk), Outcome.matched("96835074"))
   expect broken_by("cleo", db => answer(edit db, "gum", outcome)) == rule
-  expect rule == broken_by("cleo", db => {
-    db.products.put(gum, carton)
-    answer(edit db, "gum", :not_sold)
-  })
+  expect broken_by("cleo", db => add_gum(edit db, :not_sold)) == rule
 }
 
 // Returns whether the server would start on the sample, if another release had made this edit.
