@@ -22,6 +22,23 @@ pub fn reports_are_their_cashiers(before: State, after: State, user_id: Str) -> 
   })
 }
 
+pub fn report_numbers_never_go_back(before: State, after: State) -> Bool {
+  after.stores.all_changes(before.stores, (_, old_store, new_store) => {
+    earlier = old_store else return true
+    new_store is some(later) and later.last_report_number >= earlier.last_report_number
+  })
+}
+
+// A withdrawal names its report by number, so a late one mustn't find a newer report there.
+pub fn new_reports_have_unused_numbers(before: State, after: State) -> Bool {
+  after.reports.all_changes(before.reports, (key, old_report, _) => {
+    if old_report is not none { return true }
+    earlier = before.stores.get(key.0) else return false
+    later = after.stores.get(key.0) else return false
+    earlier.last_report_number < key.1 <= later.last_report_number
+  })
+}
+
 pub fn reports_join_and_leave_open_cases(before: State, after: State) -> Bool {
   after.reports.all_changes(before.reports, (_, old_report, new_report) => {
     if old_report is some(left) and not before.is_open(opened(left).case_id) { return false }

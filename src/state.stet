@@ -116,7 +116,8 @@ pub State is saved_state.Stored {
       new_store is some(saved) and (old_store?.name == saved.name or tx.role >= Role.admin.rank())
     })
 
-    tx.guard_rule("only admins name stores, and none is removed", admins_name_stores)
+    kept_stores = tx.keeps_rule("only admins name stores, and none is removed", admins_name_stores)
+    proved require kept_stores
 
     clerks_place_cashiers = workplaces.all_changes(before.workplaces, (_, _, store_id) => {
       is_clerk and (if store_id is some(id) { stores.has(id) } else { true })
@@ -134,6 +135,18 @@ pub State is saved_state.Stored {
       case_rules.reports_are_their_cashiers(before, after, tx.user_id),
     )
     proved require kept_authors
+
+    kept_counters = tx.keeps_rule(
+      "a store's report number never goes back",
+      case_rules.report_numbers_never_go_back(before, after),
+    )
+    proved require kept_counters
+
+    kept_numbers = tx.keeps_rule(
+      "a new report gets a number that its store hasn't used",
+      case_rules.new_reports_have_unused_numbers(before, after),
+    )
+    proved require kept_numbers
 
     kept_joining = tx.keeps_rule(
       "a report only joins or leaves an open case for its code",

@@ -35,6 +35,11 @@ fn open_case(edit db: State, id: Str, code: Code) {
 fn put_report(edit db: State, key: ReportKey, cashier_id: Str, case_id: Str, code: Code) {
   report = Report { code, words: "An item", cashier_id, case_id, made_at: Moment.epoch() }
   db.reports.put(key, Private(key.0, report))
+  _ = db.stores.update(key.0, it => { it.last_report_number = max(it.last_report_number, key.1) })
+}
+
+fn set_last_number(edit db: State, store_id: Str, number: Int) {
+  _ = db.stores.update(store_id, it => { it.last_report_number = number })
 }
 
 fn report_in_new_case(edit db: State, code: Code) {
@@ -92,7 +97,7 @@ test "a code that fails its check is never a product" {
 }
 
 test "only admins name stores, and none is removed" {
-  (rule, id) = ("only admins name stores, and none is removed", each("north", "east"))
+  (rule, id) = ("only admins name stores, and none is removed", each("south", "east"))
   expect broken_by("admin", db => db.stores.put(id, Store { name: "New" })) is none
   expect broken_by("cleo", db => db.stores.put(id, Store { name: "New" })) == rule
   expect broken_by("admin", db => db.stores.remove("north")) == rule
@@ -112,6 +117,21 @@ test "a report is its cashier's, at their own store" {
   expect broken_by("al", db => put_report(edit db, ("north", 9), "ann", "gum", gum)) == rule
   expect broken_by("al", db => put_report(edit db, ("north", 0), "al", "gum", gum)) == rule
   expect broken_by(each("al", "admin"), db => db.reports.remove(("north", 0))) == rule
+}
+
+test "a store's report number never goes back" {
+  rule = "a store's report number never goes back"
+  expect broken_by("ann", db => set_last_number(edit db, "north", 1)) == rule
+  expect broken_by("admin", db => db.stores.put("north", Store { name: "New" })) == rule
+}
+
+test "a new report gets a number that its store hasn't used" {
+  rule = "a new report gets a number that its store hasn't used"
+  expect broken_by("bo", db => put_report(edit db, ("south", 0), "bo", "gum", gum)) == rule
+  expect rule == broken_by("bo", db => {
+    put_report(edit db, ("south", 2), "bo", "gum", gum)
+    set_last_number(edit db, "south", 1)
+  })
 }
 
 test "a report only joins or leaves an open case for its code" {
