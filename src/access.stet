@@ -32,7 +32,7 @@ pub fn report(db: State, user: User, key: ReportKey) -> Report? {
 
 // Returns a case's reports from every store, oldest first.
 pub fn reports_in(db: State, staff: Staff, case_id: Str) -> List<(ReportKey, Report)> {
-  keys = db.reports.all_with_key(it => it.case, case_id).keys()
+  keys = db.report_keys(case_id)
   var found = keys.filter_map(key => (key, try report(db, User.of_staff(staff), key)))
   found.sort_by(((_, saved)) => saved.made_at)
   found

@@ -21,7 +21,7 @@ pub data Evidence {
 pub fn evidence(db: State, case_id: Str, case: Case) -> Evidence {
   Evidence {
     case_id,
-    reports: db.reports.all_with_key(it => it.case, case_id).keys(),
+    reports: db.report_keys(case_id),
     listed: products.find(db, case.code),
     suggestions: suggestions.for_code(db, case.code),
   }

@@ -6,6 +6,7 @@ import ./access
 import ./account
 import ./answers { Evidence, ShownAnswer }
 import ./case_rows { Case, Outcome }
+import ./consistency
 import ./queues { Queue }
 import ./ranking
 import ./state { State }
@@ -30,6 +31,11 @@ export query get(staff: Staff, db: State, id: Text) -> CaseFile {
   claim if succeeds {
     db.cases.row(id)?.code == result.code
       and suggestions.are_right(result.evidence.suggestions, db, result.code)
+  }
+
+  claim if succeeds {
+    consistency.are_reports_of(result.evidence.reports, db, id)
+      and queues.has_counts(db, id, result.evidence.reports.size, result.store_count)
   }
 
   // The clerk is offered each close match to confirm, and no other product.

@@ -23,6 +23,15 @@ pub spec fn is_in_case(db: State, key: ReportKey, case_id: Str) -> Bool {
   report_at(db, key) is some(report) and report.case_id == case_id
 }
 
+// Whether `keys` has each of the case's reports, just once, and no other.
+pub spec fn are_reports_of(keys: [ReportKey], db: State, case_id: Str) -> Bool {
+  keys.all_distinct(key => key)
+    and every key in keys { is_in_case(db, key, case_id) }
+    and every key: ReportKey {
+      if is_in_case(db, key, case_id) { keys.has(key) }
+    }
+}
+
 pub spec fn is_open_for(db: State, case_id: Str, code: Str) -> Bool {
   db.cases.row(case_id) is some(case) and case.answer is none and case.code == code
 }

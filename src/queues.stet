@@ -4,7 +4,8 @@ import extra/data_table { Query, ServerPage }
 import server/backend { Staff }
 import ../share/barcode
 import ./access
-import ./case_rows { Case, Outcome }
+import ./case_rows { Case, Outcome, ReportKey }
+import ./consistency { are_reports_of }
 import ./ranking { Standing }
 import ./state { State }
 import ./suggestions
@@ -16,6 +17,17 @@ pub fn queue_of(db: State, case: Case) -> Queue {
   if case.answer is not none { return :answered }
   if not barcode.passes_check(case.code) { return :slips }
   if db.products.has(case.code) { :listed } else { :missing }
+}
+
+spec fn belongs_in(db: State, case_id: Str, queue: Queue) -> Bool {
+  case = db.cases.row(case_id) else return false
+  (is_open, is_valid) = (case.answer is none, barcode.passes_check(case.code))
+  match queue {
+    :missing => is_open and is_valid and not db.products.has(case.code)
+    :listed => is_open and is_valid and db.products.has(case.code)
+    :slips => is_open and not is_valid
+    :answered => not is_open
+  }
 }
 
 // `words` are from the case's first report.
@@ -41,6 +53,12 @@ export query counts(_: Staff, db: State) -> List<Int> {
 }
 
 export query list(staff: Staff, db: State, queue: Queue, query: Query) -> ServerPage<CaseRow> {
+  claim if succeeds {
+    every row in result.rows {
+      belongs_in(db, row.id, queue) and has_counts(db, row.id, row.reports, row.stores)
+    }
+  }
+
   var ids = ids_in(db, queue)
   words = query.search_words()
   if not words.is_empty() {
@@ -53,20 +71,92 @@ export query list(staff: Staff, db: State, queue: Queue, query: Query) -> Server
 
 // Open cases are ranked, and answered ones come with the latest answer first.
 pub fn ids_in(db: State, queue: Queue) -> List<Text> {
+  claim every id in result { belongs_in(db, id, queue) }
+  claim every id: Text {
+    if belongs_in(db, id, queue) { result.has(id) }
+  }
+
+  claim queue is :answered or result.all_distinct(id => id)
+  claim queue is :answered or any order: List<Standing> { is_true_ranking(order, db, result) }
+
   if queue is :answered {
     return db.cases.all_by(it => it.answered_at).reversed().keys()
   }
 
-  var standings = List<Standing>()
-  for row in db.cases.all_by(it => it.open) {
-    if queue_of(db, row.value()) == queue { standings.push(standing(db, row.key(), row.value())) }
+  standings = standings_in(db, queue)
+  order = ranking.ranked(standings)
+  ids = order.map(it => it.case_id)
+  prove order.all_distinct(it => it.case_id)
+  prove is_true_ranking(order, db, ids)
+  ids
+}
+
+fn standings_in(db: State, queue: Queue) -> List<Standing> {
+  require queue is not :answered
+  claim every it in result {
+    belongs_in(db, it.case_id, queue) and is_true_standing(it, db)
   }
 
-  ranking.ranked(standings).map(it => it.case_id)
+  claim every id: Text {
+    if belongs_in(db, id, queue) {
+      any it in result { it.case_id == id }
+    }
+  }
+
+  claim result.all_distinct(it => it.case_id)
+
+  // A walk through an index gives a row once for each of its keys, and a Map has it just once.
+  open = db.cases.all_by(it => it.open).to_map()
+  prove every id: Text {
+    if db.is_open(id) { open.has(id) }
+  }
+
+  prove every id, case in open { identical(db.cases.row(id), some(case)) }
+  var standings = List<Standing>()
+  for id, case in open {
+    invariant every it in standings { not _rest.has(it.case_id) }
+    invariant standings.all_distinct(it => it.case_id)
+    invariant every other: Text {
+      if belongs_in(db, other, queue) and not _rest.has(other) {
+        any it in standings { it.case_id == other }
+      }
+    }
+
+    if queue_of(db, case) == queue { standings.push(standing(db, id, case)) }
+  }
+
+  standings
+}
+
+// Whether `order` has the standings of these cases as they're saved, with the most urgent first.
+spec fn is_true_ranking(order: [Standing], db: State, ids: [Text]) -> Bool {
+  order.size == ids.size
+    and every i in 0..ids.size {
+      order[i].case_id == ids[i] and is_true_standing(order[i], db)
+    }
+    and every i in 1..order.size { ranking.may_precede(order[i - 1], order[i]) }
+}
+
+spec fn is_true_standing(it: Standing, db: State) -> Bool {
+  db.cases.row(it.case_id)?.opened_at == it.opened_at
+    and has_counts(db, it.case_id, it.reports, it.stores)
+}
+
+// Whether the case has this many reports, from this many different stores.
+pub spec fn has_counts(db: State, case_id: Str, reports: Int, stores: Int) -> Bool {
+  opaque
+  any keys: List<ReportKey> {
+    keys.size == reports
+      and are_reports_of(keys, db, case_id)
+      and any ids: List<Text> { ids.size == stores and ranking.are_stores_of(ids, keys) }
+  }
 }
 
 pub fn standing(db: State, case_id: Str, case: Case) -> Standing {
-  keys = db.reports.all_with_key(it => it.case, case_id).keys()
+  claim result.case_id == case_id and result.opened_at == case.opened_at
+  claim has_counts(db, case_id, result.reports, result.stores)
+
+  keys = db.report_keys(case_id)
   Standing {
     case_id,
     stores: ranking.count_stores(keys),
@@ -77,6 +167,7 @@ pub fn standing(db: State, case_id: Str, case: Case) -> Standing {
 
 fn row_for(db: State, staff: Staff, id: Str) -> CaseRow {
   claim result.id == id and db.cases.row(id)?.code == result.code
+  claim has_counts(db, id, result.reports, result.stores)
   claim result.suggested == suggestions.for_code(db, result.code).map(it => Text(it.product.name))
 
   case = db.cases.get(id) else panic("its id has just been read from the table")

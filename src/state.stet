@@ -67,6 +67,12 @@ pub fn State.open_case_id(self, code: Str) -> Text? {
   @cases.all_with_key(it => it.open, code).keys().first()
 }
 
+pub fn State.report_keys(self, case_id: Str) -> List<ReportKey> {
+  claim consistency.are_reports_of(result, self, case_id)
+
+  @reports.all_with_key(it => it.case, case_id).keys()
+}
+
 pub fn State.report_count(self, case_id: Str) -> Int {
   claim every key: ReportKey {
     if consistency.is_in_case(self, key, case_id) { result > 0 }
