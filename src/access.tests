@@ -4,13 +4,18 @@ import server/scenarios { TestClient, anonymous }
 import server/two_worlds
 import ../share/barcode { Code }
 import ./account { joined, signed_in }
-import ./chain { gum, milk, new_chain, pens, reports_of, send_report, soap }
+import ./chain {
+  Chain, cases_in, first_case, gum, milk, mistyped_milk, new_chain, pens, reports_of, send_report,
+  soap,
+}
 import ./products
 import ./reports
 import ./stores
 import ./lookup
 import ./main { play }
 import ./people { invited }
+import ./answers
+import ./cases
 
 // This fails if a cashier can see or change what's another store's, or use what's only for head
 // office. It finds each export by itself.
@@ -48,6 +53,50 @@ test "a cashier can't tell whether another store has reported a code" with scena
     chain.cleo.send(Server.products.add(milk, "Milk", 1.29))
     try_code(chain.bo, milk)
   })
+}
+
+test "a cashier can't tell that another store has pages of reports, of every kind" with scenarios {
+  set_time_limit(5m)
+  two_worlds.run(play, worlds => {
+    chain = new_chain()
+    chain.cleo.send(Server.products.add(milk, "Milk", 1.29))
+    send_report(chain.bo, gum, "Gum")
+    _ = worlds.secretly(owner: chain.ann, outsiders: [copy chain.bo], () => {
+      make_history_at_northgate(chain)
+      chain.ann.post_call(Server.reports.add(gum, "Gum"))
+    })
+
+    for code in [milk, mistyped_milk, pens, soap, gum] {
+      try_code(chain.bo, Code.of(code) else panic("it has 8 or 13 digits"))
+    }
+
+    for showing in reports.Showing.all {
+      for search in ["", "item", "gum", mistyped_milk] {
+        for page in [1, 2, 99] {
+          _ = chain.bo.post_call(Server.reports.list(showing: showing, search: search, page: page))
+        }
+      }
+    }
+
+    // Only Northgate has a report with this number.
+    guess = reports.Entry { number: 15, code: gum, words: "Gum" }
+    _ = chain.bo.post_call(Server.reports.withdraw(Seen.of(guess)))
+    for own in reports_of(chain.bo) { chain.bo.send(Server.reports.withdraw(Seen.of(own.entry))) }
+  })
+}
+
+// Makes 14 reports: a confirmed slip, one that's not sold, one that's withdrawn, a listed code, and
+// a page of others.
+fn make_history_at_northgate(chain: Chain) {
+  for code in [mistyped_milk, pens, soap] { send_report(chain.ann, code) }
+  chain.ann.send(Server.reports.withdraw(Seen.of(reports_of(chain.ann)[0].entry)))
+  slip = Seen.of(first_case(chain.cleo, :slips).evidence)
+  chain.cleo.send(Server.answers.give(slip, :matched(milk), note: "Only for Northgate"))
+  pens_row = cases_in(chain.cleo, :missing).filter(row => row.code == pens)[0]
+  missing = Seen.of(chain.cleo.send(Server.cases.get(pens_row.id)).evidence)
+  chain.cleo.send(Server.answers.give(missing, :not_sold))
+  send_report(chain.ann, milk)
+  for number in 1..=10 { send_report(chain.al, number.zero_pad(8), "Item {number}") }
 }
 
 test "only head office can tell what a cashier's email address is" with scenarios {

@@ -1,4 +1,7 @@
 // What a cashier does: report a code, follow their store's reports, and withdraw their own.
+part privacy
+part proofs/privacy
+
 import calls { Seen }
 import extra/data_table { Query, ServerPage }
 import server/backend { Tx, User }
@@ -37,6 +40,10 @@ fn shown(db: State, user: User, key: ReportKey) -> StoreReport? {
   }
 }
 
+fn all_shown(db: State, user: User, keys: [ReportKey]) -> List<StoreReport> {
+  keys.filter_map(key => shown(db, user, key))
+}
+
 pub data ReportPage { reports: List<StoreReport>, page_count: Size }
 
 pub type Showing = everything | waiting | answered
@@ -50,21 +57,25 @@ export query list(
   page: Int = 1,
 ) -> ReportPage {
   query = Query { search, page, page_size }
-  var keys = keys_for(db, user, showing)
-  words = query.search_words()
-  if not words.is_empty() {
-    keys.retain(key => access.report(db, user, key) is some(saved) and saved.has_all(words))
-  }
-
+  keys = matching(db, user, keys_for(db, user, showing), query.search_words())
   ReportPage {
-    reports: query.page_of(keys).rows.filter_map(key => shown(db, user, key)),
+    reports: all_shown(db, user, query.page_of(keys).rows),
     page_count: keys.size.ceil_div(page_size),
   }
 }
 
+fn matching(db: State, user: User, take keys: List<ReportKey>, words: [Text]) -> List<ReportKey> {
+  if words.is_empty() { return keys }
+  keys.filter(key => matches(db, user, key, words))
+}
+
+fn matches(db: State, user: User, key: ReportKey, words: [Text]) -> Bool {
+  access.report(db, user, key) is some(saved) and saved.has_all(words)
+}
+
 // The newest report is first, or else the newest answer, since that may be to an old report.
 fn keys_for(db: State, user: User, showing: Showing) -> List<ReportKey> {
-  keys = db.reports.all().under(access.workplace(db, user)).reversed().keys()
+  keys = newest_keys(db, access.workplace(db, user))
   match showing {
     :everything => keys
     :waiting => keys.filter(key => answered_at(db, user, key) is none)
@@ -73,6 +84,10 @@ fn keys_for(db: State, user: User, showing: Showing) -> List<ReportKey> {
       timed.sorted().reversed().map(((_, key)) => key)
     }
   }
+}
+
+fn newest_keys(db: State, store_id: Str) -> List<ReportKey> {
+  db.reports.all().under(store_id).reversed().keys()
 }
 
 fn answered_at(db: State, user: User, key: ReportKey) -> Moment? {
@@ -122,8 +137,11 @@ fn file(edit db: State, edit tx: Tx, key: ReportKey, code: Code, words: Words) {
 
 // Returns the reports of this code from the user's store, oldest first.
 pub fn of_code(db: State, user: User, code: Str) -> List<StoreReport> {
-  key = (access.workplace(db, user), Text(code))
-  db.reports.all_with_key(it => it.store_and_code, key).keys().filter_map(it => shown(db, user, it))
+  all_shown(db, user, keys_of_code(db, access.workplace(db, user), code))
+}
+
+fn keys_of_code(db: State, store_id: Str, code: Str) -> List<ReportKey> {
+  db.reports.all_with_key(it => it.store_and_code, (Text(store_id), Text(code))).keys()
 }
 
 // A valid code joins its open case, if it has one. A mistyped code always gets a new case, since
