@@ -34,6 +34,7 @@
 - A valid code can have suggestions too, since the check digit misses a swap of two digits that differ by 5.
 - A listed code can be reported, as when a register's list is behind. Those reports are gathered too, in a queue of their own.
 - Among cases with as many stores, the one with more reports is first, and then the older one.
+- Answered cases come with the latest answer first. Of those that one import answered, the newer case is first.
 - A cashier sees a suggestion's name and digits, but not its price.
 - A cashier can't report a code again while their own report of it is waiting. A colleague can.
 - A code that's reported after its case was answered opens a new case.
