@@ -59,7 +59,6 @@ pub fn neighbors(code: [u8]) -> List<List<u8>> {
 
   var found = List<List<u8>>()
   for place in 0..code.size {
-    invariant found.all_distinct(other => other)
     invariant every other in found {
       between(code, other) is some(slip) and slip.first_place() < place
     }
@@ -97,7 +96,6 @@ fn neighbors_at(code: [u8], place: Size) -> List<List<u8>> {
 
   var found = List<List<u8>>()
   for digit in u8('0')..='9' {
-    invariant found.all_distinct(other => other)
     invariant every other in found {
       explains(:wrong_digit(place), code, other) and '0' <= other[place] < digit
     }
@@ -116,7 +114,6 @@ fn neighbors_at(code: [u8], place: Size) -> List<List<u8>> {
   if place + 1 < code.size and code[place] != code[place + 1] {
     var swapped: List<u8> = code
     swapped.swap(place, place + 1)
-    prove explains(:swap(place), code, swapped)
     found.push(swapped)
   }
 

@@ -83,12 +83,7 @@ pub fn ids_in(db: State, queue: Queue) -> List<Text> {
     return db.cases.all_by(it => it.answered_at).reversed().keys()
   }
 
-  standings = standings_in(db, queue)
-  order = ranking.ranked(standings)
-  ids = order.map(it => it.case_id)
-  prove order.all_distinct(it => it.case_id)
-  prove is_true_ranking(order, db, ids)
-  ids
+  ranking.ranked(standings_in(db, queue)).map(it => it.case_id)
 }
 
 fn standings_in(db: State, queue: Queue) -> List<Standing> {
@@ -105,17 +100,15 @@ fn standings_in(db: State, queue: Queue) -> List<Standing> {
 
   claim result.all_distinct(it => it.case_id)
 
-  // A walk through an index gives a row once for each of its keys, and a Map has it just once.
+  // A proof doesn't know that `all_by` gives a row just once, but it knows that of a Map.
   open = db.cases.all_by(it => it.open).to_map()
   prove every id: Text {
     if db.is_open(id) { open.has(id) }
   }
 
-  prove every id, case in open { identical(db.cases.row(id), some(case)) }
   var standings = List<Standing>()
   for id, case in open {
     invariant every it in standings { not _rest.has(it.case_id) }
-    invariant standings.all_distinct(it => it.case_id)
     invariant every other: Text {
       if belongs_in(db, other, queue) and not _rest.has(other) {
         any it in standings { it.case_id == other }

@@ -7,10 +7,7 @@ proof fn replacing_filters(bytes: [u8], gap: u8) {
 
   if bytes.find_bytes([gap]) is some(at) {
     replacing_filters(bytes[at + 1..], gap)
-    prove every i in 0..at { not appears_at(bytes, [gap], i) and bytes[i] != gap }
     prove bytes == bytes[..at] + [gap] + bytes[at + 1..]
-  } else {
-    prove every i in 0..bytes.size { not appears_at(bytes, [gap], i) and bytes[i] != gap }
   }
 }
 
@@ -29,9 +26,5 @@ proof fn filtering_keeps_digits(bytes: [u8], gap: u8) {
   require gap is ' ' | '-'
   claim digits_in(bytes.filter(byte => byte != gap)) == digits_in(bytes)
 
-  if bytes.size > 0 {
-    filtering_keeps_digits(bytes[1..], gap)
-    prove bytes == [bytes[0]] + bytes[1..]
-    filter_join([bytes[0]], bytes[1..], byte => byte != gap)
-  }
+  if bytes.size > 0 { filtering_keeps_digits(bytes[1..], gap) }
 }

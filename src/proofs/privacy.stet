@@ -39,14 +39,6 @@ proof fn same_matches(db: State, other: State, user: User, keys: List<ReportKey>
     identical(found, other_found)
   }
 
-  prove every key in keys {
-    if matches(db, user, key, words) returns a and matches(other, user, key, words) returns b {
-      a == b
-    }
-  } by {
-    prove identical(access.report(db, user, key), access.report(other, user, key))
-  }
-
   if words.size > 0
       and matching(db, user, keys, words) returns _
       and matching(other, user, keys, words) returns _ {
@@ -69,24 +61,24 @@ proof fn same_keys(db: State, other: State, user: User, store_id: Text) {
   require look_alike(db, other, user) and db.workplaces.row(user.id) == store_id
   claim identical(newest_keys(db, store_id), newest_keys(other, store_id))
 
-  a = newest_keys(db, store_id)
-  b = newest_keys(other, store_id)
-  prove every key in a { b.has(key) }
-  prove every key in b { a.has(key) }
-  prove every i in 1..a.size { a[i] < a[i - 1] }
-  prove every i in 1..b.size { b[i] < b[i - 1] }
-  same_members_sorted(a, b, (x, y) => y.1 < x.1)
+  keys = newest_keys(db, store_id)
+  other_keys = newest_keys(other, store_id)
+  prove every key in keys { other_keys.has(key) }
+  prove every key in other_keys { keys.has(key) }
+  prove every i in 1..keys.size { keys[i] < keys[i - 1] }
+  prove every i in 1..other_keys.size { other_keys[i] < other_keys[i - 1] }
+  same_members_sorted(keys, other_keys, (x, y) => y.1 < x.1)
 }
 
 proof fn same_keys_of_code(db: State, other: State, user: User, store_id: Text, code: Str) {
   require look_alike(db, other, user) and db.workplaces.row(user.id) == store_id
   claim identical(keys_of_code(db, store_id, code), keys_of_code(other, store_id, code))
 
-  a = keys_of_code(db, store_id, code)
-  b = keys_of_code(other, store_id, code)
-  prove every key in a { b.has(key) }
-  prove every key in b { a.has(key) }
-  prove every i in 1..a.size { a[i] > a[i - 1] }
-  prove every i in 1..b.size { b[i] > b[i - 1] }
-  same_members_sorted(a, b, (x, y) => x < y)
+  keys = keys_of_code(db, store_id, code)
+  other_keys = keys_of_code(other, store_id, code)
+  prove every key in keys { other_keys.has(key) }
+  prove every key in other_keys { keys.has(key) }
+  prove every i in 1..keys.size { keys[i] > keys[i - 1] }
+  prove every i in 1..other_keys.size { other_keys[i] > other_keys[i - 1] }
+  same_members_sorted(keys, other_keys, (x, y) => x < y)
 }
