@@ -23,14 +23,17 @@
 - A cashier never sees another store's reports, or anything that counts them.
 - A report is made in the cashier's own name, for their own store. Nobody can reword it, or move it to another case.
 - Every report is in exactly one case, which is about the same code.
+- A case always has a report, so withdrawing its only one removes the case.
 - A valid code never has two open cases.
+- Each report that fails its check digit is a case of its own, since the same wrong digits can come from different products.
+- Adding a product answers its open case, whether it's added from the case, from the product list or by an import.
+- A store's report numbers only go up, and a withdrawn report's number isn't used again.
 - Open cases are ranked by how many different stores have reported them.
 - Answering a case answers every report in it, exactly once. The answer never changes, and no report joins or leaves the case afterward.
 
 ## Other rules that a user would notice
 - Spaces and hyphens in a code are ignored. A code of any length but 8, 12 or 13 is refused, and the cashier is asked to count again.
 - A 12-digit code is the same product as that code with a 0 in front, and is shown that way.
-- Each report that fails its check digit is a case of its own, since the same wrong digits can come from different products.
 - A valid code can have suggestions too, since the check digit misses a swap of two digits that differ by 5.
 - A listed code can be reported, as when a register's list is behind. Those reports are gathered too, in a queue of their own.
 - Among cases with as many stores, the one with more reports is first, and then the older one.
@@ -38,8 +41,6 @@
 - A cashier sees a suggestion's name and digits, but not its price.
 - A cashier can't report a code again while their own report of it is waiting. A colleague can.
 - A code that's reported after its case was answered opens a new case.
-- Withdrawing a case's only report removes the case.
-- Adding a product answers its open case, whether it's added from the case, from the product list or by an import.
 - An answer shows its product's current name and price, or says that it has since left the list.
 - An answer is refused if the case's reports or products have changed since the clerk saw them. They can look, and press again.
 - A product's code can't be edited. Remove the product and add another.

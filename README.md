@@ -9,31 +9,42 @@ Open http://127.0.0.1:8081 and sign in. Add a store, import some products and in
 Anyone can create an account, but sees nothing until head office puts them in a store. Admins can demote or disable each other. NOTES.md has all the rules, and the open questions.
 
 ## What's proved
-`stet prove --thorough` shows that no call to the server can break these. They're also checked whenever something is saved.
-- A code that fails its check digit is never added as a product.
-- Only clerks and admins change the product list, put people in stores and answer cases.
-- A confirmed match is a listed product that's one wrong digit or one swap from the reported code.
-- A valid code never gets a second open case. The indexes that find a code's open case and a case's reports are only tested.
-- A report only joins an open case for its code, and can't leave it once it's answered. The case holds the one answer for all its reports, and that never changes.
-- A report is made or withdrawn only by its own cashier, at their own store, and is never edited.
+`stet prove --thorough` proves all of this section. It takes Stet's store and sign-in on trust, and says nothing of a call that panics.
 
-These are proved of the functions that decide them. That the screens then show their results is only tested.
-- The check digit agrees with the EAN standard's sum, and catches any one wrong digit.
-- The suggested codes are all the listed ones that are one slip away, and no others.
-- A cashier can open their own store's reports, and no other store's.
-- A case never ranks above one that more stores have met. Counting the stores and breaking ties are only tested.
+**No call to the server can break these.** They're also checked whenever something is saved.
+- A code that fails its check digit is never added as a product.
+- Only clerks and admins change the product list, put people in stores and answer cases. Only admins add or rename a store, and none is removed.
+- A confirmed match is a listed product that's one wrong digit or one swap from the reported code.
+- Every report is in a case for its code, and every case has a report.
+- A valid code never has two open cases. Reports that fail the check digit never share a case.
+- A report only joins an open case, and can't leave it once it's answered. The case holds the one answer for all its reports, and that never changes.
+- Adding a product answers its open case, however it's added.
+- A report is made or withdrawn only by its own cashier, at their own store, and is never edited.
+- A store's report numbers only go up, so none is used twice.
+
+**These are proved of what the server works out.** That the page then draws it is only tested.
+- **Reading a code.** Any 8, 12 or 13 digits are read, with spaces and hyphens anywhere. The code is just those digits, with a 0 in front of 12. That reports, new products and imports all read their codes this way is only tested.
+- **The check digit** agrees with the EAN standard's sum, and catches any one wrong digit.
+- **Suggestions.** The desk, the queues and the case screen are sent all the listed products that are one slip away, and no others. An open case offers just those to confirm.
+- **Queues.** Each open case is in the right queue, once, and in no other. They're ranked by stores, then reports, then age. A case's count of stores is the number of different ones that have a report in it. That searching and paging keep the order and lose no case is only tested, and so are the totals on the tabs and the order of answered cases.
+- **Privacy.** A cashier can open their own store's reports, and no other store's. Their list and their lookup of a code are the same whatever other stores have reported, down to the order, the page count and any refusal. Stores that share a case do share its answer, with whatever the clerk wrote in its note. That making or withdrawing a report gives nothing away is only tested, and how long a reply takes isn't checked at all.
+
+## What's only checked at run time
+- Only head office can set someone else's name, and no two stores have the same name.
+- Rows that another release saved are checked when the server starts. It won't start if a product's code fails its check, a report has no case for its code, a case has no report, a valid code has two open cases, or mistyped reports share one.
 
 ## What's only tested
 `stet test --thorough --scripts` covers the rest, and its scripts need Python and Chromium.
-- That reports and answers are accepted when they should be, and that each screen shows the right rows and figures.
-- That no count, number or refusal tells a cashier about another store's reports.
+- That reports, withdrawals, products and answers are accepted when they should be. src/model.tests compares the server with a plain model on that, and on the queues and each store's list.
+- That each screen shows the right rows and figures.
+- That the other calls tell a cashier nothing about another store's reports.
 - People acting at once, screens that are out of date, lost replies and crashes.
-- Reading typed digits, and importing a list of 40,000 products.
-- That the bars have the standard's widths. They haven't been tried with a real scanner.
+- That a code with a letter in it is refused, and importing a list of 40,000 products.
+- That the bars read back as their code by the standard's tables, for every first digit. They haven't been tried with a real scanner.
 
 ## Reading the code
 - share/ has the check digit, the slips and the bars, which both sides can use.
-- src/ is the server. Start with state.stet, case_rows.stet and case_rules.stet for the data and its rules, and access.stet for who may see what.
+- src/ is the server. Start with state.stet, case_rows.stet and case_rules.stet for the data and its rules, and access.stet for who may see what. consistency.stet and privacy.stet state the two largest proofs.
 - site/ is the page, which starts in site/src/app.stet.
 
 The page uses Stet's look, data tables, tabs, dialogs, menus and toasts. It leaves out uploads, since pasted rows can be corrected where they're refused, and the combobox, since a plain select does for picking a store. A cashier's reports are cards and not a data table, since each holds an answer with its label.
