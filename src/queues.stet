@@ -55,7 +55,9 @@ export query counts(_: Staff, db: State) -> List<Int> {
 export query list(staff: Staff, db: State, queue: Queue, query: Query) -> ServerPage<CaseRow> {
   claim if succeeds {
     every row in result.rows {
-      belongs_in(db, row.id, queue) and has_counts(db, row.id, row.reports, row.stores)
+      belongs_in(db, row.id, queue)
+        and has_counts(db, row.id, row.reports, row.stores)
+        and names_its_suggestions(row, db)
     }
   }
 
@@ -158,10 +160,18 @@ pub fn standing(db: State, case_id: Str, case: Case) -> Standing {
   }
 }
 
+spec fn names_its_suggestions(row: CaseRow, db: State) -> Bool {
+  opaque
+  any found: List<suggestions.Suggestion> {
+    suggestions.are_right(found, db, row.code)
+      and row.suggested == found.map(it => Text(it.product.name))
+  }
+}
+
 fn row_for(db: State, staff: Staff, id: Str) -> CaseRow {
   claim result.id == id and db.cases.row(id)?.code == result.code
   claim has_counts(db, id, result.reports, result.stores)
-  claim result.suggested == suggestions.for_code(db, result.code).map(it => Text(it.product.name))
+  claim names_its_suggestions(result, db)
 
   case = db.cases.get(id) else panic("its id has just been read from the table")
   Standing { stores, reports, .. } = standing(db, id, case)
