@@ -1,5 +1,5 @@
 import test_tabs { css }
-import server/scenarios
+import server/scenarios { wait }
 import ./account { joined, signed_in }
 import ./chain { gum, milk, mistyped_milk, new_chain, send_report }
 import ./main { play }
@@ -48,6 +48,19 @@ test "a clerk puts a newcomer in a store, and takes them out again" with test_ta
     expect ann.send(Server.account.me()).store == "Riverside"
     tab.type("Store of ann@example.com", "No store yet")
     expect ann.send(Server.account.me()).store is none
+  })
+}
+
+test "a cashier isn't shown the stores that a clerk's arrow keys pass over" with test_tabs {
+  play(() => {
+    chain = new_chain()
+    send_report(chain.bo, milk, "Southbank's milk")
+    (desk, office) = (chain.ann.open_tab("/desk"), chain.cleo.open_tab("/people"))
+    for _ in ["Southbank", "Westfield"] {
+      office.press_in("Store of ann@example.com", "arrowdown")
+      wait(5s)
+      expect not desk.is_visible("Southbank's milk")
+    }
   })
 }
 
