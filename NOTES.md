@@ -45,5 +45,6 @@
 - An answer is refused if the case's reports or products have changed since the clerk saw them. They can look, and press again.
 - A product's code can't be edited. Remove the product and add another.
 - An import adds all of its new products or none, and leaves listed products as they are. It takes up to 10,000 rows, and skips a first line that has no digits.
+- Picking a cashier's store changes nothing until the clerk presses Move.
 - A cashier who moves sees the new store's reports. Their old reports stay with the old store.
 - No two stores have the same name, and a store can't be removed.

@@ -45,8 +45,10 @@ test "a clerk puts a newcomer in a store, and takes them out again" with test_ta
     _ = signed_in("admin").send(Server.stores.add("Riverside"))
     (ann, tab) = (joined("ann"), invited("cleo", :clerk).0.open_tab("/people"))
     tab.type("Store of ann@example.com", "Riverside")
+    tab.click("Move ann@example.com")
     expect ann.send(Server.account.me()).store == "Riverside"
     tab.type("Store of ann@example.com", "No store yet")
+    tab.click("Move ann@example.com")
     expect ann.send(Server.account.me()).store is none
   })
 }
@@ -61,6 +63,29 @@ test "a cashier isn't shown the stores that a clerk's arrow keys pass over" with
       wait(5s)
       expect not desk.is_visible("Southbank's milk")
     }
+
+    office.press("tab")
+    office.press("enter")
+    wait(5s)
+    expect desk.is_visible("Reports from Westfield")
+    expect not office.is_visible("Move ann@example.com")
+    expect office.is_focused("Store of ann@example.com")
+  })
+}
+
+test "a store that's picked stays with its row, even in a search that the move takes it out of"
+    with test_tabs {
+  play(() => {
+    chain = new_chain()
+    (tab, search) = (chain.cleo.open_tab("/people"), css("input[type=search]"))
+    tab.type("Store of al@example.com", "Southbank")
+    tab.type(search, "Westfield")
+    wait(1s)
+    expect tab.count(css("tbody form button")) == 0
+    tab.type("Store of wes@example.com", "Southbank")
+    tab.click("Move wes@example.com")
+    expect chain.wes.send(Server.account.me()).store == "Southbank"
+    expect chain.al.send(Server.account.me()).store == "Northgate"
   })
 }
 

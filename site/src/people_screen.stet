@@ -53,20 +53,41 @@ view PersonName(person: Person) {
 }
 
 view Workplace(person: Person, choices: [Store]) {
-  live pending = Server.people.set_store.pending_for(person.id)
-  live store_id = if @pending is some(call) { call.store_id } else { person.store_id }
-
   if person.role is :cashier {
-    <select
-      aria-label="Store of {person.email}"
-      value={@store_id else ""}
-      on.change={Server.people.set_store(person.id, if value.is_empty() { none } else { value })}
-    >
-      <StoreOptions choices={choices}/>
-    </select>
+    <StoreForm person={person} choices={choices}/>
   } else {
     <span class="muted">{person.store}</span>
   }
+}
+
+// Picking a store doesn't save it, since the arrow keys pick each one that they pass, and the
+// cashier would be shown its reports.
+view StoreForm(person: Person, choices: [Store]) {
+  var picked: Text? = none
+  live saved = person.store_id else ""
+  live field_id: HtmlName = "store-{person.id}"
+
+  <form
+    class="row"
+    on.submit={
+      id = copy (@picked else return)
+      Window.focus(@field_id)  // The button is about to go.
+      await Server.people.set_store(person.id, if id.is_empty() { none } else { id })
+      @picked = none
+    }
+  >
+    <select
+      id={@field_id}
+      aria-label="Store of {person.email}"
+      value={@picked else @saved}
+      on.change={@picked = if value == @saved { none } else { value }}
+    >
+      <StoreOptions choices={choices}/>
+    </select>
+    if @picked is not none {
+      <button class="primary" aria-label="Move {person.email}">"Move"</button>
+    }
+  </form>
 }
 
 view StoreOptions(choices: [Store]) {
