@@ -5,6 +5,7 @@ import ./chain { gum, milk, mistyped_milk, new_chain, send_report }
 import ./main { play }
 import ./people { invited }
 import ./products
+import ./reports
 
 with scenarios
 
@@ -128,5 +129,18 @@ test "an invitation can name a store, which a promotion takes away" with test_ta
     }
 
     expect tab.value("Store of ann@example.com") == ""
+  })
+}
+
+test "a cashier who is invited again as a clerk doesn't get their store back when demoted" {
+  play(() => {
+    chain = new_chain()
+    send_report(chain.ann, milk)
+    admin = signed_in("admin")
+    admin.send(Server.people.invite("di", "di@example.com", :cashier, store_id: chain.north_id))
+    wait(1m)
+    (di, di_id) = invited("di", :clerk)
+    admin.send(Server.people.set_role(di_id, :cashier))
+    expect di.send(Server.reports.list()) fails e and e.kind is :forbidden
   })
 }
