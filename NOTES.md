@@ -13,6 +13,7 @@
 - **A cashier** works at one store. They can look up a code, report it, and withdraw a report of their own that's still waiting. They see their store's reports and the answers to those.
 - **A clerk** sees every store's reports, keeps the product list and answers cases. They can also invite cashiers, put them in stores and disable them.
 - **An admin** can do all that a clerk can. Only admins add and rename stores, and give out roles.
+- Only cashiers have a store, so someone who is demoted starts as a newcomer.
 
 ### Barcodes
 - A code that fails its check digit is never a product.

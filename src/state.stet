@@ -132,6 +132,15 @@ pub State is saved_state.Stored {
     kept_places = tx.keeps_rule("only clerks put someone in a store", clerks_place_cashiers)
     proved require kept_places
 
+    // No screen shows a clerk's store, and a demotion would let them back into it.
+    none_placed = workplaces.all_changes(before.workplaces, (id, _, store_id) => {
+      store_id is none or (tx.members.get(id)?.role else 0) < Role.clerk.rank()
+    })
+
+    none_promoted =
+      tx.members.new_roles().all(it => it.role < Role.clerk.rank() or not workplaces.has(it.id))
+    tx.guard_rule("only cashiers have a store", none_placed and none_promoted)
+
     clerks_keep_list = products.all_changes(before.products, (_, _, _) => is_clerk)
     kept_list = tx.keeps_rule("only clerks change the product list", clerks_keep_list)
     proved require kept_list

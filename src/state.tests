@@ -110,6 +110,19 @@ test "only clerks put someone in a store" {
   expect broken_by("cleo", db => db.workplaces.put("ann", "nowhere")) == rule
 }
 
+test "only cashiers have a store" {
+  (role, had_store) = (each(Role.all), each(true, false))
+  var tx = saved_state.fake_tx("admin", Moment.epoch(), Role.admin.rank())
+  id = members.add_account(edit tx, "di@example.com", members.no_password(), database).id
+  members.set_role(edit tx, id, role.rank(), members.allowed_by_app(), database)
+
+  var placed = sample_state()
+  placed.workplaces.put(id, "north")
+  saved_state.run_rules(if had_store { copy placed } else { sample_state() }, placed, edit tx)
+  expect tx.broken_rule.map(rule => "{rule.text()}")
+    == if role is :cashier { none } else { "only cashiers have a store" }
+}
+
 test "a report is its cashier's, at their own store" {
   rule = "a report is its cashier's, at their own store"
   expect broken_by("bo", db => put_report(edit db, ("south", 1), "bo", "gum", gum)) is none
