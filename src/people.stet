@@ -83,7 +83,7 @@ Invitation is backend.Change {
   fn save(self, staff: Staff, edit db: State, edit tx: Tx) {
     if @role is not :cashier { roles.check_at_least(staff.role, :admin) }
     member = password_reset.invite(edit tx, @email, members.as_staff(staff), database)
-    members.set_role(edit tx, member.id, @role.rank(), members.as_staff(staff), database)
+    give_role(staff, edit db, edit tx, member.id, @role)
     db.names.put(member.id, @name)
     if @role is :cashier { stores.set_workplace(edit db, member.id, @store_id) }
   }
@@ -107,8 +107,14 @@ export mutation set_store(_: Staff, edit db: State, edit tx: Tx, id: Text, store
 
 export mutation set_role(staff: Staff, edit db: State, edit tx: Tx, id: Text, role: Role) {
   roles.check_at_least(staff.role, :admin)
+  give_role(staff, edit db, edit tx, id, role)
+}
+
+// A demotion drops the store too, since an earlier release may have saved one for a clerk.
+fn give_role(staff: Staff, edit db: State, edit tx: Tx, id: Str, role: Role) {
+  stays_cashier = role is :cashier and tx.members.get(id)?.role == role.rank()
   members.set_role(edit tx, id, role.rank(), members.as_staff(staff), database)
-  if role is not :cashier { db.workplaces.remove(id) }
+  if not stays_cashier { db.workplaces.remove(id) }
 }
 
 // For someone who has left. They're signed out and can't sign in, and their rows stay.

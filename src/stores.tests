@@ -144,3 +144,15 @@ test "a cashier who is invited again as a clerk doesn't get their store back whe
     expect di.send(Server.reports.list()) fails e and e.kind is :forbidden
   })
 }
+
+test "making a cashier a cashier leaves their store, and a clerk can't be put in one" {
+  play(() => {
+    admin = signed_in("admin")
+    store_id = admin.send(Server.stores.add("Riverside"))
+    (di, di_id) = invited("di", store_id: store_id)
+    admin.send(Server.people.set_role(di_id, :cashier))
+    expect di.send(Server.account.me()).store == "Riverside"
+    admin.send(Server.people.set_role(di_id, :clerk))
+    expect admin.send(Server.people.set_store(di_id, store_id)) fails e and e.kind is :invalid
+  })
+}
