@@ -128,3 +128,15 @@ test "a newcomer can look nothing up, and gets the form once they're put in a st
     expect becomes_true(15s, () => tab.is_visible("Reports from Southbank"))
   })
 }
+
+test "a code can be searched for as it was typed, and pasted with no-break spaces" {
+  play(() => {
+    ann = new_chain().ann
+    typed = each("5-012345-678900", "5\u{a0}012345\u{a0}678900")
+    send_report(ann, typed, "Oat milk")
+    tab = ann.open_tab("/desk")
+    tab.type("Search reports", typed)
+    wait(1s)
+    expect tab.texts(css(".reports h3")) == ["Oat milk"]
+  })
+}
