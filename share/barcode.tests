@@ -23,3 +23,23 @@ test "anything but 8, 12 or 13 digits is refused" {
   expect read(each("", "1234567", "12345678901", "12345678901234", "400638133393l")) is none
   expect read(each("+9638507", "９６３８")) is none
 }
+
+const gaps: [Str] = [
+  " ",
+  "\t",
+  "\u{a0}",
+  "\u{2009}",
+  "\u{202f}",
+  "\u{3000}",
+  "-",
+  "\u{2010}",
+  "\u{2011}",
+  "\u{2013}",
+]
+
+test "any kind of space or hyphen is ignored, in any place" {
+  (gap, typed) = (each(gaps), each(real_codes))
+  for place in 0..=typed.size {
+    expect read("{typed[..place]}{gap}{typed[place..]}") == read(typed)
+  }
+}
