@@ -33,7 +33,7 @@
 - Answering a case answers every report in it, exactly once. The answer never changes, and no report joins or leaves the case afterward.
 
 ## Other rules that a user would notice
-- Spaces and hyphens in a code are ignored. A code of any length but 8, 12 or 13 is refused, and the cashier is asked to count again.
+- Spaces and hyphens of any kind in a code are ignored, in a search too. A code of any length but 8, 12 or 13 is refused, and the cashier is asked to count again.
 - A 12-digit code is the same product as that code with a 0 in front, and is shown that way.
 - A valid code can have suggestions too, since the check digit misses a swap of two digits that differ by 5.
 - A listed code can be reported, as when a register's list is behind. Those reports are gathered too, in a queue of their own.

@@ -1,5 +1,4 @@
 // Barcodes and their check digits. The page uses this as someone types, and the server decides.
-part proofs/barcode
 
 // The digits of an EAN-8 or an EAN-13, which may have been mistyped.
 pub type Code = Text where is_code(it), "A barcode has 8, 12 or 13 digits."
@@ -13,16 +12,17 @@ pub fn is_code(digits: [u8]) -> Bool {
   digits.size is 8 | 13 and digits.all(digit => digit.is_digit())
 }
 
-// Leaves out the gaps that people copy from a label.
-pub fn without_gaps(typed: Str) -> Text {
-  claim digits_in(result) == digits_in(typed)
-  claim if has_only_digits_and_gaps(typed) { result.bytes == digits_in(typed) }
+// Leaves out the gaps that people copy from a label or a web page. Returns none if there's anything
+// else between the digits.
+pub fn without_gaps(typed: Str) -> Text? {
+  claim if result is some(digits) { digits.bytes == digits_in(typed) }
+  claim if has_only_digits_and_gaps(typed) { result is not none }
 
-  proof trimming_keeps_digits(typed)
-  proof dropping_a_gap_keeps_digits(typed.trim(), ' ')
-  unspaced = typed.trim().replace(" ", "")
-  proof dropping_a_gap_keeps_digits(unspaced, '-')
-  unspaced.replace("-", "")
+  for c in typed.chars {
+    if not (c.is_digit() or c.is_space() or c is '-' | '\u{2010}'..='\u{2013}') { return none }
+  }
+
+  typed.bytes.filter(byte => byte.is_digit()).utf8_lossy()
 }
 
 // A 12-digit UPC is the same product as the EAN-13 that has a 0 in front, so both get that
@@ -40,7 +40,7 @@ pub fn read(typed: Str) -> Code? {
     (result is not none) == (typed_digits.size is 8 | 12 | 13)
   }
 
-  digits = without_gaps(typed)
+  digits = try without_gaps(typed)
   Code.of(if digits.size == 12 { "0{digits}" } else { digits })
 }
 

@@ -2,7 +2,6 @@
 //
 // A report has no answer of its own. It names its case, and the case holds the one answer, so
 // there's no way to answer some of a case's reports and miss the others.
-import text_search
 import server/private_rows { Private }
 import server/store
 import ../share/barcode { Code }
@@ -18,10 +17,6 @@ pub type Note = Text where it.char_count() <= 300, "Keep the note to 300 charact
 pub type ReportKey = (Text, Int)
 
 pub data Report { code: Code, words: Words, cashier_id: Text, case_id: Text, made_at: Moment }
-
-pub fn Report.has_all(self, search_words: [Text]) -> Bool {
-  search_words.all(word => @code.contains(word) or text_search.contains(@words, word))
-}
 
 pub data ReportIndexes { case: store.Index<Text>, store_and_code: store.Index<(Text, Text)> }
 

@@ -20,6 +20,8 @@ test "a cashier is told whether a code is mistyped, missing or listed" {
     expect tab.texts(verdict) == ["These digits don't add up"]
     tab.type(digits_field, "50123 4567")
     expect tab.is_visible("That's 9 digits. A barcode has 8, 12 or 13.")
+    tab.type(digits_field, "50123 456l")
+    expect tab.is_visible("A barcode has only digits.")
     tab.type(digits_field, gum)
     wait(1s)
     expect tab.texts(verdict) == ["This isn't on the price list"]

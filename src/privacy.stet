@@ -50,9 +50,9 @@ pub fn list_tells_nothing(
   prove if look_alike(db, other, user) { identical(reply, other_reply) } by {
     same_keys_for(db, other, user, showing)
     query = Query { search, page, page_size }
-    if keys_for(db, user, showing) returns keys and query.search_words() returns words {
-      same_matches(db, other, user, keys, words)
-      if matching(db, user, keys, words) returns found and query.page_of(found) returns shown {
+    if keys_for(db, user, showing) returns keys and terms_in(query) returns terms {
+      same_matches(db, other, user, keys, terms)
+      if matching(db, user, keys, terms) returns found and query.page_of(found) returns shown {
         same_shown(db, other, user, shown.rows)
       }
     }

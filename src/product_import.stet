@@ -1,6 +1,7 @@
 // Adds many products at once, from rows that a clerk pastes from a spreadsheet or a CSV file.
 import calls
 import csv
+import unicode
 import server/backend { Staff, Tx }
 import ../share/barcode { Barcode }
 import ./case_rules
@@ -88,10 +89,10 @@ fn read_row(cells: [Text], line: Int) -> (Barcode, Product) {
   }
 
   code = Barcode.of(typed) else fail BadLine { line, reason: products.failed_check }
-  name = ProductName.of(name_cell.trim())
+  name = ProductName.of(unicode.trim(name_cell))
     else fail BadLine { line, reason: "Name the product, in up to 100 characters." }
   price = read_price(price_cell) else fail BadLine { line, reason: "Write the price as in 1.29." }
   (code, Product { name, price })
 }
 
-fn read_price(cell: Str) -> Price? { Price.of(try Amount.read(cell.trim())) }
+fn read_price(cell: Str) -> Price? { Price.of(try Amount.read(unicode.trim(cell))) }

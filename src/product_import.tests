@@ -7,6 +7,7 @@ test "rows may have commas or tabs, a heading, quotes and blank lines" {
   text = each(
     "Barcode,Name,Price\r\n036000291452,\"Soap, 2 bars\", 2.5\r\n\r\n,,\r\n",
     "0 36000 29145 2\tSoap, 2 bars\t2.50",
+    "036000291452\u{a0}\t\u{a0}Soap, 2 bars\t2.50\u{a0}",
   )
   expect read_rows(text).keys() == [soap]
   expect read_rows(text).values() == [Product { name: "Soap, 2 bars", price: 2.50 }]

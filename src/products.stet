@@ -6,6 +6,7 @@ import extra/data_table { Query, ServerPage }
 import server/backend { Staff, Tx }
 import ../share/barcode { Barcode, Code }
 import ./answers
+import ./search
 import ./state { State }
 
 pub type ProductName = state.ProductName
@@ -25,9 +26,9 @@ fn shown(code: Str, saved: state.Product) -> Product {
 pub fn find(db: State, code: Str) -> Product? { shown(code, try db.products.get(code)) }
 
 export query list(_: Staff, db: State, query: Query) -> ServerPage<Product> {
-  words = query.search_words()
+  terms = search.terms_in(query)
   var found = db.products.all().map(row => shown(row.key(), row.value()))
-  found.retain(it => words.all(word => text_search.contains("{it.code} {it.name}", word)))
+  found.retain(it => search.has_all(terms, it.code, it.name))
 
   order = query.order("name")
   match order.field {

@@ -7,6 +7,7 @@ import ./access
 import ./case_rows { Case, Outcome, ReportKey }
 import ./consistency { are_reports_of }
 import ./ranking { Standing }
+import ./search
 import ./state { State }
 import ./suggestions
 
@@ -62,9 +63,11 @@ export query list(staff: Staff, db: State, queue: Queue, query: Query) -> Server
   }
 
   var ids = ids_in(db, queue)
-  words = query.search_words()
-  if not words.is_empty() {
-    ids.retain(id => access.reports_in(db, staff, id).any(((_, report)) => report.has_all(words)))
+  terms = search.terms_in(query)
+  if not terms.is_empty() {
+    ids.retain(id => {
+      access.reports_in(db, staff, id).any(((_, it)) => search.has_all(terms, it.code, it.words))
+    })
   }
 
   page = query.page_of(ids)

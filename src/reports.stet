@@ -12,6 +12,7 @@ import ./account
 import ./answers { ShownAnswer }
 import ./case_rows { Case, Report, ReportKey }
 import ./consistency { is_open_for, report_at }
+import ./search { Term, has_all, terms_in }
 import ./state { State }
 
 pub type Words = case_rows.Words
@@ -57,20 +58,20 @@ export query list(
   page: Int = 1,
 ) -> ReportPage {
   query = Query { search, page, page_size }
-  keys = matching(db, user, keys_for(db, user, showing), query.search_words())
+  keys = matching(db, user, keys_for(db, user, showing), terms_in(query))
   ReportPage {
     reports: all_shown(db, user, query.page_of(keys).rows),
     page_count: keys.size.ceil_div(page_size),
   }
 }
 
-fn matching(db: State, user: User, take keys: List<ReportKey>, words: [Text]) -> List<ReportKey> {
-  if words.is_empty() { return keys }
-  keys.filter(key => matches(db, user, key, words))
+fn matching(db: State, user: User, take keys: List<ReportKey>, terms: [Term]) -> List<ReportKey> {
+  if terms.is_empty() { return keys }
+  keys.filter(key => matches(db, user, key, terms))
 }
 
-fn matches(db: State, user: User, key: ReportKey, words: [Text]) -> Bool {
-  access.report(db, user, key) is some(saved) and saved.has_all(words)
+fn matches(db: State, user: User, key: ReportKey, terms: [Term]) -> Bool {
+  access.report(db, user, key) is some(saved) and has_all(terms, saved.code, saved.words)
 }
 
 // The newest report is first, or else the newest answer, since that may be to an old report.

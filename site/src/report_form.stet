@@ -15,7 +15,7 @@ pub view ReportForm() {
 
   // Every 13-digit code has 8 and then 12 digits on the way, so those wait for a pause in the
   // typing.
-  live finished_code = if @digits.size == 13 or @has_paused { barcode.read(@digits) } else { none }
+  live finished_code = if @digits?.size == 13 or @has_paused { barcode.read(@typed) } else { none }
 
   action note_typing(text: Text) {
     restart if running
@@ -68,12 +68,12 @@ pub view ReportForm() {
   </form>
 }
 
-fn progress(digits: Str) -> Text {
+fn progress(typed_digits: Str?) -> Text {
+  digits = typed_digits else return "A barcode has only digits."
   if digits.is_empty() {
     return "Type all 8, 12 or 13, including the small ones at each end."
   }
 
-  if not digits.bytes.all(digit => digit.is_digit()) { return "A barcode has only digits." }
   "That's {digits.size.with_noun("digit", "digits")}. A barcode has 8, 12 or 13."
 }
 

@@ -32,17 +32,17 @@ proof fn same_shown(db: State, other: State, user: User, keys: [ReportKey]) {
   reports_look_alike(db, other, user)
 }
 
-proof fn same_matches(db: State, other: State, user: User, keys: List<ReportKey>, words: [Text]) {
+proof fn same_matches(db: State, other: State, user: User, keys: List<ReportKey>, terms: [Term]) {
   require look_alike(db, other, user)
-  claim if matching(db, user, keys, words) returns found
-      and matching(other, user, keys, words) returns other_found {
+  claim if matching(db, user, keys, terms) returns found
+      and matching(other, user, keys, terms) returns other_found {
     identical(found, other_found)
   }
 
-  if words.size > 0
-      and matching(db, user, keys, words) returns _
-      and matching(other, user, keys, words) returns _ {
-    filter_same(keys, key => matches(db, user, key, words), key => matches(other, user, key, words))
+  if terms.size > 0
+      and matching(db, user, keys, terms) returns _
+      and matching(other, user, keys, terms) returns _ {
+    filter_same(keys, key => matches(db, user, key, terms), key => matches(other, user, key, terms))
   }
 }
 
