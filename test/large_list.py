@@ -1,9 +1,12 @@
 #!/usr/bin/env python3
-"""Gives the built server a supermarket's whole list, in the largest imports that it allows."""
+"""Gives the built server a supermarket's whole list, and then its costliest searches."""
 import http.cookiejar
 import json
 import os
+import random
+import re
 import subprocess
+import tempfile
 import time
 import urllib.error
 import urllib.request
@@ -17,12 +20,14 @@ browser = urllib.request.build_opener(
 )
 
 
-def call(name, **arguments):
+def call(name, /, is_quiet=False, **arguments):
     headers = {"Content-Type": "application/json", "Origin": URL}
-    request = urllib.request.Request(f"{URL}/_calls/{name}", json.dumps(arguments).encode(), headers)
+    body = json.dumps(arguments, ensure_ascii=False).encode()
+    request = urllib.request.Request(f"{URL}/_calls/{name}", body, headers)
     started = time.monotonic()
     with browser.open(request, timeout=60) as reply:
-        print(f"{name}: {time.monotonic() - started:.3f} s")
+        if not is_quiet:
+            print(f"{name}: {time.monotonic() - started:.3f} s")
         return json.loads(reply.read() or "null")
 
 
@@ -64,11 +69,55 @@ def check_large_list():
     assert [row["name"][:10] for row in found["rows"]] == ["Item 31415"]
 
 
-settings = {"ADMIN_EMAIL": ADMIN["email"], "ADMIN_PASSWORD": ADMIN["password"]}
-server = subprocess.Popen([os.environ["PROGRAM"]], env={**os.environ, **settings})
+def sign_in_as_new_cashier():
+    cashier = {"email": "ann@example.com", "password": "a-password"}
+    store_id = call("stores/add", name="Northgate")
+    call("people/invite", name="Ann", email=cashier["email"], role="cashier", store_id=store_id)
+    for _ in range(300):
+        with open(log.name) as printed:
+            link = re.search(r'/reset#(\w+)"', printed.read())
+        if link:
+            call("reset/set_password", code=link[1], password=cashier["password"])
+            return call("account/sign_in", **cashier)
+        time.sleep(0.1)
+    raise SystemExit("The invitation wasn't mailed.")
+
+
+def pieces_of(text):
+    """Every row that has this text has all of these words, so none of them ends its test early."""
+    pieces = {text[start:end] for end in range(len(text) + 1) for start in range(end)}
+    return sorted(pieces, key=lambda piece: (len(piece), piece))
+
+
+def check_is_quick(name, **arguments):
+    """The call may be refused, but it mustn't keep the server busy."""
+    started = time.monotonic()
+    try:
+        call(name, **arguments)
+    except urllib.error.HTTPError as refusal:
+        assert refusal.code == 400, f"{name} gave {refusal.code}"
+    took = time.monotonic() - started
+    assert took < 5, f"{name} took {took:.0f} s"
+
+
+def check_long_searches():
+    words = "".join(random.Random(1).choices("abcdefghéü", k=200))
+    sign_in_as_new_cashier()
+    for number in range(1_000):
+        call("reports/add", is_quiet=True, digits=barcode(100_000 + number), words=words)
+
+    check_is_quick("reports/list", search=" ".join(pieces_of(words)))
+
+
+settings = {"ADMIN_EMAIL": ADMIN["email"], "ADMIN_PASSWORD": ADMIN["password"], "SMTP": "log"}
+log = tempfile.NamedTemporaryFile()
+server = subprocess.Popen(
+    [os.environ["PROGRAM"]], env={**os.environ, **settings}, stdout=log, stderr=log
+)
 try:
     wait_for_server()
     check_large_list()
+    check_long_searches()
 finally:
     server.terminate()
     server.wait()
