@@ -83,10 +83,11 @@ def sign_in_as_new_cashier():
     raise SystemExit("The invitation wasn't mailed.")
 
 
-def pieces_of(text):
-    """Every row that has this text has all of these words, so none of them ends its test early."""
+def searches(text):
+    """Any row with this text has all the words of the first four, so it's tested for each one."""
     pieces = {text[start:end] for end in range(len(text) + 1) for start in range(end)}
-    return sorted(pieces, key=lambda piece: (len(piece), piece))
+    pieces = sorted(pieces, key=lambda piece: (len(piece), piece))
+    return [" ".join(pieces[:count]) for count in (10, 70, 1_000, len(pieces))] + ["é" * 900_000]
 
 
 def check_is_quick(name, **arguments):
@@ -106,7 +107,18 @@ def check_long_searches():
     for number in range(1_000):
         call("reports/add", is_quiet=True, digits=barcode(100_000 + number), words=words)
 
-    check_is_quick("reports/list", search=" ".join(pieces_of(words)))
+    for search in searches(words):
+        check_is_quick("reports/list", search=search)
+
+    call("account/sign_in", **ADMIN)
+    for search in searches(words):
+        check_is_quick("queues/list", queue="missing", query={"search": search})
+
+    name = words[:100]
+    rows = "\n".join(f"{barcode(200_000 + number)},{name},1.29" for number in range(MAX_ROWS))
+    call("product_import/add_all", rows=rows)
+    for search in searches(name):
+        check_is_quick("products/list", query={"search": search})
 
 
 settings = {"ADMIN_EMAIL": ADMIN["email"], "ADMIN_PASSWORD": ADMIN["password"], "SMTP": "log"}
