@@ -34,6 +34,7 @@
 
 ## Other rules that a user would notice
 - Spaces and hyphens of any kind in a code are ignored, in a search too. A code of any length but 8, 12 or 13 is refused, and the cashier is asked to count again.
+- A search takes up to 250 characters, and finds the rows that have all of its words.
 - A 12-digit code is the same product as that code with a 0 in front, and is shown that way.
 - A valid code can have suggestions too, since the check digit misses a swap of two digits that differ by 5.
 - A listed code can be reported, as when a register's list is behind. Those reports are gathered too, in a queue of their own.

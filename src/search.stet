@@ -1,18 +1,23 @@
 // What the search boxes find. Each thing that's searched has a code and some words.
+import calls
 import text_search
 import extra/data_table { Query }
 import ../share/barcode
+import ../share/searching { max_search }
 
-// A word of a search. It has `digits` if it could be part of a code.
+// A word of a search, already folded. It has `digits` if it could be part of a code.
 pub type Term { word: Text, digits: Text? }
 
 pub fn terms_in(query: Query) -> List<Term> {
+  if query.search.char_count() > max_search {
+    fail calls.invalid("Search for up to {max_search} characters.")
+  }
+
   query.search_words().map(word => Term { word, digits: barcode.without_gaps(word) })
 }
 
 pub fn has_all(terms: [Term], code: Str, words: Str) -> Bool {
-  terms.all(term => {
-    (term.digits is some(digits) and code.contains(digits))
-      or text_search.contains(words, term.word)
-  })
+  if terms.is_empty() { return true }
+  folded = text_search.fold(words)
+  terms.all(it => folded.contains(it.word) or (it.digits is some(digits) and code.contains(digits)))
 }

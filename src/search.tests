@@ -27,3 +27,14 @@ test "however a code is spelled, every form takes it and every search finds it" 
     expect chain.cleo.send(Server.products.list(query)).rows.map(it => it.code) == [soap]
   })
 }
+
+test "the longest report can be searched for whole, with its code, in any case" with scenarios {
+  play(() => {
+    (ann, words) = (new_chain().ann, "Crème É ß ".repeat(20))
+    send_report(ann, soap, words)
+    search = "0 - 036000 - 291452 {each(words, "CREME e ß")}"
+    expect ann.send(Server.reports.list(search: search)).reports.size == 1
+    expect ann.send(Server.reports.list(search: "{search} milk")).reports.is_empty()
+    expect ann.send(Server.reports.list(search: "x".repeat(251))) fails e and e.kind is :invalid
+  })
+}

@@ -4,6 +4,7 @@ import extra/data_table/pagination { Pagination }
 import widgets/dialog
 import widgets/relative_time { RelativeTime }
 import widgets/tabs
+import ../../share/searching { max_search }
 import ../../src/account
 import ../../src/reports { Showing, StoreReport }
 import ./answer_card { AnswerCard, OutcomeBadge }
@@ -29,6 +30,7 @@ view DeskScreen(
           type="search"
           aria-label="Search reports"
           placeholder="Search"
+          maxlength={max_search}
           value={edit @search}
           on.input={@page = 1}
         />

@@ -1,6 +1,7 @@
 // The clerks' product list.
 import icons { Icon }
 import extra/data_table { Query }
+import ../../share/searching { max_search }
 import ../../src/products { Product }
 import ./layout { Shell }
 import ./parts { Digits, money }
@@ -60,7 +61,7 @@ view ProductsScreen(
     </button>
   </header>
   <div class="table-search">
-    <data_table.Search table={@table} label="Search by name or barcode"/>
+    <data_table.Search table={@table} label="Search by name or barcode" maxlength={max_search}/>
   </div>
   <data_table.Table table={@table} label="Products" empty="No products are listed yet.">
     view cell(product, field) {

@@ -2,6 +2,7 @@
 import extra/data_table { Query }
 import widgets/relative_time { RelativeTime }
 import widgets/tabs
+import ../../share/searching { max_search }
 import ../../src/queues { CaseRow, Queue }
 import ../../src/stores
 import ./answer_card { OutcomeBadge }
@@ -35,7 +36,7 @@ view QueuesScreen(
   <header>
     <h1>"Cases"</h1>
     <div class="table-search">
-      <data_table.Search table={@table} label="Search by words or digits"/>
+      <data_table.Search table={@table} label="Search by words or digits" maxlength={max_search}/>
     </div>
   </header>
   if @store_count == 0 { <FirstSteps/> }
