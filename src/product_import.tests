@@ -17,6 +17,15 @@ test "a name that's pasted from a spreadsheet may have a lone quote" {
   expect read_rows("{gum}\t12\" pizza\t5").values() == [Product { name: "12\" pizza", price: 5.00 }]
 }
 
+test "a name that a spreadsheet has quoted between tabs loses those quotes" {
+  (cell, name) = each(
+    (`"Soap, 2 bars"`, "Soap, 2 bars"),
+    (`"12"" pizza"`, `12" pizza`),
+    (`"Big" pizza`, `"Big" pizza`),
+  )
+  expect read_rows("{gum}\t{cell}\t5").values().map(it => Text(it.name)) == [name]
+}
+
 test "a bad row is refused by its line" {
   row = each(
     "{mistyped_milk},Milk,1.29",
