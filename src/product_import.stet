@@ -2,6 +2,7 @@
 import calls
 import csv
 import unicode
+import extra/data_table/clipboard_text
 import server/backend { Staff, Tx }
 import ../share/barcode { Barcode }
 import ./case_rules
@@ -70,9 +71,9 @@ fn read_rows(text: Str) -> Map<Barcode, Product> {
   found
 }
 
-// A spreadsheet pastes its cells between tabs, and doesn't escape the quote in a 12" pizza.
+// A spreadsheet pastes its cells between tabs, and may not escape the quote in a 12" pizza.
 fn cells_in(row: Str, line: Int) -> List<Text> {
-  if row.has('\t') { return row.split('\t').list().map(cell => Text(cell)) }
+  if row.has('\t') { return clipboard_text.read(row).first() else [] }
   parsed = csv.rows(row, ',') catch _ {
     fail BadLine { line, reason: "A quotation mark is out of place." }
   }
