@@ -1,5 +1,5 @@
 import test_tabs { css }
-import server/scenarios { anonymous }
+import server/scenarios { anonymous, wait }
 import ./account { joined, signed_in }
 import ./chain { listed, milk, pens, soap }
 import ./main { play }
@@ -78,5 +78,26 @@ test "a screen that's out of date can't overwrite or remove a new price" {
     expect admin.send(Server.products.remove(Seen.of(seen))) fails e
       and e.code == "changed_elsewhere"
     expect listed(admin)[0].price == 1.39
+  })
+}
+
+test "a product can still be repriced after a colleague renames it out of the search"
+    with test_tabs {
+  play(() => {
+    admin = signed_in("admin")
+    admin.send(Server.products.add(milk, "Oat mlik", 1.29))
+    tab = admin.open_tab("/products?search=mlik")
+    tab.click("Edit Oat mlik")
+    first = Details { name: "Oat mlik", price: 1.29 }
+    _ = admin.send(Server.products.update(milk, Edit.of(first, Details {
+      ..first,
+      name: "Oat milk",
+    })))
+
+    wait(5s)
+    tab.type("Shelf price", "1.39")
+    tab.click("Save")
+    if tab.is_visible("Save") { tab.click("Save") }
+    expect listed(admin).map(it => "{it.name} {it.price}") == ["Oat milk 1.39"]
   })
 }
