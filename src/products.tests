@@ -101,3 +101,26 @@ test "a product can still be repriced after a colleague renames it out of the se
     expect listed(admin).map(it => "{it.name} {it.price}") == ["Oat milk 1.39"]
   })
 }
+
+test "an open editor follows its product, wherever the product's row goes" with test_tabs {
+  play(() => {
+    admin = signed_in("admin")
+    admin.send(Server.products.add(milk, "Milk", 1.29))
+    admin.send(Server.products.add(pens, "Pens", 4.00))
+    listing = each("", "search=milk", "page_size=1", "page_size=1&sort=price")
+    tab = admin.open_tab("/products?{listing}")
+    tab.click("Edit Milk")
+
+    (first, changed) = (Details { name: "Milk", price: 1.29 }, Details { name: "Soy", price: 5.25 })
+    _ = admin.send(Server.products.update(milk, Edit.of(first, changed)))
+    wait(5s)
+    expect tab.value("Product name") == "Soy" and tab.value("Shelf price") == "5.25"
+
+    // The first try is stopped, so that the clerk notices the change.
+    for still_listed in [2, 1] {
+      tab.click("Remove")
+      tab.click("Remove it")
+      expect listed(admin).size == still_listed
+    }
+  })
+}
