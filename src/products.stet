@@ -25,6 +25,8 @@ fn shown(code: Str, saved: state.Product) -> Product {
 
 pub fn find(db: State, code: Str) -> Product? { shown(code, try db.products.get(code)) }
 
+export query get(_: Staff, db: State, code: Text) -> Product? { find(db, code) }
+
 export query list(_: Staff, db: State, query: Query) -> ServerPage<Product> {
   terms = search.terms_in(query)
   var found = db.products.all().map(row => shown(row.key(), row.value()))

@@ -122,5 +122,7 @@ test "an open editor follows its product, wherever the product's row goes" with 
       tab.click("Remove it")
       expect listed(admin).size == still_listed
     }
+
+    expect tab.count(css("dialog")) == 0
   })
 }

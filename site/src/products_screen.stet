@@ -82,9 +82,12 @@ view ProductsScreen(
   <data_table.Footer table={@table}/>
   if @is_adding { <NewProductDialog on.close={@is_adding = false}/> }
   if @is_importing { <ImportDialog on.close={@is_importing = false}/> }
-  if @opened is some(opened) {
-    // The editor stays open even if someone else's change moves its product off this page.
-    latest = @found.rows.first_where(product => product.code == opened.code) else opened
-    <ProductEditor product={latest} on.close={@opened = none}/>
-  }
+  if @opened is some(opened) { <OpenedProduct opened={opened} on.close={@opened = none}/> }
+}
+
+// This has a query of its own, since someone else's change can move the product off the page.
+view OpenedProduct(opened: Product, on.close) {
+  live latest = Server.products.get(opened.code)
+
+  <ProductEditor product={(@latest else none) else opened} on.close={on.close()}/>
 }
