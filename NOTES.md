@@ -2,8 +2,14 @@
 
 ## Open questions
 - **Which currency?** The brief doesn't say. There's one price list for the whole chain, in dollars. The currency is a constant in site/src/parts.stet.
-- **Which barcodes?** We take the three that are printed on groceries: EAN-8, UPC-A (12 digits) and EAN-13. A short UPC-E code would be read as an EAN-8, and a scale's label that has a weight in it would be read as an ordinary code.
-- **Can a wrong answer be taken back?** We read "exactly once" as no. A clerk can correct the product, and a new report opens a new case.
+- **Which barcodes?** We take EAN-8, UPC-A (12 digits) and EAN-13. Settle this before a US store uses the app, since these three go wrong:
+  - The short UPC-E code on a can or a small pack is read as an EAN-8, and about 4 in 10 then fail the check. A cashier who types `04963406` correctly is told that it's a slip, and no clerk can add it. We could accept either check for 8 digits that begin with 0, which would let more real slips through.
+  - A scale's label has the weight in it, so each pack is a separate missing product. To gather those, we need the layout of the chain's labels.
+  - An EAN-8 that a supplier's list pads with zeros, as in `0000096385074`, isn't found by its 8 digits. We could drop those zeros.
+- **Can a wrong answer be taken back?** We read "exactly once" as no. A clerk can correct the product, and a new report opens a new case. So a wrong match stays on the cashiers' list with its bars, and "don't ring it up" stays after the product is added. We could let a clerk add a correction under the answer.
+- **May every store in a case read the clerk's note?** Today they do, so a note that names a store tells the others that it reported the code. We could warn the clerk, or have a note for each store.
+- **Should a listed code show its close matches to the cashier?** Today only the clerk sees them. If a swap turns one listed code into another, the cashier gets the other product's label, and has only its name to go by. Showing them would also put a warning beside codes that were typed correctly.
+- **Should a cashier's reports be limited?** Today they aren't. A script sent 30,000 in 21 seconds from one account, and head office can disable the account but has to answer each case. We could set a daily limit, or let clerks dismiss an account's reports.
 
 ## Rules that must always hold
 
@@ -40,13 +46,13 @@
 - A listed code can be reported, as when a register's list is behind. Those reports are gathered too, in a queue of their own.
 - Among cases with as many stores, the one with more reports is first, and then the older one.
 - Answered cases come with the latest answer first. Of those that one import answered, the newer case is first.
-- A cashier sees a suggestion's name and digits, but not its price.
-- A cashier can't report a code again while their own report of it is waiting. A colleague can.
+- A suggestion shows a cashier its name and digits, but not its price. They get that for any listed code that they type.
+- A cashier can't report a code again while their own report of it is waiting at the same store. A colleague can.
 - A code that's reported after its case was answered opens a new case.
 - An answer shows its product's current name and price, or says that it has since left the list.
 - An answer is refused if the case's reports or products have changed since the clerk saw them. They can look, and press again.
 - A product's code can't be edited. Remove the product and add another.
-- An import adds all of its new products or none, and leaves listed products as they are. It takes up to 10,000 rows, and skips a first line that has no digits.
+- An import adds all of its new products or none, and leaves listed products as they are. It takes up to 10,000 rows or 2 MB, and skips a first line that has no digits.
 - Picking a cashier's store changes nothing until the clerk presses Move.
 - A cashier who moves sees the new store's reports. Their old reports stay with the old store.
-- No two stores have the same name, and a store can't be removed.
+- No two stores have the same name, ignoring case and the spaces at each end, and a store can't be removed.

@@ -14,23 +14,24 @@ Anyone can create an account, but sees nothing until head office puts them in a 
 **No call to the server can break these.** They're also checked whenever something is saved.
 - A code that fails its check digit is never added as a product.
 - Only clerks and admins change the product list, put people in stores and answer cases. Only admins add or rename a store, and none is removed.
-- A confirmed match is a listed product that's one wrong digit or one swap from the reported code.
+- A clerk can only confirm a listed product that's one wrong digit or one swap from the reported code.
 - Every report is in a case for its code, and every case has a report.
 - A valid code never has two open cases. Reports that fail the check digit never share a case.
-- A report only joins an open case, and can't leave it once it's answered. The case holds the one answer for all its reports, and that never changes.
+- A report only joins an open case, and can't leave it once it's answered. The case holds the one answer for all its reports, and that never changes. That it's the answer the clerk picked, and that cashiers are sent it with the right product and price, is only tested.
 - Adding a product answers its open case, however it's added.
 - A report is made or withdrawn only by its own cashier, at their own store, and is never edited.
 - A store's report numbers only go up, so none is used twice.
 
 **These are proved of what the server works out.** That the page then draws it is only tested.
-- **Reading a code.** Any 8, 12 or 13 digits are read, with spaces and hyphens anywhere. The code is just those digits, with a 0 in front of 12. That reports, new products and imports all read their codes this way is only tested.
+- **Reading a code.** Any 8, 12 or 13 digits are read, with plain spaces and hyphens anywhere. The code is just those digits, with a 0 in front of 12. Other kinds of space and hyphen are only tested, and so is that reports, new products, imports and searches all read codes this way.
 - **The check digit** agrees with the EAN standard's sum, and catches any one wrong digit.
-- **Suggestions.** The desk, the queues and the case screen are sent all the listed products that are one slip away, and no others. An open case offers just those to confirm.
+- **Suggestions.** The desk, the queues and the case screen are sent all the listed products that are one slip away, and no others. An open case offers just those to confirm. The desk doesn't show them for a code that's itself listed.
 - **Queues.** Each open case is in the right queue, once, and in no other. They're ranked by stores, then reports, then age. A case's count of stores is the number of different ones that have a report in it. That searching and paging keep the order and lose no case is only tested, and so are the totals on the tabs and the order of answered cases.
-- **Privacy.** A cashier can open their own store's reports, and no other store's. Their list and their lookup of a code are the same whatever other stores have reported, down to the order, the page count and any refusal. Stores that share a case do share its answer, with whatever the clerk wrote in its note. That making or withdrawing a report gives nothing away is only tested, and how long a reply takes isn't checked at all.
+- **Privacy.** A cashier can open the reports of the store that they're in, and no other store's. That they're in the store that head office chose is only tested. Their list and their lookup of a code are the same whatever other stores have reported, down to the order, the page count and any refusal. Stores that share a case do share its answer, with whatever the clerk wrote in its note. That making or withdrawing a report gives nothing away is only tested, and how long a reply takes isn't checked at all.
 
 ## What's only checked at run time
 - Only head office can set someone else's name, and no two stores have the same name.
+- Only cashiers have a store.
 - Rows that another release saved are checked when the server starts. It won't start if a product's code fails its check, a report has no case for its code, a case has no report, a valid code has two open cases, or mistyped reports share one.
 
 ## What's only tested
@@ -39,7 +40,7 @@ Anyone can create an account, but sees nothing until head office puts them in a 
 - That each screen shows the right rows and figures.
 - That the other calls tell a cashier nothing about another store's reports.
 - People acting at once, screens that are out of date, lost replies and crashes.
-- That a code with a letter in it is refused, and importing a list of 40,000 products.
+- That a code with a letter in it is refused, importing a list of 40,000 products, and that no search is slow.
 - That the bars read back as their code by the standard's tables, for every first digit. They haven't been tried with a real scanner.
 
 ## Reading the code

@@ -10,7 +10,8 @@ import ./consistency
 import ./products
 import ./state { Amount, Price, Product, ProductName, State }
 
-// An import is one change, and cashiers' reports wait for it. This many rows also fit in a request.
+// An import is one change, and cashiers' reports wait for it. This many rows fit in a request's
+// 2 MB, unless they average over 200 bytes.
 const max_rows = 10_000
 
 pub data Summary { added: Int, already_listed: Int }

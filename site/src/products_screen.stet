@@ -82,7 +82,9 @@ view ProductsScreen(
   <data_table.Footer table={@table}/>
   if @is_adding { <NewProductDialog on.close={@is_adding = false}/> }
   if @is_importing { <ImportDialog on.close={@is_importing = false}/> }
-  if @opened is some(opened) { <OpenedProduct opened={opened} on.close={@opened = none}/> }
+  if @opened is some(opened) {
+    <OpenedProduct opened={opened} on.close={@opened = none}/>
+  }
 }
 
 // This has a query of its own, since someone else's change can move the product off the page.
