@@ -1,10 +1,17 @@
 // A product's code can be written in several forms, and they all have to behave as one code.
+import calls { Seen }
+import random
 import test_tabs { css }
+import extra/data_table { Query }
 import server/scenarios { TestClient, wait }
-import ./chain { answers_to, cases_in, listed, new_chain, send_report }
+import ../share/barcode { Code }
+import ./chain { Chain, answers_to, cases_in, listed, new_chain, send_report }
+import ./lookup
 import ./main { play }
 import ./product_import
 import ./products
+import ./queues
+import ./reports
 
 with scenarios, test_tabs
 
@@ -77,4 +84,90 @@ test "eight digits that begin with 0 can't pass as an EAN-8" {
     expect office.texts(css("h1 .digits")) == ["04963400"]
     expect office.has_text(css(".diagnosis"), "the other digits call for 6.")
   })
+}
+
+// What the short code 0abcdefk stands for, up to its check digit.
+table long_pattern(f: u8) -> Str {
+  '0'..='2' => "0abf0000cde"
+  '3'       => "0abc00000de"
+  '4'       => "0abcd00000e"
+  else      => "0abcde0000f"
+}
+
+fn check_digit(digits: Str) -> Int {
+  var total = 0
+  for i, digit in digits.bytes.reversed() { total += (Int(digit) - '0') * [3, 1][i % 2] }
+  (10 - total % 10) % 10
+}
+
+// Half of the digits are 0, since that's where one form can be mistaken for another.
+fn draw_digits(edit rng: random.Rng, count: Int) -> Text {
+  var digits = ""
+  for _ in 0..count { digits.add("{rng.below(2) * rng.below(10)}") }
+  digits
+}
+
+// Draws a valid code, and returns ways to write it. This uses none of the program's code.
+fn draw_forms(edit rng: random.Rng) -> List<Text> {
+  six = "{draw_digits(edit rng, 5)}{rng.below(10)}"
+  long =
+    long_pattern(six[5]).bytes.map(it => if it == '0' { it } else { six[it - 'a'] }).utf8_lossy()
+  check = check_digit(long)
+  ["0{six}{check}", "{long}{check}", "0{long}{check}"]
+}
+
+// Sets the digits apart, as a label does.
+fn spaced(form: Str) -> Text {
+  "{form[..1]} {form[1..form.size - 1]} {form[form.size - 1..]}"
+}
+
+test "however a valid code is written, it has one case and one product" (seed: u64) {
+  set_time_limit(5m)
+  play(() => {
+    chain = new_chain()
+    var rng = random.new(seed)
+    for _ in 0..10 {
+      var forms = draw_forms(edit rng)
+      rng.shuffle(edit forms)
+      check_one_case(chain, forms)
+      rng.shuffle(edit forms)
+      check_one_product(chain, forms)
+    }
+  })
+}
+
+fn check_one_case(chain: Chain, forms: [Text]) {
+  send_report(chain.ann, forms[0])
+  send_report(chain.bo, forms[1])
+  send_report(chain.wes, forms[2])
+  expect cases_in(chain.cleo, :missing).map(it => it.stores) == [3]
+  for form in forms {
+    expect send_report(chain.ann, form) fails e and e.message.contains("already reported")
+    for search in [Text(form), spaced(form)] {
+      expect chain.cleo.send(Server.queues.list(:missing, Query { search })).total == 1
+      waiting = chain.bo.send(Server.reports.list(showing: :waiting, search: search))
+      expect waiting.reports.size == 1
+    }
+  }
+}
+
+fn check_one_product(chain: Chain, forms: [Text]) {
+  twice = "{forms[1]},Item,1.00\n{forms[2]},Item,1.00"
+  expect chain.cleo.send(Server.product_import.add_all(twice)) fails e
+    and e.message.contains("on an earlier line")
+  chain.cleo.send(Server.products.add(forms[0], "Item", 1.00))
+  expect cases_in(chain.cleo, :missing).is_empty()
+  for form in forms {
+    expect chain.cleo.send(Server.products.add(form, "Other", 2.00)) fails e
+      and e.message.contains("already listed")
+    expect chain.cleo.send(Server.product_import.add_all("{form},Other,2.00")).already_listed == 1
+    expect chain.cleo.send(Server.products.list(Query { search: spaced(form) })).total == 1
+
+    // The page puts a 0 in front of 12 digits.
+    typed = Code.of(if form.size == 12 { "0{form}" } else { form }) else panic("it's a code")
+    found = chain.ann.send(Server.lookup.find(typed))
+    expect found.product?.name == "Item" and found.earlier?.answer?.product?.name == "Item"
+  }
+
+  chain.cleo.send(Server.products.remove(Seen.of(listed(chain.cleo)[0])))
 }
