@@ -2,8 +2,7 @@
 
 ## Open questions
 - **Which currency?** The brief doesn't say. There's one price list for the whole chain, in dollars. The currency is a constant in site/src/parts.stet.
-- **Which barcodes?** We take EAN-8, UPC-A (12 digits) and EAN-13. Settle this before a US store uses the app, since these three go wrong:
-  - The short UPC-E code on a can or a small pack is read as an EAN-8, and about 4 in 10 then fail the check. A cashier who types `04963406` correctly is told that it's a slip, and no clerk can add it. We could accept either check for 8 digits that begin with 0, which would let more real slips through.
+- **Which barcodes?** We take EAN-8, UPC-E, UPC-A (12 digits) and EAN-13. These two go wrong:
   - A scale's label has the weight in it, so each pack is a separate missing product. To gather those, we need the layout of the chain's labels.
   - An EAN-8 that a supplier's list pads with zeros, as in `0000096385074`, isn't found by its 8 digits. We could drop those zeros.
 - **Can a wrong answer be taken back?** We read "exactly once" as no. A clerk can correct the product, and a new report opens a new case. So a wrong match stays on the cashiers' list with its bars, and "don't ring it up" stays after the product is added. We could let a clerk add a correction under the answer.
@@ -23,6 +22,8 @@
 
 ### Barcodes
 - A code that fails its check digit is never a product.
+- However a valid code is written, it has one product and one open case at most.
+- Eight digits that begin with 0 are always a UPC-E. They stand for a 12-digit code, and pass their check only if it does.
 - The suggestions for a code are just the listed products that are one wrong digit, or one swap of neighbors, away from it.
 - A suggestion isn't an answer until a clerk confirms it, and a clerk can only confirm a product that's suggested.
 
@@ -40,8 +41,9 @@
 
 ## Other rules that a user would notice
 - Spaces and hyphens of any kind in a code are ignored, in a search too. A code of any length but 8, 12 or 13 is refused, and the cashier is asked to count again.
-- A search takes up to 250 characters, and finds the rows that have all of its words.
-- A 12-digit code is the same product as that code with a 0 in front, and is shown that way.
+- A search takes up to 250 characters, and finds the rows that have all of its words. Digits may be from any form of the row's code.
+- A 12-digit code is the same product as that code with a 0 in front, and is shown that way. So is a valid UPC-E, whose label has the long form's bars.
+- Several UPC-E codes can stand for one long form, as `01204504` and `01204534` do. All of them are forms of it.
 - A valid code can have suggestions too, since the check digit misses a swap of two digits that differ by 5.
 - A listed code can be reported, as when a register's list is behind. Those reports are gathered too, in a queue of their own.
 - Among cases with as many stores, the one with more reports is first, and then the older one.

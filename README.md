@@ -6,6 +6,8 @@ A supermarket's desk for barcodes that fail at the checkout. A cashier types the
 
 Open http://127.0.0.1:8081 and sign in. Add a store, import some products and invite a cashier. `stet run` prints the mail that it would send, and needs Node 22.15 or later. To see a slip, list `5012345678900` and have the cashier type `5012345687900`.
 
+It takes EAN-13, UPC-A, EAN-8 and the short UPC-E, and a code's forms are all one product. Eight digits that begin with 0 are always read as a UPC-E, so an EAN-8 can't begin with 0 here. One wrong digit can turn a short code into another valid one, as it does `04963406` into `04963486`.
+
 Anyone can create an account, but sees nothing until head office puts them in a store. Admins can demote or disable each other. NOTES.md has all the rules, and the open questions.
 
 ## What's proved
@@ -24,7 +26,7 @@ Anyone can create an account, but sees nothing until head office puts them in a 
 
 **These are proved of what the server works out.** That the page then draws it is only tested.
 - **Reading a code.** Any 8, 12 or 13 digits are read, with plain spaces and hyphens anywhere. The code is just those digits, with a 0 in front of 12. Other kinds of space and hyphen are only tested, and so is that reports, new products, imports and searches all read codes this way.
-- **The check digit** agrees with the EAN standard's sum, and catches any one wrong digit.
+- **The check digit** agrees with the EAN standard's sum, and catches any one wrong digit, except in the first or seventh place of a UPC-E. Which long form a UPC-E stands for is only tested.
 - **Suggestions.** The desk, the queues and the case screen are sent all the listed products that are one slip away, and no others. An open case offers just those to confirm. The desk doesn't show them for a code that's itself listed.
 - **Queues.** Each open case is in the right queue, once, and in no other. They're ranked by stores, then reports, then age. A case's count of stores is the number of different ones that have a report in it. That searching and paging keep the order and lose no case is only tested, and so are the totals on the tabs and the order of answered cases.
 - **Privacy.** A cashier can open the reports of the store that they're in, and no other store's. That they're in the store that head office chose is only tested. Their list and their lookup of a code are the same whatever other stores have reported, down to the order, the page count and any refusal. Stores that share a case do share its answer, with whatever the clerk wrote in its note. That making or withdrawing a report gives nothing away is only tested, and how long a reply takes isn't checked at all.

@@ -1,10 +1,11 @@
 // Barcodes and their check digits. The page uses this as someone types, and the server decides.
 
-// The digits of an EAN-8 or an EAN-13, which may have been mistyped.
+// The digits of a UPC-E, an EAN-8 or an EAN-13, which may have been mistyped.
 pub type Code = Text where is_code(it), "A barcode has 8, 12 or 13 digits."
 
-// A code whose check digit is right.
-pub type Barcode = Code where passes_check(it), "That code fails its check digit."
+// A code whose check digit is right, in the form that its product is listed under.
+pub type Barcode = Code
+  where passes_check(it) and is_main_form(it), "That can't be a product's code."
 
 pub const wrong_length = "A barcode has 8, 12 or 13 digits. Count the small ones at each end too."
 
@@ -25,9 +26,12 @@ pub fn without_gaps(typed: Str) -> Text? {
   typed.bytes.filter(byte => byte.is_digit()).utf8_lossy()
 }
 
+// Gives the code to save or look up, which is the same for every form of a valid code.
+pub fn read(typed: Str) -> Code? { main_form(try read_as_typed(typed)) }
+
 // A 12-digit UPC is the same product as the EAN-13 that has a 0 in front, so both get that
 // spelling.
-pub fn read(typed: Str) -> Code? {
+pub fn read_as_typed(typed: Str) -> Code? {
   spec typed_digits = digits_in(typed)
 
   // The code depends on the typed digits alone, and none of them is lost, moved or changed.
@@ -50,9 +54,54 @@ spec fn has_only_digits_and_gaps(typed: [u8]) -> Bool {
   typed.all(byte => byte is '0'..='9' | ' ' | '-')
 }
 
-// Works out what the last digit should be. From the right, the others count three times and once in
-// turn, and the check digit brings their total up to a multiple of ten.
+pub fn is_upc_e(digits: [u8]) -> Bool { digits.size == 8 and digits[0] == '0' }
+
+// A UPC-E is short for a UPC with a run of zeros in it. Its seventh digit says where they go.
+pub fn long_form(digits: [u8]) -> List<u8> {
+  [z, a, b, c, d, e, f, k] = digits else return digits
+  if z != '0' { return digits }
+  match f {
+    '0'..='2' => [z, z, a, b, f, z, z, z, z, c, d, e, k]
+    '3' => [z, z, a, b, c, z, z, z, z, z, d, e, k]
+    '4' => [z, z, a, b, c, d, z, z, z, z, z, e, k]
+    else => [z, z, a, b, c, d, e, z, z, z, z, f, k]
+  }
+}
+
+// The form that a code is saved and shown in. A mistyped one stands for nothing, so it's left
+// alone.
+pub fn main_form(code: Code) -> Code {
+  if is_main_form(code) { return code }
+  Code.of(long_form(code).utf8_lossy()) else panic("it has 13 digits")
+}
+
+pub fn is_main_form(digits: [u8]) -> Bool { not (is_upc_e(digits) and passes_check(digits)) }
+
+// Returns the ways to write a code, beginning with the one that's given. A long form can have
+// several short ones, as 0012000000454 has 01204504 and 01204534.
+pub fn forms(code: [u8]) -> List<List<u8>> {
+  var found: List<List<u8>> = [code]
+  long = long_form(code)
+  ['0', '0', a, b, c, d, e, _, _, x, y, z, k] = long[..] else return found
+  if not passes_check(code) { return found }
+  candidates: List<List<u8>> = [
+    long,
+    ['0', a, b, x, y, z, c, k],
+    ['0', a, b, c, y, z, '3', k],
+    ['0', a, b, c, d, z, '4', k],
+    ['0', a, b, c, d, e, z, k],
+  ]
+  found + candidates.filter(form => form != code and long_form(form) == long)
+}
+
+// Works out what the last digit should be. A UPC-E has its long form's.
 pub fn expected_check_digit(digits: [u8]) -> Int {
+  if is_upc_e(digits) { check_digit_for(long_form(digits)) } else { check_digit_for(digits) }
+}
+
+// From the right, the others count three times and once in turn, and the check digit brings their
+// total up to a multiple of ten.
+fn check_digit_for(digits: [u8]) -> Int {
   var total = 0
   for distance in 1..=12 {
     weight = if distance % 2 == 1 { 3 } else { 1 }
@@ -65,7 +114,7 @@ pub fn expected_check_digit(digits: [u8]) -> Int {
 }
 
 pub fn passes_check(digits: [u8]) -> Bool {
-  claim if is_code(digits) { result == (standard_total(digits) % 10 == 0) }
+  claim if is_code(digits) { result == (standard_total(long_form(digits)) % 10 == 0) }
 
   digits.last() is some(last) and value_of(last) == expected_check_digit(digits)
 }

@@ -43,3 +43,19 @@ test "any kind of space or hyphen is ignored, in any place" {
     expect read("{typed[..place]}{gap}{typed[place..]}") == read(typed)
   }
 }
+
+test "a valid short code is read as its long form, and a mistyped one stays as it is" {
+  expect read(each("04963406", "0 496340 6", "049000006346")) == "0049000006346"
+  expect read_as_typed("04963406") == "04963406"
+  expect read("04963400") == "04963400" and forms("04963400").size == 1
+}
+
+test "a wrong seventh or first digit can turn a short code into another valid one" {
+  expect read("04963486") == "0049634000086"
+  expect passes_check("01234531") and passes_check("11234531")
+}
+
+test "a long form may have several short ones" {
+  expect forms("01204534").map(form => form.utf8_lossy())
+    == ["01204534", "0012000000454", "01204504"]
+}

@@ -81,9 +81,11 @@ test "each digit scans back from each place of an EAN-13, after each first digit
 }
 
 test "each digit scans back from each place of an EAN-8" {
-  for first in 0..=9 {
-    code = with_check_digit("01234567890123456789"[first..first + 7])
-    expect scanned(code) == code
+  for first in 1..=9 {
+    for second in 0..=9 {
+      code = with_check_digit("{first}{"01234567890123456789"[second..second + 6]}")
+      expect scanned(code) == code
+    }
   }
 }
 

@@ -1,5 +1,5 @@
 // The two typing slips that we look for: one wrong digit, and two neighbors swapped.
-import ./barcode { is_code, passes_check, standard_total }
+import ./barcode { is_code, is_upc_e, long_form, passes_check, standard_total }
 
 // A place counts from 0. A swap is of the digit at that place and the next.
 pub type Slip = wrong_digit(place: Int) | swap(place: Int)
@@ -140,13 +140,15 @@ pub fn Slip.description(self) -> Text {
   }
 }
 
-// One wrong digit never turns a barcode into another, so it can't pass for a missing product.
+// One wrong digit never turns a barcode into another, so it can't pass for a missing product. The
+// exceptions are a UPC-E's first and seventh digits, which say how the others are read.
 pub proof fn one_wrong_digit_is_caught(typed: [u8], meant: [u8], place: Int) {
   require is_code(typed) and is_code(meant) and explains(:wrong_digit(place), typed, meant)
+  require if is_upc_e(typed) or is_upc_e(meant) { place is not 0 | 6 }
   claim not (passes_check(typed) and passes_check(meant))
 
   // The total moves by once or three times the error, and neither is a multiple of ten.
   error = Int(typed[place]) - meant[place]
-  change = standard_total(typed) - standard_total(meant)
+  change = standard_total(long_form(typed)) - standard_total(long_form(meant))
   prove change == error or change == 3 * error
 }

@@ -27,9 +27,10 @@ export query find(user: User, db: State, code: Code) -> Findings {
     }
   }
 
-  earlier = reports.of_code(db, user, code)  // This refuses anyone who isn't in a store.
+  main_form = barcode.main_form(code)
+  earlier = reports.of_code(db, user, main_form)  // This refuses anyone who isn't in a store.
   Findings {
-    product: products.find(db, code),
+    product: products.find(db, main_form),
     hints: suggestions.for_code(db, code)
       .map(it => Hint { code: it.product.code, name: it.product.name, slip: it.slip }),
     earlier: earlier.last(),

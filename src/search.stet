@@ -19,5 +19,9 @@ pub fn terms_in(query: Query) -> List<Term> {
 pub fn has_all(terms: [Term], code: Str, words: Str) -> Bool {
   if terms.is_empty() { return true }
   folded = text_search.fold(words)
-  terms.all(it => folded.contains(it.word) or (it.digits is some(digits) and code.contains(digits)))
+  forms = barcode.forms(code)
+  terms.all(it => {
+    folded.contains(it.word)
+      or (it.digits is some(digits) and forms.any(form => form.contains(digits)))
+  })
 }

@@ -15,7 +15,11 @@ pub view ReportForm() {
 
   // Every 13-digit code has 8 and then 12 digits on the way, so those wait for a pause in the
   // typing.
-  live finished_code = if @digits?.size == 13 or @has_paused { barcode.read(@typed) } else { none }
+  live finished_code = if @digits?.size == 13 or @has_paused {
+    barcode.read_as_typed(@typed)
+  } else {
+    none
+  }
 
   action note_typing(text: Text) {
     restart if running
