@@ -86,6 +86,56 @@ test "eight digits that begin with 0 can't pass as an EAN-8" {
   })
 }
 
+test "a mistyped short code suggests its product's short form, which a clerk can confirm" {
+  play(() => {
+    chain = new_chain()
+    chain.cleo.send(Server.products.add(long_cola, "Cola", 1.50))
+    expect at_desk(chain.ann, "04963436", "strong") == ["These digits don't add up"]
+    expect at_desk(chain.ann, "04963436", "li > *") == ["Cola Digit 7 differs", short_cola]
+    expect at_desk(chain.ann, "04963046", "li > *")
+      == ["Cola Digits 6 and 7 are swapped", short_cola]
+
+    send_report(chain.ann, "04963436", "A can")
+    office = chain.cleo.open_tab("/cases?queue=slips")
+    office.click("A can")
+    expect office.texts(css(".comparison .digits")) == ["04963436", short_cola]
+    expect office.texts(css(".comparison .marked")) == ["3", "0"]
+    expect answers_to(chain.ann) == ["waiting"]
+    office.click(css(".choice:first-child input"))
+    office.click("Answer 1 report")
+    expect answers_to(chain.ann) == ["Cola"]
+  })
+}
+
+test "a valid code has a suggestion if its short form is one slip away" {
+  play(() => {
+    chain = new_chain()
+    chain.cleo.send(Server.products.add(long_cola, "Cola", 1.50))
+    typed = each("04963486", "049634000086")
+    expect at_desk(chain.ann, typed, "strong") == ["This isn't on the price list"]
+    expect at_desk(chain.ann, typed, "li > *") == ["Cola Digit 7 differs", short_cola]
+
+    send_report(chain.ann, typed, "A can")
+    expect cases_in(chain.cleo, :missing).map(it => "{it.code} {it.suggested.join(", ")}")
+      == ["0049634000086 Cola"]
+    office = chain.cleo.open_tab("/cases")
+    office.click("A can")
+    expect office.texts(css(".comparison .digits")) == ["04963486", short_cola]
+    expect office.texts(css(".comparison .marked")) == ["8", "0"]
+  })
+}
+
+test "a slip that both forms explain is suggested once, in the form that was typed" {
+  play(() => {
+    chain = new_chain()
+    chain.cleo.send(Server.products.add("01634570", "Tea", 1.00))
+    expect at_desk(chain.ann, "06134570", "li > *")
+      == ["Tea Digits 2 and 3 are swapped", "01634570"]
+    expect at_desk(chain.ann, "061345000070", "li > *")
+      == ["Tea Digits 3 and 4 are swapped", "0016345000070"]
+  })
+}
+
 // What the short code 0abcdefk stands for, up to its check digit.
 table long_pattern(f: u8) -> Str {
   '0'..='2' => "0abf0000cde"
