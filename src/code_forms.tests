@@ -5,6 +5,7 @@ import test_tabs { css }
 import extra/data_table { Query }
 import server/scenarios { TestClient, wait }
 import ../share/barcode { Code }
+import ../share/slips
 import ./chain { Chain, answers_to, cases_in, listed, new_chain, send_report }
 import ./lookup
 import ./main { play }
@@ -12,6 +13,8 @@ import ./product_import
 import ./products
 import ./queues
 import ./reports
+import ./state { State }
+import ./suggestions
 
 with scenarios, test_tabs
 
@@ -220,4 +223,21 @@ fn check_one_product(chain: Chain, forms: [Text]) {
   }
 
   chain.cleo.send(Server.products.remove(Seen.of(listed(chain.cleo)[0])))
+}
+
+test "any slip in any form suggests its product once, unless it's still that product" (seed: u64) {
+  var rng = random.new(seed), db = State {}
+  forms = draw_forms(edit rng)
+  code = barcode.read(forms[0]) else panic("it's a code")
+  db.products.insert(code, state.Product { name: "Item", price: 1.00 })
+  for form in forms {
+    for slipped in slips.neighbors(form) {
+      // A report saves what's read, and the desk asks about what was typed.
+      saved = barcode.read(slipped.utf8_lossy()) else panic("it's a code")
+      typed = barcode.read_as_typed(slipped.utf8_lossy()) else panic("it's a code")
+      expected: List<Text> = if saved == code { [] } else { [code] }
+      expect suggestions.for_code(db, saved).map(it => it.product.code) == expected
+      expect suggestions.for_code(db, typed).map(it => it.product.code) == expected
+    }
+  }
 }

@@ -18,13 +18,20 @@ table Item      | code: Str       | other_spelling: Str | is_valid: Bool {
   mistyped_soap | "0036000291453" | "036000-291453"     | false
   pens          | "4006381333931" | " 4 006381 333931"  | true
   swapped_pens  | "4006831333931" | "4-006831-333931"   | true
+  cola          | "0049000006346" | "04963406"          | true
+  near_cola     | "0049634000086" | "0 496348 6"        | true
+  mistyped_cola | "04963436"      | "0496-3436"         | false
 }
 
-table one_slip_from(item: Item) -> Item {
-  :soap          => :mistyped_soap
-  :mistyped_soap => :soap
-  :pens          => :swapped_pens
-  :swapped_pens  => :pens
+// The items on a shelf are each one slip from the others.
+const shelves: List<List<Item>> = [
+  [:soap, :mistyped_soap],
+  [:pens, :swapped_pens],
+  [:cola, :near_cola, :mistyped_cola],
+]
+
+fn Model.close_matches(self, item: Item) -> List<Item> {
+  @listed.filter(other => other != item and shelves.any(it => it.has(item) and it.has(other)))
 }
 
 table Cashier | store: Int {
@@ -83,7 +90,7 @@ fn Model.answer(edit self, id: Int, outcome: Outcome) -> Bool {
   if @cases[id].outcome is not none { return false }
   fits = match outcome {
     :added => return @add_product(item)
-    :matched(code) => code == one_slip_from(item).code and @listed.has(one_slip_from(item))
+    :matched(code) => @close_matches(item).any(it => it.code == code)
     :already_listed => @listed.has(item)
     :not_sold => not @listed.has(item)
     :check_again => true
@@ -129,9 +136,9 @@ table Action | odds: Int {
   remove     | 1
 }
 
-fn take_step(chain: Chain, edit model: Model, edit rng: random.Rng) {
+fn take_step(chain: Chain, items: [Item], edit model: Model, edit rng: random.Rng) {
   action = pick(edit rng, Action.all.flat_map(it => List.filled(Size(it.odds), it)))
-  (cashier, item) = (pick(edit rng, Cashier.all), pick(edit rng, Item.all))
+  (cashier, item) = (pick(edit rng, Cashier.all), pick(edit rng, items))
   typed = if rng.below(2) == 0 { item.code } else { item.other_spelling }
   match action {
     :report => {
@@ -157,7 +164,7 @@ fn take_step(chain: Chain, edit model: Model, edit rng: random.Rng) {
         :already_listed,
         :not_sold,
         :check_again,
-        :matched(Item.soap.code),
+        :matched(items[0].code),
         :matched(item.code),
       ]
       id = pick(edit rng, model.cases.keys())
@@ -214,7 +221,7 @@ fn compare_queues(chain: Chain, model: Model) {
       (id, case) = (ids[place], model.cases[ids[place]])
       expect row.code == case.item.code and row.outcome == case.outcome
       expect row.stores == model.store_count(id) and row.reports == model.report_count(id)
-      expect row.suggested.size == model.listed.count(it => it == one_slip_from(case.item))
+      expect row.suggested.size == model.close_matches(case.item).size
     }
   }
 }
@@ -241,10 +248,13 @@ test "the server accepts and shows just what a plain model does" (seed: u64) wit
   set_time_limit(5m)
   play(() => {
     chain = new_chain()
+
+    // A run has only a few items, so that its steps often meet.
+    items = each(shelves[..2], shelves[2..]).flatten()
     var model = Model {}, rng = random.new(seed)
     for step in 1..=80 {
       model.now = step
-      take_step(chain, edit model, edit rng)
+      take_step(chain, items, edit model, edit rng)
       wait(1s)
       if step == 50 {
         kill()
