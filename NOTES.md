@@ -24,7 +24,8 @@
 - A code that fails its check digit is never a product.
 - However a valid code is written, it has one product and one open case at most.
 - Eight digits that begin with 0 are always a UPC-E. They stand for a 12-digit code, and pass their check only if it does.
-- The suggestions for a code are just the listed products that are one wrong digit, or one swap of neighbors, away from it.
+- The suggestions for a code are just the listed products that are one wrong digit, or one swap of neighbors, away from it. A code that fails its check is judged as it was typed, and for a valid one, a slip in any of its forms counts.
+- Each suggestion is shown once, in the form that explains the slip, and a product is never suggested for its own code.
 - A suggestion isn't an answer until a clerk confirms it, and a clerk can only confirm a product that's suggested.
 
 ### Reports and cases
@@ -44,6 +45,7 @@
 - A search takes up to 250 characters, and finds the rows that have all of its words. Digits may be from any form of the row's code.
 - A 12-digit code is the same product as that code with a 0 in front, and is shown that way. So is a valid UPC-E, whose label has the long form's bars.
 - Several UPC-E codes can stand for one long form, as `01204504` and `01204534` do. All of them are forms of it.
+- If several forms explain a slip, the desk shows the one that was typed. A report doesn't keep which form of a valid code that was, so a clerk sees the form that the case is under.
 - A valid code can have suggestions too, since the check digit misses a swap of two digits that differ by 5.
 - A listed code can be reported, as when a register's list is behind. Those reports are gathered too, in a queue of their own.
 - Among cases with as many stores, the one with more reports is first, and then the older one.

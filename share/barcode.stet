@@ -68,9 +68,19 @@ pub fn long_form(digits: [u8]) -> List<u8> {
   }
 }
 
+// Whether these are ways to write one code. A mistyped code has only one.
+pub spec fn are_one_code(code: [u8], other: [u8]) -> Bool {
+  is_code(code)
+    and is_code(other)
+    and if passes_check(code) { long_form(code) == long_form(other) } else { code == other }
+}
+
 // The form that a code is saved and shown in. A mistyped one stands for nothing, so it's left
 // alone.
 pub fn main_form(code: Code) -> Code {
+  claim are_one_code(code, result) and is_main_form(result)
+  claim passes_check(result) == passes_check(code)
+
   if is_main_form(code) { return code }
   Code.of(long_form(code).utf8_lossy()) else panic("it has 13 digits")
 }
@@ -80,6 +90,10 @@ pub fn is_main_form(digits: [u8]) -> Bool { not (is_upc_e(digits) and passes_che
 // Returns the ways to write a code, beginning with the one that's given. A long form can have
 // several short ones, as 0012000000454 has 01204504 and 01204534.
 pub fn forms(code: [u8]) -> List<List<u8>> {
+  claim if is_code(code) {
+    every other: List<u8> { result.has(other) == are_one_code(code, other) }
+  }
+
   var found: List<List<u8>> = [code]
   long = long_form(code)
   ['0', '0', a, b, c, d, e, _, _, x, y, z, k] = long[..] else return found

@@ -1,5 +1,5 @@
 // The two typing slips that we look for: one wrong digit, and two neighbors swapped.
-import ./barcode { is_code, is_upc_e, long_form, passes_check, standard_total }
+import ./barcode { Code, are_one_code, is_code, is_upc_e, long_form, passes_check, standard_total }
 
 // A place counts from 0. A swap is of the digit at that place and the next.
 pub type Slip = wrong_digit(place: Int) | swap(place: Int)
@@ -118,6 +118,62 @@ fn neighbors_at(code: [u8], place: Size) -> List<List<u8>> {
   }
 
   found
+}
+
+// A barcode that may have been meant. The slip is between `typed` and `meant`, which are forms of
+// the cashier's code and of this one.
+pub data Likeness { code: Text, typed: Text, meant: Text, slip: Slip }
+
+// Whether `code` is another valid code, and some form of it is one slip from some form of `typed`.
+pub spec fn is_close(typed: Str, code: Str) -> Bool {
+  any form: List<u8> {
+    any meant: List<u8> { is_close_by(typed, code, form, meant) }
+  }
+}
+
+spec fn is_close_by(typed: [u8], code: [u8], form: [u8], meant: [u8]) -> Bool {
+  passes_check(code)
+    and barcode.is_main_form(code)
+    and not are_one_code(typed, code)
+    and are_one_code(typed, form)
+    and are_one_code(code, meant)
+    and between(form, meant) is not none
+}
+
+pub spec fn Likeness.is_true_of(self, typed: Str) -> Bool {
+  is_close_by(typed, @code, @typed, @meant) and between(@typed, @meant) == @slip
+}
+
+// If several forms explain a slip, the result has the first, which is the one that was typed.
+pub fn likenesses(typed: Code) -> List<Likeness> {
+  claim every it in result { it.is_true_of(typed) }
+  claim every code: Text {
+    (any it in result { it.code == code }) == is_close(typed, code)
+  }
+
+  claim result.all_distinct(it => it.code)
+
+  own_code = barcode.main_form(typed)
+  var found = List<Likeness>()
+  for candidate in barcode.forms(typed).flat_map(form => likenesses_in(form)) {
+    if candidate.code != own_code and not found.any(it => it.code == candidate.code) {
+      found.push(candidate)
+    }
+  }
+
+  found
+}
+
+fn likenesses_in(form: [u8]) -> List<Likeness> {
+  neighbors(form).filter(other => passes_check(other)).filter_map(other => {
+    meant = try Code.of(other.utf8_lossy())
+    Likeness {
+      code: barcode.main_form(meant),
+      typed: form.utf8_lossy(),
+      meant,
+      slip: try between(form, other),
+    }
+  })
 }
 
 spec fn Slip.first_place(self) -> Int {

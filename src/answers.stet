@@ -1,6 +1,7 @@
 // Answering a case, and what an answer shows.
 import calls { Seen }
 import server/backend { Staff, Tx }
+import ../share/barcode { Code }
 import ./account
 import ./case_rows { Answer, Case, Outcome, ReportKey }
 import ./products { Price, Product, ProductName }
@@ -70,7 +71,7 @@ fn case_to_answer(db: State, seen: Seen<Evidence>) -> Case {
 }
 
 // Returns why `give` won't answer this code that way, or none if it will.
-pub fn refusal(db: State, code: Str, outcome: Outcome) -> Str? {
+pub fn refusal(db: State, code: Code, outcome: Outcome) -> Str? {
   match outcome {
     :added => "Enter the product's name and price to add it."
     :matched(meant) if not suggestions.is_suggested(db, code, meant) =>

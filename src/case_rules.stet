@@ -1,9 +1,9 @@
 // The rules about reports and cases. `State.rules` holds every change to each of them.
 import server/private_rows { Private }
-import ../share/barcode
-import ../share/slips
+import ../share/barcode { Code }
 import ./case_rows { Outcome, Report }
 import ./state { State }
+import ./suggestions
 
 // The rules have to see every store's reports. main.stet lets no other code reach this.
 fn opened(stored: Private<Report>) -> Report {
@@ -122,9 +122,9 @@ pub fn answers_fit_the_list(before: State, after: State) -> Bool {
   })
 }
 
-fn fits(db: State, code: Str, outcome: Outcome) -> Bool {
+fn fits(db: State, code: Code, outcome: Outcome) -> Bool {
   match outcome {
-    :matched(meant) => db.products.has(meant) and slips.between(code, meant) is not none
+    :matched(meant) => suggestions.is_suggested(db, code, meant)
     :added | :already_listed => db.products.has(code)
     :not_sold => not db.products.has(code)
     :check_again => true

@@ -1,14 +1,14 @@
 // What a cashier is told about a code as they type it.
 import server/backend { User }
 import ../share/barcode { Code }
-import ../share/slips { Slip }
+import ../share/slips { Likeness }
 import ./products { Product }
 import ./reports { StoreReport }
 import ./state { State }
 import ./suggestions
 
 // A suggestion that no clerk has confirmed. It has no price, so that nobody rings it up.
-pub data Hint { key code: Text, name: Text, slip: Slip }
+pub data Hint { name: Text, likeness: Likeness }
 
 // `earlier` is the latest report of the code from the cashier's own store.
 pub data Findings { product: Product?, hints: List<Hint>, earlier: StoreReport? }
@@ -16,14 +16,14 @@ pub data Findings { product: Product?, hints: List<Hint>, earlier: StoreReport? 
 export query find(user: User, db: State, code: Code) -> Findings {
   claim if succeeds {
     every other: Code {
-      (any hint in result.hints { hint.code == other })
+      (any hint in result.hints { hint.likeness.code == other })
         == suggestions.is_close_match(db, code, other)
     }
   }
 
   claim if succeeds {
     every hint in result.hints {
-      db.products.row(hint.code)?.name == hint.name and slips.between(code, hint.code) == hint.slip
+      db.products.row(hint.likeness.code)?.name == hint.name and hint.likeness.is_true_of(code)
     }
   }
 
@@ -32,7 +32,7 @@ export query find(user: User, db: State, code: Code) -> Findings {
   Findings {
     product: products.find(db, main_form),
     hints: suggestions.for_code(db, code)
-      .map(it => Hint { code: it.product.code, name: it.product.name, slip: it.slip }),
+      .map(it => Hint { name: it.product.name, likeness: it.likeness }),
     earlier: earlier.last(),
   }
 }

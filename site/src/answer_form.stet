@@ -3,6 +3,7 @@
 import calls
 import router
 import widgets/toasts
+import ../../share/slips { Likeness }
 import ../../src/answers { Evidence }
 import ../../src/case_rows { Outcome }
 import ../../src/cases { CaseFile }
@@ -45,7 +46,7 @@ pub view AnswerForm(file: CaseFile) {
             checked={outcome == @choice}
             on.change={@picked = outcome}
           />
-          <ChoiceText outcome={outcome} typed={file.code} evidence={file.evidence}/>
+          <ChoiceText outcome={outcome} evidence={file.evidence}/>
         </label>
       }
     </div>
@@ -58,21 +59,22 @@ pub view AnswerForm(file: CaseFile) {
   </form>
 }
 
-view ChoiceText(outcome: Outcome, typed: Str, evidence: Evidence) {
+view ChoiceText(outcome: Outcome, evidence: Evidence) {
   suggested = evidence.suggestions.first_where(it => outcome == Outcome.matched(it.product.code))
 
   <span class="choice-text">
     if suggested is some(suggestion) {
+      Likeness { typed, meant, slip, .. } = suggestion.likeness
       <strong>
         "{choice_title(outcome)} {suggestion.product.name}, {money(suggestion.product.price)}"
       </strong>
       <span class="comparison">
-        <small>"Typed"</small>
-        <Digits code={typed} marked={suggestion.slip.places()}/>
+        <small>"Reported"</small>
+        <Digits code={typed} marked={slip.places()}/>
         <small>"Listed"</small>
-        <Digits code={suggestion.product.code} marked={suggestion.slip.places()}/>
+        <Digits code={meant} marked={slip.places()}/>
       </span>
-      <small>{suggestion.slip.description()}</small>
+      <small>{slip.description()}</small>
     } else {
       <strong>{choice_title(outcome)}</strong>
     }

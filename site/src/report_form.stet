@@ -2,6 +2,7 @@
 import icons { Icon }
 import widgets/toasts
 import ../../share/barcode { Code }
+import ../../share/slips { Likeness }
 import ../../src/lookup { Hint }
 import ../../src/reports
 import ./answer_card { OutcomeBadge }
@@ -120,10 +121,11 @@ view Hints(hints: [Hint]) {
   <div>
     <p class="muted">"Close matches. A clerk has to confirm one before you use it."</p>
     <ul class="list hints">
-      for hint in hints {
+      for hint in hints key hint.likeness.code {
+        Likeness { meant, slip, .. } = hint.likeness
         <li>
-          <div>{hint.name}<small>{hint.slip.description()}</small></div>
-          <Digits code={hint.code} marked={hint.slip.places()}/>
+          <div>{hint.name}<small>{slip.description()}</small></div>
+          <Digits code={meant} marked={slip.places()}/>
         </li>
       }
     </ul>
