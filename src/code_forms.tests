@@ -139,6 +139,22 @@ test "a slip that both forms explain is suggested once, in the form that was typ
   })
 }
 
+test "an EAN-8 that was imported with zeros in front is found by each of its forms" {
+  play(() => {
+    chain = new_chain()
+    expect chain.cleo.send(Server.product_import.add_all("0000096385074,Gum,0.99")).added == 1
+    for typed in ["96385074", "000096385074", "0000096385074"] {
+      expect at_desk(chain.ann, typed, "strong") == ["This is on the price list", "Gum"]
+      expect at_desk(chain.ann, typed, ".digits") == ["96385074"]
+    }
+
+    expect chain.cleo.send(Server.products.add("96385074", "Mints", 1.00)) fails e
+      and e.message == "That code is already listed, as Gum."
+    expect at_desk(chain.ann, "0000096385075", "li > *")
+      == ["Gum Digit 13 differs", "0000096385074"]
+  })
+}
+
 // What the short code 0abcdefk stands for, up to its check digit.
 table long_pattern(f: u8) -> Str {
   '0'..='2' => "0abf0000cde"
