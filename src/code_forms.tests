@@ -179,10 +179,18 @@ fn draw_digits(edit rng: random.Rng, count: Int) -> Text {
 // Draws a valid code, and returns ways to write it. This uses none of the program's code.
 fn draw_forms(edit rng: random.Rng) -> List<Text> {
   six = "{draw_digits(edit rng, 5)}{rng.below(10)}"
-  long =
+  is_upc_e = rng.below(3) > 0
+  long = if is_upc_e {
     long_pattern(six[5]).bytes.map(it => if it == '0' { it } else { six[it - 'a'] }).utf8_lossy()
-  check = check_digit(long)
-  ["0{six}{check}", "{long}{check}", "0{long}{check}"]
+  } else {
+    "0000{1 + rng.below(9)}{six}"
+  }
+
+  // A UPC-E's long form may be a padded EAN-8 too.
+  var forms: List<Text> = [long, "0{long}"]
+  if is_upc_e { forms.push("0{six}") }
+  if long.starts_with("0000") and long[4] != '0' { forms.push(long[4..]) }
+  forms.map(form => "{form}{check_digit(long)}")
 }
 
 // Sets the digits apart, as a label does.

@@ -21,6 +21,8 @@ table Item      | code: Str       | other_spelling: Str | is_valid: Bool {
   cola          | "0049000006346" | "04963406"          | true
   near_cola     | "0049634000086" | "0 496348 6"        | true
   mistyped_cola | "04963436"      | "0496-3436"         | false
+  gum           | "96385074"      | "0000096385074"     | true
+  mistyped_gum  | "0000096385075" | "000096385075"      | false
 }
 
 // The items on a shelf are each one slip from the others.
@@ -28,6 +30,7 @@ const shelves: List<List<Item>> = [
   [:soap, :mistyped_soap],
   [:pens, :swapped_pens],
   [:cola, :near_cola, :mistyped_cola],
+  [:gum, :mistyped_gum],
 ]
 
 fn Model.close_matches(self, item: Item) -> List<Item> {
