@@ -2,9 +2,7 @@
 
 ## Open questions
 - **Which currency?** The brief doesn't say. There's one price list for the whole chain, in dollars. The currency is a constant in site/src/parts.stet.
-- **Which barcodes?** We take EAN-8, UPC-E, UPC-A (12 digits) and EAN-13. These two go wrong:
-  - A scale's label has the weight in it, so each pack is a separate missing product. To gather those, we need the layout of the chain's labels.
-  - An EAN-8 that a supplier's list pads with zeros, as in `0000096385074`, isn't found by its 8 digits. We could drop those zeros.
+- **Which barcodes?** We take EAN-8, UPC-E, UPC-A (12 digits) and EAN-13. A scale's label has the weight in it, so each pack is a separate missing product. To gather those, we need the layout of the chain's labels.
 - **Can a wrong answer be taken back?** We read "exactly once" as no. A clerk can correct the product, and a new report opens a new case. So a wrong match stays on the cashiers' list with its bars, and "don't ring it up" stays after the product is added. We could let a clerk add a correction under the answer.
 - **May every store in a case read the clerk's note?** Today they do, so a note that names a store tells the others that it reported the code. We could warn the clerk, or have a note for each store.
 - **Should a listed code show its close matches to the cashier?** Today only the clerk sees them. If a swap turns one listed code into another, the cashier gets the other product's label, and has only its name to go by. Showing them would also put a warning beside codes that were typed correctly.
@@ -24,6 +22,7 @@
 - A code that fails its check digit is never a product.
 - However a valid code is written, it has one product and one open case at most.
 - Eight digits that begin with 0 are always a UPC-E. They stand for a 12-digit code, and pass their check only if it does.
+- A valid EAN-8 that's padded with zeros to 12 or 13 digits is another form of that EAN-8.
 - The suggestions for a code are just the listed products that are one wrong digit, or one swap of neighbors, away from it. A code that fails its check is judged as it was typed, and for a valid one, a slip in any of its forms counts.
 - Each suggestion is shown once, in the form that explains the slip, and a product is never suggested for its own code.
 - A suggestion isn't an answer until a clerk confirms it, and a clerk can only confirm a product that's suggested.
@@ -44,6 +43,7 @@
 - Spaces and hyphens of any kind in a code are ignored, in a search too. A code of any length but 8, 12 or 13 is refused, and the cashier is asked to count again.
 - A search takes up to 250 characters, and finds the rows that have all of its words. Digits may be from any form of the row's code.
 - A 12-digit code is the same product as that code with a 0 in front, and is shown that way. So is a valid UPC-E, whose label has the long form's bars.
+- A padded EAN-8 is shown as its 8 digits. So is a UPC-E whose long form is one, such as `00001250`, which is `12000050`.
 - Several UPC-E codes can stand for one long form, as `01204504` and `01204534` do. All of them are forms of it.
 - If several forms explain a slip, the desk shows the one that was typed. A report doesn't keep which form of a valid code that was, so a clerk sees the form that the case is under.
 - A valid code can have suggestions too, since the check digit misses a swap of two digits that differ by 5.

@@ -6,7 +6,7 @@ A supermarket's desk for barcodes that fail at the checkout. A cashier types the
 
 Open http://127.0.0.1:8081 and sign in. Add a store, import some products and invite a cashier. `stet run` prints the mail that it would send, and needs Node 22.15 or later. To see a slip, list `5012345678900` and have the cashier type `5012345687900`.
 
-It takes EAN-13, UPC-A, EAN-8 and the short UPC-E, and a code's forms are all one product. Eight digits that begin with 0 are always read as a UPC-E, so an EAN-8 can't begin with 0 here. One wrong digit can turn a short code into another valid one, as it does `04963406` into `04963486`.
+It takes EAN-13, UPC-A, EAN-8 with or without zeros in front, and the short UPC-E. A code's forms are all one product. Eight digits that begin with 0 are always read as a UPC-E, so an EAN-8 can't begin with 0 here. One wrong digit can turn a short code into another valid one, as it does `04963406` into `04963486`.
 
 Anyone can create an account, but sees nothing until head office puts them in a store. Admins can demote or disable each other. NOTES.md has all the rules, and the open questions.
 

@@ -56,10 +56,16 @@ spec fn has_only_digits_and_gaps(typed: [u8]) -> Bool {
 
 pub fn is_upc_e(digits: [u8]) -> Bool { digits.size == 8 and digits[0] == '0' }
 
-// A UPC-E is short for a UPC with a run of zeros in it. Its seventh digit says where they go.
+// An EAN-8 can't begin with 0, so a code with six zeros in front is just itself.
+fn is_padded_ean_8(digits: [u8]) -> Bool {
+  digits is ['0', '0', '0', '0', '0', '1'..='9', _, _, _, _, _, _, _]
+}
+
+// Gives the 13 digits that a code stands for. An EAN-8 has zeros put in front, and a UPC-E's
+// seventh digit says where its zeros go.
 pub fn long_form(digits: [u8]) -> List<u8> {
   [z, a, b, c, d, e, f, k] = digits else return digits
-  if z != '0' { return digits }
+  if z != '0' { return "00000".bytes + digits }
   match f {
     '0'..='2' => [z, z, a, b, f, z, z, z, z, c, d, e, k]
     '3' => [z, z, a, b, c, z, z, z, z, z, d, e, k]
@@ -75,17 +81,21 @@ pub spec fn are_one_code(code: [u8], other: [u8]) -> Bool {
     and if passes_check(code) { long_form(code) == long_form(other) } else { code == other }
 }
 
-// The form that a code is saved and shown in. A mistyped one stands for nothing, so it's left
-// alone.
+// The form that a code is saved and shown in, which is an EAN-8 if it has one, and otherwise the
+// long form. A mistyped code stands for nothing, so it's left alone.
 pub fn main_form(code: Code) -> Code {
   claim are_one_code(code, result) and is_main_form(result)
   claim passes_check(result) == passes_check(code)
 
   if is_main_form(code) { return code }
-  Code.of(long_form(code).utf8_lossy()) else panic("it has 13 digits")
+  long = long_form(code)
+  Code.of(long[if is_padded_ean_8(long) { 5 } else { 0 }..].utf8_lossy())
+    else panic("it has 8 or 13 digits")
 }
 
-pub fn is_main_form(digits: [u8]) -> Bool { not (is_upc_e(digits) and passes_check(digits)) }
+pub fn is_main_form(digits: [u8]) -> Bool {
+  not ((is_upc_e(digits) or is_padded_ean_8(digits)) and passes_check(digits))
+}
 
 // Returns the ways to write a code, beginning with the one that's given. A long form can have
 // several short ones, as 0012000000454 has 01204504 and 01204534.
@@ -100,6 +110,7 @@ pub fn forms(code: [u8]) -> List<List<u8>> {
   if not passes_check(code) { return found }
   candidates: List<List<u8>> = [
     long,
+    long[5..],
     ['0', a, b, x, y, z, c, k],
     ['0', a, b, c, y, z, '3', k],
     ['0', a, b, c, d, z, '4', k],
@@ -129,6 +140,7 @@ fn check_digit_for(digits: [u8]) -> Int {
 
 pub fn passes_check(digits: [u8]) -> Bool {
   claim if is_code(digits) { result == (standard_total(long_form(digits)) % 10 == 0) }
+  claim if is_code(digits) and not is_upc_e(digits) { result == (standard_total(digits) % 10 == 0) }
 
   digits.last() is some(last) and value_of(last) == expected_check_digit(digits)
 }

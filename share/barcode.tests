@@ -59,3 +59,15 @@ test "a long form may have several short ones" {
   expect forms("01204534").map(form => form.utf8_lossy())
     == ["01204534", "0012000000454", "01204504"]
 }
+
+test "only a valid EAN-8 loses its padding" {
+  expect read(each("96385074", "000096385074", "0000096385074")) == "96385074"
+  expect read("0000096385075") == "0000096385075"
+
+  // Without five of its zeros, this would be a UPC-E that fails its check.
+  expect read("0000004963400") == "0000004963400" and passes_check("0000004963400")
+}
+
+test "a UPC-E whose long form is a padded EAN-8 is that EAN-8" {
+  expect read(each("00001250", "000012000050", "12000050")) == "12000050"
+}
