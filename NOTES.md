@@ -1,6 +1,7 @@
 # Notes
 
 ## Open questions
+- **Does any data in use have an answered case for a valid UPC-E or a padded EAN-8?** Saved codes that are now read differently are refused at start, and not converted, since merging them could mean choosing between two prices. A product or a waiting report can be removed in the earlier release, but an answered case can't, so such data would need a conversion.
 - **Which currency?** The brief doesn't say. There's one price list for the whole chain, in dollars. The currency is a constant in site/src/parts.stet.
 - **Which barcodes?** We take EAN-8, UPC-E, UPC-A (12 digits) and EAN-13. A scale's label has the weight in it, so each pack is a separate missing product. To gather those, we need the layout of the chain's labels.
 - **Can a wrong answer be taken back?** We read "exactly once" as no. A clerk can correct the product, and a new report opens a new case. So a wrong match stays on the cashiers' list with its bars, and "don't ring it up" stays after the product is added. We could let a clerk add a correction under the answer.

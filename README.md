@@ -34,7 +34,7 @@ Anyone can create an account, but sees nothing until head office puts them in a 
 ## What's only checked at run time
 - Only head office can set someone else's name, and no two stores have the same name.
 - Only cashiers have a store.
-- Rows that another release saved are checked when the server starts. It won't start if a product's code fails its check, a report has no case for its code, a case has no report, a valid code has two open cases, or mistyped reports share one.
+- Rows that another release saved are checked when the server starts. It won't start if a product's code fails its check, a report has no case for its code, a case has no report, a valid code has two open cases, or mistyped reports share one. Nor will it if a product, a case or a confirmed match has a valid UPC-E or a padded EAN-8 for its code.
 
 ## What's only tested
 `stet test --thorough --scripts` covers the rest, and its scripts need Python and Chromium.
@@ -63,3 +63,5 @@ For a hosting service, run `stet release --verify --target x86_64-linux-gnu` and
 - DATA is the folder that it saves in, which has to be on a disk that lasts. After the first start, set DATA_THERE=1, so that it won't start empty if that disk is missing. Back it up with `out/backup --from FOLDER --to NEW_FOLDER`, and never with cp.
 - ADMIN_EMAIL and ADMIN_PASSWORD add an admin. Use an address that's yours, since its mail can reset the password. If no admin can sign in, a new address adds another.
 - SMTP is the mail relay's HOST:PORT, and SMTP_LOGIN is user:password@HOST if it needs a login. MAIL_FROM is the sender's address, and SITE_URL is where a mail's links lead.
+
+Data from before the app read UPC-E codes and padded EAN-8s may have a code that's now read differently. The server then won't start, changes nothing, and names the code in its log. Go back to the earlier release to remove that product or withdraw those reports. An answered case can't be mended that way.

@@ -55,6 +55,11 @@ pub fn reports_keep_their_cases(before: State, after: State) -> Bool {
   })
 }
 
+// A code has just one main form, so the next rule holds however the code is written.
+pub fn cases_have_main_forms(before: State, after: State) -> Bool {
+  after.cases.all_new_values(before.cases, case => case.code, code => barcode.is_main_form(code))
+}
+
 pub fn valid_codes_have_one_open_case(before: State, after: State) -> Bool {
   after.cases.all_new_values(
     before.cases,

@@ -9,6 +9,7 @@ import ../share/barcode
 import ./case_rows { Case, CaseIndexes, Report, ReportIndexes, ReportKey }
 import ./case_rules
 import ./consistency
+import ./outdated
 import ./roles { Role }
 
 // A form shows the message that follows each `where`.
@@ -175,6 +176,12 @@ pub State is saved_state.Stored {
     )
     proved require kept_cases
 
+    kept_forms = tx.keeps_rule(
+      "a case's code is in its main form",
+      case_rules.cases_have_main_forms(before, after),
+    )
+    proved require kept_forms
+
     kept_single = tx.keeps_rule(
       "a valid code never has two open cases",
       case_rules.valid_codes_have_one_open_case(before, after),
@@ -226,11 +233,23 @@ pub State is saved_state.Stored {
       checks.keeps_rule("a code that fails its check is never a product", codes_are_valid)
     proved require kept_codes
 
+    codes_are_main = products.all_changes(before.products, (code, old_product, _) => {
+      old_product is not none or barcode.is_main_form(code)
+    })
+
+    kept_forms = checks.keeps_rule("a product's code is in its main form", codes_are_main)
+    proved require kept_forms
+
     // A start's `before` is empty. No change needs this walk, since it's proved to keep the rows
     // consistent.
     had_rows = before.cases.size() > 0
     rows_agree = had_rows or consistency.all_rows_pass(after)
-    checks.guard_rule("the saved reports and cases agree", rows_agree)
+
+    // If an outdated code may be why they don't, `main` refuses to start, and can name the code.
+    checks.guard_rule(
+      "the saved reports and cases agree",
+      rows_agree or outdated.code_in_cases(after) is not none,
+    )
     proved require if consistency.holds(before) and rows_agree and checks.have_passed() {
       consistency.holds(after)
     }

@@ -96,6 +96,14 @@ test "a code that fails its check is never a product" {
     == "a code that fails its check is never a product"
 }
 
+test "a product's code is in its main form, and so is a case's" {
+  code = each("04963406", "0000096385074")
+  expect broken_by("admin", db => db.products.put(code, carton))
+    == "a product's code is in its main form"
+  expect broken_by("bo", db => report_in_new_case(edit db, code))
+    == "a case's code is in its main form"
+}
+
 test "only admins name stores, and none is removed" {
   (rule, id) = ("only admins name stores, and none is removed", each("south", "east"))
   expect broken_by("admin", db => db.stores.put(id, Store { name: "New" })) is none
@@ -233,4 +241,29 @@ test "every row is tested if there were no cases before, as at a start" {
   put_report(edit saved, ("north", 1), "ann", "nowhere", gum)
   saved_state.run_rules(saved, saved, edit tx)
   expect tx.broken_rule.map(rule => "{rule.text()}") == "the saved reports and cases agree"
+}
+
+// Returns why the server wouldn't start on the sample's cases, if an earlier release had made this
+// edit.
+fn refusal_of(make_edit: fn(edit State)) -> Text? {
+  var saved = sample_state()
+  make_edit(edit saved)
+  outdated.refuse_cases(saved) catch refusal { return "{refusal}" }
+  none
+}
+
+test "a start names a case's code that's now read differently" {
+  code = each("04963406", "00001250", "0000096385074")
+  expect refusal_of(db => report_in_new_case(edit db, code)) is some(why) and why.contains(code)
+  expect refusal_of(db => answer(edit db, "slip", :matched(code))) is some(why)
+    and why.contains(code)
+}
+
+test "a start takes a code that now fails its check for a slip, and names it if it can't" {
+  expect refusal_of(db => report_in_new_case(edit db, each("04963400", "04963436", soap))) is none
+
+  var saved = sample_state()
+  report_in_new_case(edit saved, "04963400")
+  put_report(edit saved, ("south", 2), "bo", "new", "04963400")
+  expect outdated.refuse_cases(saved) fails why and "{why}".contains("04963400")
 }
