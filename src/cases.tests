@@ -3,7 +3,9 @@ import calls { Seen }
 import test_tabs { css }
 import server/scenarios { becomes_true, wait }
 import ./account { signed_in }
-import ./chain { answers_to, first_case, gum, milk, mistyped_milk, new_chain, pens, send_report }
+import ./chain {
+  answers_to, first_case, gum, listed, milk, mistyped_milk, new_chain, pens, send_report,
+}
 import ./main { play }
 import ./products
 
@@ -133,5 +135,27 @@ test "a clerk whose answer is overtaken is told who answered, and how" {
     wait(15s)
     expect office.has_text(css("body"), "Admin has already answered this case.")
     expect office.texts(css(".outcome")) == ["Added to the list"]
+  })
+}
+
+test "a report that wasn't sold gets its product's label for as long as that's listed" {
+  play(() => {
+    chain = new_chain()
+    send_report(chain.ann, pens, "Gel pens")
+    seen = Seen.of(first_case(chain.cleo, :missing).evidence)
+    chain.cleo.send(Server.answers.give(seen, :not_sold))
+    (desk, advice) = (chain.ann.open_tab("/"), css(".answer p"))
+    at_first = desk.texts(css(".reports li"))
+    expect desk.texts(advice) == ["This isn't one of our products, so don't ring it up."]
+
+    chain.cleo.send(Server.products.add(pens, "Pens", 2.50))
+    wait(5s)
+    expect desk.texts(advice) == ["This product has since been listed."]
+    expect desk.texts(css(".reports .badge")) == ["Not sold here", "Since listed"]
+    expect desk.texts(css(".answer .label-words > *")) == ["Pens", "$2.50"]
+
+    chain.cleo.send(Server.products.remove(Seen.of(listed(chain.cleo)[0])))
+    wait(5s)
+    expect desk.texts(css(".reports li")) == at_first
   })
 }
