@@ -98,6 +98,13 @@ pub data ShownAnswer {
 
 // Returns none while the case is open.
 pub fn shown(db: State, case_id: Str) -> ShownAnswer? {
+  // Nobody is told that a listed code isn't sold without being sent its product, as it is now.
+  claim if result is some(answer) and answer.outcome is :not_sold {
+    db.cases.row(case_id) is some(case)
+      and answer.product?.name == db.products.row(case.code)?.name
+      and answer.product?.price == db.products.row(case.code)?.price
+  }
+
   case = try db.cases.get(case_id)
   Answer { outcome, note, clerk_id, given_at } = try case.answer
   product = match outcome {

@@ -7,6 +7,7 @@ import ./chain {
   answers_to, first_case, gum, listed, milk, mistyped_milk, new_chain, pens, send_report,
 }
 import ./main { play }
+import ./product_import
 import ./products
 
 with scenarios, test_tabs
@@ -157,5 +158,41 @@ test "a report that wasn't sold gets its product's label for as long as that's l
     chain.cleo.send(Server.products.remove(Seen.of(listed(chain.cleo)[0])))
     wait(5s)
     expect desk.texts(css(".reports li")) == at_first
+  })
+}
+
+test "every screen that says a code isn't sold also says if it's listed, however that came about" {
+  play(() => {
+    chain = new_chain()
+    send_report(chain.ann, gum)
+    seen = Seen.of(first_case(chain.cleo, :missing).evidence)
+    chain.cleo.send(Server.answers.give(seen, :not_sold))
+    send_report(chain.bo, gum)
+    later = Seen.of(first_case(chain.cleo, :missing).evidence)
+
+    tabs = [
+      chain.ann.open_tab("/desk"),
+      chain.cleo.open_tab("/cases?queue=answered"),
+      chain.cleo.open_tab("/cases/{seen.value.case_id}"),
+      chain.cleo.open_tab("/cases/{later.value.case_id}"),
+    ]
+    tabs[0].type("Digits under the bars", gum)
+    wait(5s)
+    for tab in tabs { expect not tab.is_visible("Since listed") }
+
+    match each(0, 1, 2) {
+      0 => chain.cleo.send(Server.products.add(gum, "Gum", 0.89))
+      1 => chain.cleo.send(Server.answers.add_product(later, "Gum", 0.89))
+      else => _ = chain.cleo.send(Server.product_import.add_all("00000{gum},Gum,0.89"))
+    }
+
+    wait(5s)
+    for i, tab in tabs {
+      // The desk has the answer in its list, and under the code that's typed.
+      places = if i == 0 { 2 } else { 1 }
+      expect tab.count(css(".badge", text: "Not sold here")) == places
+      expect tab.count(css(".badge", text: "Since listed")) == places
+      expect not tab.screen().contains("don't ring it up")
+    }
   })
 }
