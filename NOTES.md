@@ -4,7 +4,7 @@
 - **Does any data in use have an answered case for a valid UPC-E or a padded EAN-8?** Saved codes that are now read differently are refused at start, and not converted, since merging them could mean choosing between two prices. A product or a waiting report can be removed in the earlier release, but an answered case can't, so such data would need a conversion.
 - **Which currency?** The brief doesn't say. There's one price list for the whole chain, in dollars. The currency is a constant in site/src/parts.stet.
 - **Which barcodes?** We take EAN-8, UPC-E, UPC-A (12 digits) and EAN-13. A scale's label has the weight in it, so each pack is a separate missing product. To gather those, we need the layout of the chain's labels.
-- **Can a wrong answer be taken back?** We read "exactly once" as no. A clerk can correct the product, and a new report opens a new case. So a wrong match stays on the cashiers' list with its bars, and "don't ring it up" stays after the product is added. We could let a clerk add a correction under the answer.
+- **Can a wrong answer be taken back?** We read "exactly once" as no. A clerk can correct the product, and a new report opens a new case. So a wrong match stays on the cashiers' list with its bars. We could let a clerk add a correction under the answer.
 - **May every store in a case read the clerk's note?** Today they do, so a note that names a store tells the others that it reported the code. We could warn the clerk, or have a note for each store.
 - **Should a listed code show its close matches to the cashier?** Today only the clerk sees them. If a swap turns one listed code into another, the cashier gets the other product's label, and has only its name to go by. Showing them would also put a warning beside codes that were typed correctly.
 - **Should a cashier's reports be limited?** Today they aren't. A script sent 30,000 in 21 seconds from one account, and head office can disable the account but has to answer each case. We could set a daily limit, or let clerks dismiss an account's reports.
@@ -39,6 +39,7 @@
 - A store's report numbers only go up, and a withdrawn report's number isn't used again.
 - Open cases are ranked by how many different stores have reported them.
 - Answering a case answers every report in it, exactly once. The answer never changes, and no report joins or leaves the case afterward.
+- A cashier is never told not to ring up a code that's on the list, unless by the clerk's own note. "Not sold here" stays on record, but while its code is listed, each place that shows it says so, and its card has the product's label in place of the advice.
 
 ## Other rules that a user would notice
 - Spaces and hyphens of any kind in a code are ignored, in a search too. A code of any length but 8, 12 or 13 is refused, and the cashier is asked to count again.

@@ -28,6 +28,7 @@ Anyone can create an account, but sees nothing until head office puts them in a 
 - **Reading a code.** Any 8, 12 or 13 digits are read, with plain spaces and hyphens anywhere. The code is just those digits, with a 0 in front of 12. Other kinds of space and hyphen are only tested, and so is that reports, new products, imports and searches all read codes this way.
 - **The check digit** agrees with the EAN standard's sum, and catches any one wrong digit, except in the first or seventh place of a UPC-E. Which long form a UPC-E stands for is only tested.
 - **Suggestions.** The desk, the queues and the case screen are sent all the listed products that are one slip away, and no others. An open case offers just those to confirm. The desk doesn't show them for a code that's itself listed.
+- **"Not sold here."** That answer comes with its code's product, at today's name and price, just when the code is listed. That each screen passes it on, and drops the advice not to ring it up, is only tested.
 - **Queues.** Each open case is in the right queue, once, and in no other. They're ranked by stores, then reports, then age. A case's count of stores is the number of different ones that have a report in it. That searching and paging keep the order and lose no case is only tested, and so are the totals on the tabs and the order of answered cases.
 - **Privacy.** A cashier can open the reports of the store that they're in, and no other store's. That they're in the store that head office chose is only tested. Their list and their lookup of a code are the same whatever other stores have reported, down to the order, the page count and any refusal. Stores that share a case do share its answer, with whatever the clerk wrote in its note. That making or withdrawing a report gives nothing away is only tested, and how long a reply takes isn't checked at all.
 

@@ -87,7 +87,8 @@ pub fn record(edit db: State, tx: Tx, case_id: Str, outcome: Outcome, note: Note
   _ = db.cases.update(case_id, case => { case.answer = answer })
 }
 
-// `product` is as it's listed now, so that a corrected price reaches the cashier.
+// `product` is as it's listed now, so that a corrected price reaches the cashier. If a code that
+// wasn't sold has one, it has since been listed.
 pub data ShownAnswer {
   outcome: Outcome,
   product: Product?,
@@ -108,9 +109,9 @@ pub fn shown(db: State, case_id: Str) -> ShownAnswer? {
   case = try db.cases.get(case_id)
   Answer { outcome, note, clerk_id, given_at } = try case.answer
   product = match outcome {
-    :added | :already_listed => products.find(db, case.code)
+    :added | :already_listed | :not_sold => products.find(db, case.code)
     :matched(meant) => products.find(db, meant)
-    :not_sold | :check_again => none
+    :check_again => none
   }
 
   ShownAnswer { outcome, product, note, clerk: account.name_of(db, clerk_id), given_at }

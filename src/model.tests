@@ -222,7 +222,7 @@ fn compare_queues(chain: Chain, model: Model) {
     expect rows.size == ids.size
     for place, row in rows {
       (id, case) = (ids[place], model.cases[ids[place]])
-      expect row.code == case.item.code and row.outcome == case.outcome
+      expect row.code == case.item.code and row.answer?.outcome == case.outcome
       expect row.stores == model.store_count(id) and row.reports == model.report_count(id)
       expect row.suggested.size == model.close_matches(case.item).size
     }

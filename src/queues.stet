@@ -4,7 +4,8 @@ import extra/data_table { Query, ServerPage }
 import server/backend { Staff }
 import ../share/barcode
 import ./access
-import ./case_rows { Case, Outcome, ReportKey }
+import ./answers { ShownAnswer }
+import ./case_rows { Case, ReportKey }
 import ./consistency { are_reports_of }
 import ./ranking { Standing }
 import ./search
@@ -40,7 +41,7 @@ pub data CaseRow {
   reports: Int,
   suggested: List<Text>,
   opened_at: Moment,
-  outcome: Outcome?,
+  answer: ShownAnswer?,
 }
 
 pub CaseRow is fields.Fields
@@ -186,6 +187,6 @@ fn row_for(db: State, staff: Staff, id: Str) -> CaseRow {
     reports,
     suggested: suggestions.for_code(db, case.code).map(it => Text(it.product.name)),
     opened_at: case.opened_at,
-    outcome: case.answer?.outcome,
+    answer: answers.shown(db, id),
   }
 }

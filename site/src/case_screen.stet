@@ -38,14 +38,14 @@ view CaseScreen(id: Text) at "/cases/{id}" in Shell {
     </div>
     <div class="stack">
       if @file.answer is some(answer) {
-        <div class="row"><h2>"The answer"</h2><OutcomeBadge outcome={answer.outcome}/></div>
+        <div class="row"><h2>"The answer"</h2><OutcomeBadge answer={answer}/></div>
         <AnswerCard answer={answer}/>
       } else {
         <AnswerForm file={@file}/>
       }
       if @file.other_answer is some(other) {
         <div class="row">
-          <h3>"Another case for this code"</h3><OutcomeBadge outcome={other.outcome}/>
+          <h3>"Another case for this code"</h3><OutcomeBadge answer={other}/>
         </div>
         <AnswerCard answer={other}/>
       }

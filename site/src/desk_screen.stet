@@ -76,7 +76,7 @@ view ReportCard(report: StoreReport) {
   <li>
     <div class="row">
       <h3>{@entry.words}</h3>
-      <OutcomeBadge outcome={report.answer?.outcome}/>
+      <OutcomeBadge answer={report.answer}/>
     </div>
     <div class="row">
       <Digits code={@entry.code}/>

@@ -103,7 +103,7 @@ view CaseCell(row: CaseRow, field: Str, store_count: Int) {
     "code" => <Digits code={row.code}/>
     "stores" => <Reach met={row.stores} total={store_count}/>
     "reports" => "{row.reports}"
-    "outcome" => <OutcomeBadge outcome={row.outcome}/>
+    "outcome" => <OutcomeBadge answer={row.answer}/>
     "suggested" => if row.suggested.is_empty() {
       <span class="muted">"None"</span>
     } else {

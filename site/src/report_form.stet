@@ -108,7 +108,7 @@ view Findings(code: Code) {
   if found.earlier is some(earlier) {
     <div class="row">
       <p>"{earlier.cashier} reported this code as “{earlier.entry.words}”."</p>
-      <OutcomeBadge outcome={earlier.answer?.outcome}/>
+      <OutcomeBadge answer={earlier.answer}/>
     </div>
   }
 }
