@@ -13,6 +13,11 @@ test "rows may have commas or tabs, a heading, quotes and blank lines" {
   expect read_rows(text).values() == [Product { name: "Soap, 2 bars", price: 2.50 }]
 }
 
+test "a heading may have digits, but a first row with a letter in its code is refused" {
+  expect read_rows("EAN13,Name,Price\n{milk},Oat milk,1.29").keys() == [milk]
+  expect read_rows("5O12345678900,Oat milk,1.29") fails BadLine { line: 1, .. }
+}
+
 test "a name that's pasted from a spreadsheet may have a lone quote" {
   expect read_rows("{gum}\t12\" pizza\t5").values() == [Product { name: "12\" pizza", price: 5.00 }]
 }
