@@ -18,6 +18,26 @@ test "a heading may have digits, but a first row with a letter in its code is re
   expect read_rows("5O12345678900,Oat milk,1.29") fails BadLine { line: 1, .. }
 }
 
+test "a heading is skipped however it's laid out, but only on the first line" {
+  first = each("EAN13", "GTIN-13", " upc 12", "\u{feff}EAN13", `"Code 1"`, "Штрихкод 13")
+  last = each("Price", "Price 2027", "\u{a0}Цена")
+  heading = each([first, "Name", last], [first, "1st name", last]).join(each(",", "\t"))
+  expect read_rows("{heading}\n{milk},Milk,1.29").keys() == [milk]
+  expect read_rows("{milk},Milk,1.29\n{heading}") fails BadLine { line: 2, .. }
+}
+
+test "a first row with a letter in any one place is never dropped as a heading" {
+  row = "{milk},Oat milk,1.29"
+  for place in 0..row.size {
+    found = read_rows("{row[..place]}O{row[place + 1..]}") catch problem {
+      expect problem.line == 1
+      continue
+    }
+
+    expect found.keys() == [milk]
+  }
+}
+
 test "a name that's pasted from a spreadsheet may have a lone quote" {
   expect read_rows("{gum}\t12\" pizza\t5").values() == [Product { name: "12\" pizza", price: 5.00 }]
 }
