@@ -58,7 +58,7 @@
 - An answer shows its product's current name and price, or says that it has since left the list.
 - An answer is refused if the case's reports or products have changed since the clerk saw them. They can look, and press again.
 - A product's code can't be edited. Remove the product and add another.
-- An import adds all of its new products or none, and leaves listed products as they are. It takes up to 10,000 rows or 2 MB, and skips a first line that has no digits.
+- An import adds all of its new products or none, and leaves listed products as they are. It takes up to 10,000 rows or 2 MB, and skips a first line that has no digits, or whose first and last cells both begin with a letter.
 - Picking a cashier's store changes nothing until the clerk presses Move.
 - A cashier who moves sees the new store's reports. Their old reports stay with the old store.
 - No two stores have the same name, ignoring case and the spaces at each end, and a store can't be removed.

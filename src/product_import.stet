@@ -54,8 +54,7 @@ fn read_rows(text: Str) -> Map<Barcode, Product> {
   for index, row in text.lines() {
     line = index + 1
     cells = cells_in(row, line)
-    is_heading = line == 1 and not row.bytes.any(byte => byte.is_digit())
-    if is_heading or cells.all(cell => cell.is_blank()) { continue }
+    if (line == 1 and is_heading(row, cells)) or cells.all(cell => cell.is_blank()) { continue }
 
     (code, product) = read_row(cells, line)
     if found.has(code) {
@@ -70,6 +69,16 @@ fn read_rows(text: Str) -> Map<Barcode, Product> {
   }
 
   found
+}
+
+// A row with one mistyped cell still has a digit at the start of its code or its price.
+fn is_heading(row: Str, cells: [Text]) -> Bool {
+  not row.bytes.any(byte => byte.is_digit())
+    or (begins_with_letter(cells.first() else "") and begins_with_letter(cells.last() else ""))
+}
+
+fn begins_with_letter(cell: Str) -> Bool {
+  unicode.trim(cell).first_chars(1).chars.any(first => unicode.is_letter(first))
 }
 
 // A spreadsheet pastes its cells between tabs, and may not escape the quote in a 12" pizza.
