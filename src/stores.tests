@@ -28,6 +28,23 @@ test "an admin adds and renames stores, and no two get the same name" with test_
   })
 }
 
+test "a name that only looks different by its spaces is refused, in adding and in renaming" {
+  play(() => {
+    admin = signed_in("admin")
+    _ = admin.send(Server.stores.add("North Gate"))
+    other_id = admin.send(Server.stores.add("Harbor"))
+    taken = "There's already a store called North Gate."
+    for name in ["North  Gate", "North\u{a0}Gate", "North\u{200b} Gate"] {
+      expect admin.send(Server.stores.add(name)) fails e and e.message == taken
+      expect admin.send(Server.stores.rename(other_id, Edit.of("Harbor", name))) fails e
+        and e.message == taken
+    }
+
+    _ = admin.send(Server.stores.add("Northgate"))
+    _ = admin.send(Server.stores.rename(other_id, Edit.of("Harbor", "Harbor\u{200b}")))
+  })
+}
+
 test "a clerk can't add or rename a store" with test_tabs {
   play(() => {
     (cleo, _) = invited("cleo", :clerk)
