@@ -111,6 +111,48 @@ test "only admins name stores, and none is removed" {
   expect broken_by("admin", db => db.stores.remove("north")) == rule
 }
 
+fn broken_by_naming(first: StoreName, second: StoreName) -> Text? {
+  broken_by("admin", db => {
+    _ = db.stores.update("north", it => { it.name = first })
+    db.stores.put("east", Store { name: second })
+  })
+}
+
+fn chars_with(property: Str) -> List<Char> {
+  ranges = unicode.property_ranges(property) else panic("Unicode has that property")
+  var found = List<Char>()
+  for range in ranges.chunks(2) {
+    for point in range[0]..=range[1] { found.push(Char.of(point) else continue) }
+  }
+
+  found
+}
+
+test "no two stores' names look alike, whatever spaces and invisible characters they have" {
+  (rule, spaces) = ("no two stores' names look alike", chars_with("White_Space"))
+  for it in spaces {
+    expect broken_by_naming("North Gate", "{it}north{it}GATE{it}") == rule
+    expect broken_by_naming("North{it} {it}Gate", "North Gate") == rule
+    expect broken_by_naming("North{it}Gate", "Northgate") is none
+  }
+
+  for it in chars_with("Default_Ignorable_Code_Point") + chars_with("Cc") {
+    if spaces.has(it) { continue }
+    expect broken_by_naming("Café Gate", "{it} Cafe{it}\u{301} {it} Ga{it}te") == rule
+    expect broken_by_naming("North{it}Gate", "North Gate") is none
+  }
+}
+
+test "stores that an earlier release let look alike still take reports, and can be renamed" {
+  var before = sample_state(), tx = saved_state.fake_tx("bo", Moment.epoch(), Role.admin.rank())
+  before.stores.put("east", Store { name: "south\u{200b}" })
+  var after = copy before
+  put_report(edit after, ("south", 1), "bo", "gum", gum)
+  _ = after.stores.update("east", it => { it.name = each("south\u{200b}", "East") })
+  saved_state.run_rules(before, after, edit tx)
+  expect tx.broken_rule is none
+}
+
 test "only clerks put someone in a store" {
   rule = "only clerks put someone in a store"
   expect broken_by("cleo", db => db.workplaces.put("ann", "south")) is none
