@@ -61,4 +61,5 @@
 - An import adds all of its new products or none, and leaves listed products as they are. It takes up to 10,000 rows or 2 MB, and skips a first line that has no digits, or whose first and last cells both begin with a letter.
 - Picking a cashier's store changes nothing until the clerk presses Move.
 - A cashier who moves sees the new store's reports. Their old reports stay with the old store.
-- No two stores have the same name, ignoring case and the spaces at each end, and a store can't be removed.
+- A store can't be given another's name. That ignores case, invisible characters and the spaces at each end, and counts any run of spaces of any kind as one. Stores that an earlier release let look alike keep their names until one is renamed.
+- A store can't be removed.

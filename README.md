@@ -33,7 +33,7 @@ Anyone can create an account, but sees nothing until head office puts them in a 
 - **Privacy.** A cashier can open the reports of the store that they're in, and no other store's. That they're in the store that head office chose is only tested. Their list and their lookup of a code are the same whatever other stores have reported, down to the order, the page count and any refusal. Stores that share a case do share its answer, with whatever the clerk wrote in its note. That making or withdrawing a report gives nothing away is only tested, and how long a reply takes isn't checked at all.
 
 ## What's only checked at run time
-- Only head office can set someone else's name, and no two stores have the same name.
+- Only head office can set someone else's name, and no store is given a name that looks like another's.
 - Only cashiers have a store.
 - Rows that another release saved are checked when the server starts. It won't start if a product's code fails its check, a report has no case for its code, a case has no report, a valid code has two open cases, or mistyped reports share one. Nor will it if a product, a case or a confirmed match has a valid UPC-E or a padded EAN-8 for its code.
 

@@ -29,10 +29,22 @@ pub data Product { name: ProductName, price: Price }
 
 pub data Store { name: StoreName, last_report_number: Int = 0 }
 
+// Names that look alike have the same key.
+pub fn store_name_key(name: Str) -> Text {
+  var visible = ""
+  for c in name.chars {
+    is_invisible = unicode.is_default_ignorable(c) or unicode.category(c) is :control
+    if c.is_space() or not is_invisible { visible.push_char(c) }
+  }
+
+  unicode.name_key(unicode.words(visible).join(" "))
+}
+
+// This isn't unique, so that the server starts on names that an earlier release let look alike.
 pub data StoreIndexes { name: store.Index<Text> }
 
 pub StoreIndexes is store.Indexes<Text, Store> {
-  fn add_keys(edit self, _id: Text, saved: Store) { @name.add_unique(unicode.name_key(saved.name)) }
+  fn add_keys(edit self, _id: Text, saved: Store) { @name.add(store_name_key(saved.name)) }
 }
 
 pub type State {
@@ -125,6 +137,14 @@ pub State is saved_state.Stored {
 
     kept_stores = tx.keeps_rule("only admins name stores, and none is removed", admins_name_stores)
     proved require kept_stores
+
+    names_differ = stores.all_new_values(
+      before.stores,
+      saved => saved.name,
+      name => { stores.count_by(it => it.name, store_name_key(name)) <= 1 },
+    )
+
+    tx.guard_rule("no two stores' names look alike", names_differ)
 
     clerks_place_cashiers = workplaces.all_changes(before.workplaces, (_, _, store_id) => {
       is_clerk and (if store_id is some(id) { stores.has(id) } else { true })

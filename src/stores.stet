@@ -1,7 +1,6 @@
 // The chain's stores, and who works at each.
 import calls { Edit }
 import fields
-import unicode
 import server/backend { Staff, Tx, User }
 import ../share/barcode
 import ./access
@@ -55,9 +54,9 @@ export mutation rename(staff: Staff, edit db: State, id: Text, name: Edit<StoreN
 }
 
 fn check_name_is_free(db: State, id: Str, name: Str) {
-  (other_id, other) = db.stores.find(it => it.name, unicode.name_key(name)) else return
-  if other_id != id {
-    fail calls.invalid("There's already a store called {other.name}.")
+  alike = db.stores.all_with_key(it => it.name, state.store_name_key(name)).keys()
+  if alike.first_where(other_id => other_id != id) is some(other_id) {
+    fail calls.invalid("There's already a store called {name_of(db, other_id)}.")
   }
 }
 
