@@ -2,12 +2,7 @@
 
 ## Open questions
 - **Does any data in use have an answered case for a valid UPC-E or a padded EAN-8?** Saved codes that are now read differently are refused at start, and not converted, since merging them could mean choosing between two prices. A product or a waiting report can be removed in the earlier release, but an answered case can't, so such data would need a conversion.
-- **Which currency?** The brief doesn't say. There's one price list for the whole chain, in dollars. The currency is a constant in site/src/parts.stet.
-- **Which barcodes?** We take EAN-8, UPC-E, UPC-A (12 digits) and EAN-13. A scale's label has the weight in it, so each pack is a separate missing product. To gather those, we need the layout of the chain's labels.
 - **Can a wrong answer be taken back?** We read "exactly once" as no. A clerk can correct the product, and a new report opens a new case. So a wrong match stays on the cashiers' list with its bars. We could let a clerk add a correction under the answer.
-- **May every store in a case read the clerk's note?** Today they do, so a note that names a store tells the others that it reported the code. We could warn the clerk, or have a note for each store.
-- **Should a listed code show its close matches to the cashier?** Today only the clerk sees them. If a swap turns one listed code into another, the cashier gets the other product's label, and has only its name to go by. Showing them would also put a warning beside codes that were typed correctly.
-- **Should a cashier's reports be limited?** Today they aren't. A script sent 30,000 in 21 seconds from one account, and head office can disable the account but has to answer each case. We could set a daily limit, or let clerks dismiss an account's reports.
 
 ## Rules that must always hold
 
@@ -42,6 +37,7 @@
 - A cashier is never told not to ring up a code that's on the list, unless by the clerk's own note. "Not sold here" stays on record, but while its code is listed, each place that shows it says so, and its card has the product's label in place of the advice.
 
 ## Other rules that a user would notice
+- There's one price list for the whole chain, in dollars.
 - Spaces and hyphens of any kind in a code are ignored, in a search too. A code of any length but 8, 12 or 13 is refused, and the cashier is asked to count again.
 - A search takes up to 250 characters, and finds the rows that have all of its words. Digits may be from any form of the row's code.
 - A 12-digit code is the same product as that code with a 0 in front, and is shown that way. So is a valid UPC-E, whose label has the long form's bars.
@@ -49,13 +45,16 @@
 - Several UPC-E codes can stand for one long form, as `01204504` and `01204534` do. All of them are forms of it.
 - If several forms explain a slip, the desk shows the one that was typed. A report doesn't keep which form of a valid code that was, so a clerk sees the form that the case is under.
 - A valid code can have suggestions too, since the check digit misses a swap of two digits that differ by 5.
+- A scale's label has the weight in it, so each weighed pack is a code of its own.
+- A listed code's close matches are shown to clerks, and not to cashiers.
 - A listed code can be reported, as when a register's list is behind. Those reports are gathered too, in a queue of their own.
 - Among cases with as many stores, the one with more reports is first, and then the older one.
 - Answered cases come with the latest answer first. Of those that one import answered, the newer case is first.
 - A suggestion shows a cashier its name and digits, but not its price. They get that for any listed code that they type.
-- A cashier can't report a code again while their own report of it is waiting at the same store. A colleague can.
+- A cashier can't report a code again while their own report of it is waiting at the same store. A colleague can. There's no other limit on reports.
 - A code that's reported after its case was answered opens a new case.
 - An answer shows its product's current name and price, or says that it has since left the list.
+- Every store in a case reads the clerk's note, and the form says so beside it.
 - An answer is refused if the case's reports or products have changed since the clerk saw them. They can look, and press again.
 - A product's code can't be edited. Remove the product and add another.
 - An import adds all of its new products or none, and leaves listed products as they are. It takes up to 10,000 rows or 2 MB, and skips a first line that has no digits, or whose first and last cells both begin with a letter.

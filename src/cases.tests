@@ -29,6 +29,7 @@ test "a clerk adds a missing product, and each store that met it is told" {
     office.click("Add it to the price list")
     office.type("Product name", "Oat milk")
     office.type("Shelf price", "1.29")
+    expect office.is_visible("Every store in this case will read your note.")
     office.type("Note for the cashiers", "New this week")
     office.set_network(each(:ok, :lost_reply(1)))
     office.click("Answer 3 reports")

@@ -51,7 +51,10 @@ pub view AnswerForm(file: CaseFile) {
       }
     </div>
     if @choice == Outcome.added { <NameAndPriceFields/> }
-    <Field label="Note for the cashiers" name="note" placeholder="Optional" autocomplete="off"/>
+    <div>
+      <Field label="Note for the cashiers" name="note" placeholder="Optional" autocomplete="off" aria-describedby="note-readers"/>
+      <small id="note-readers" class="muted">"Every store in this case will read your note."</small>
+    </div>
     <div class="row">
       <button class="primary">"Answer {@report_count}"</button>
       <small class="muted">"An answer can't be changed."</small>
