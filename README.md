@@ -16,18 +16,19 @@ Anyone can create an account, but sees nothing until head office puts them in a 
 **No call to the server can break these.** They're also checked whenever something is saved.
 - A code that fails its check digit is never added as a product.
 - Only clerks and admins change the product list, put people in stores and answer cases. Only admins add or rename a store, and none is removed.
-- A clerk can only confirm a listed product that's one wrong digit or one swap from the reported code.
+- A valid code is only saved in one of its forms, as a product or a case, so it has one product at most.
+- A clerk can only confirm another code's listed product, and some form of that has to be one wrong digit or one swap from a form of the reported code.
 - Every report is in a case for its code, and every case has a report.
-- A valid code never has two open cases. Reports that fail the check digit never share a case.
+- A valid code never has two open cases, however it's written. Reports that fail the check digit never share a case.
 - A report only joins an open case, and can't leave it once it's answered. The case holds the one answer for all its reports, and that never changes. That it's the answer the clerk picked, and that cashiers are sent it with the right product and price, is only tested.
 - Adding a product answers its open case, however it's added.
 - A report is made or withdrawn only by its own cashier, at their own store, and is never edited.
 - A store's report numbers only go up, so none is used twice.
 
 **These are proved of what the server works out.** That the page then draws it is only tested.
-- **Reading a code.** Any 8, 12 or 13 digits are read, with plain spaces and hyphens anywhere. The code is just those digits, with a 0 in front of 12. Other kinds of space and hyphen are only tested, and so is that reports, new products, imports and searches all read codes this way.
-- **The check digit** agrees with the EAN standard's sum, and catches any one wrong digit, except in the first or seventh place of a UPC-E. Which long form a UPC-E stands for is only tested.
-- **Suggestions.** The desk, the queues and the case screen are sent all the listed products that are one slip away, and no others. An open case offers just those to confirm. The desk doesn't show them for a code that's itself listed.
+- **Reading a code.** Any 8, 12 or 13 digits are read, with plain spaces and hyphens anywhere. The code is just those digits, with a 0 in front of 12, or else the one form that they're saved in if they're valid. Two codes are saved alike just when they have the same long form. That a UPC-E or an EAN-8 is given the right long form is only tested. Other kinds of space and hyphen are only tested, and so is that reports, new products, imports and searches all read codes this way.
+- **The check digit** agrees with the EAN standard's sum, which for a UPC-E is over its long form. It catches any one wrong digit, except in the first or seventh place of a UPC-E.
+- **Suggestions.** The desk, the queues and the case screen are sent all the listed products that are one slip away in some form, and no others. Each comes with two forms that its slip is between. That the typed form is preferred is only tested. An open case offers just those to confirm. The desk doesn't show them for a code that's itself listed.
 - **"Not sold here."** That answer comes with its code's product, at today's name and price, just when the code is listed. That each screen passes it on, and drops the advice not to ring it up, is only tested.
 - **Queues.** Each open case is in the right queue, once, and in no other. They're ranked by stores, then reports, then age. A case's count of stores is the number of different ones that have a report in it. That searching and paging keep the order and lose no case is only tested, and so are the totals on the tabs and the order of answered cases.
 - **Privacy.** A cashier can open the reports of the store that they're in, and no other store's. That they're in the store that head office chose is only tested. Their list and their lookup of a code are the same whatever other stores have reported, down to the order, the page count and any refusal. Stores that share a case do share its answer, with whatever the clerk wrote in its note. That making or withdrawing a report gives nothing away is only tested, and how long a reply takes isn't checked at all.
@@ -43,11 +44,12 @@ Anyone can create an account, but sees nothing until head office puts them in a 
 - That each screen shows the right rows and figures.
 - That the other calls tell a cashier nothing about another store's reports.
 - People acting at once, screens that are out of date, lost replies and crashes.
+- That a search finds a code by any of its forms, and which first lines an import skips.
 - That a code with a letter in it is refused, importing a list of 40,000 products, and that no search is slow.
 - That the bars read back as their code by the standard's tables, for every first digit. They haven't been tried with a real scanner.
 
 ## Reading the code
-- share/ has the check digit, the slips and the bars, which both sides can use.
+- share/ has the check digit, a code's forms, the slips and the bars, which both sides can use.
 - src/ is the server. Start with state.stet, case_rows.stet and case_rules.stet for the data and its rules, and access.stet for who may see what. consistency.stet and privacy.stet state the two largest proofs.
 - site/ is the page, which starts in site/src/app.stet.
 

@@ -27,7 +27,15 @@ pub fn without_gaps(typed: Str) -> Text? {
 }
 
 // Gives the code to save or look up, which is the same for every form of a valid code.
-pub fn read(typed: Str) -> Code? { main_form(try read_as_typed(typed)) }
+pub fn read(typed: Str) -> Code? {
+  claim match (result, read_as_typed(typed)) {
+    (some(code), some(as_typed)) => are_one_code(as_typed, code) and is_main_form(code)
+    (none, none) => true
+    else => false
+  }
+
+  main_form(try read_as_typed(typed))
+}
 
 // A 12-digit UPC is the same product as the EAN-13 that has a 0 in front, so both get that
 // spelling.
@@ -76,6 +84,7 @@ pub fn long_form(digits: [u8]) -> List<u8> {
 
 // Whether these are ways to write one code. A mistyped code has only one.
 pub spec fn are_one_code(code: [u8], other: [u8]) -> Bool {
+  opaque
   is_code(code)
     and is_code(other)
     and if passes_check(code) { long_form(code) == long_form(other) } else { code == other }
@@ -95,6 +104,12 @@ pub fn main_form(code: Code) -> Code {
 
 pub fn is_main_form(digits: [u8]) -> Bool {
   not ((is_upc_e(digits) or is_padded_ean_8(digits)) and passes_check(digits))
+}
+
+// Products and cases are kept by main form. So a code has one product however it's written, and two
+// different codes never share one.
+pub proof fn each_code_has_one_main_form(code: Code, other: Str) {
+  claim (is_main_form(other) and are_one_code(code, other)) == (other == main_form(code))
 }
 
 // Returns the ways to write a code, beginning with the one that's given. A long form can have

@@ -132,6 +132,7 @@ pub spec fn is_close(typed: Str, code: Str) -> Bool {
 }
 
 spec fn is_close_by(typed: [u8], code: [u8], form: [u8], meant: [u8]) -> Bool {
+  opaque
   passes_check(code)
     and barcode.is_main_form(code)
     and not are_one_code(typed, code)
@@ -153,27 +154,66 @@ pub fn likenesses(typed: Code) -> List<Likeness> {
 
   claim result.all_distinct(it => it.code)
 
-  own_code = barcode.main_form(typed)
-  var found = List<Likeness>()
-  for candidate in barcode.forms(typed).flat_map(form => likenesses_in(form)) {
-    if candidate.code != own_code and not found.any(it => it.code == candidate.code) {
-      found.push(candidate)
+  once_each(barcode.forms(typed).flat_map(form => likenesses_in(typed, form)))
+}
+
+fn likenesses_in(typed: Code, form: [u8]) -> List<Likeness> {
+  claim if are_one_code(typed, form) {
+    every it in result { it.is_true_of(typed) }
+  }
+
+  claim every code: Text {
+    every meant: List<u8> {
+      if is_close_by(typed, code, form, meant) {
+        any it in result { it.code == code }
+      }
     }
   }
 
-  found
+  neighbors(form).filter_map(meant => likeness(typed, form, meant))
 }
 
-fn likenesses_in(form: [u8]) -> List<Likeness> {
-  neighbors(form).filter(other => passes_check(other)).filter_map(other => {
-    meant = try Code.of(other.utf8_lossy())
-    Likeness {
-      code: barcode.main_form(meant),
-      typed: form.utf8_lossy(),
-      meant,
-      slip: try between(form, other),
-    }
-  })
+fn likeness(typed: Code, form: [u8], meant: [u8]) -> Likeness? {
+  claim if are_one_code(typed, form) and is_code(meant) and result is some(it) {
+    it.is_true_of(typed)
+  }
+
+  claim every code: Text {
+    if is_close_by(typed, code, form, meant) { result?.code == code }
+  }
+
+  if not passes_check(meant) { return none }
+  digits = try Code.of(meant.utf8_lossy())
+  (code, own_code) = (barcode.main_form(digits), barcode.main_form(typed))
+  prove are_one_code(typed, code) == (code == own_code) by {
+    barcode.each_code_has_one_main_form(typed, code)
+  }
+
+  prove every other: Text {
+    if is_close_by(typed, other, form, meant) { other == code }
+  } by {
+    if is_close_by(typed, other, form, meant) { barcode.each_code_has_one_main_form(digits, other) }
+  }
+
+  if code == own_code { return none }
+  Likeness { code, typed: form.utf8_lossy(), meant: digits, slip: try between(form, meant) }
+}
+
+// Keeps the first for each code.
+fn once_each(candidates: [Likeness]) -> List<Likeness> {
+  claim every it in result { candidates.has(it) }
+  claim every it in candidates {
+    any kept in result { kept.code == it.code }
+  }
+
+  claim result.all_distinct(it => it.code)
+
+  var found = List<Likeness>()
+  for candidate in candidates {
+    if not found.any(it => it.code == candidate.code) { found.push(candidate) }
+  }
+
+  found
 }
 
 spec fn Slip.first_place(self) -> Int {

@@ -52,7 +52,13 @@ pub view AnswerForm(file: CaseFile) {
     </div>
     if @choice == Outcome.added { <NameAndPriceFields/> }
     <div>
-      <Field label="Note for the cashiers" name="note" placeholder="Optional" autocomplete="off" aria-describedby="note-readers"/>
+      <Field
+        label="Note for the cashiers"
+        name="note"
+        placeholder="Optional"
+        autocomplete="off"
+        aria-describedby="note-readers"
+      />
       <small id="note-readers" class="muted">"Every store in this case will read your note."</small>
     </div>
     <div class="row">
