@@ -19,7 +19,12 @@ pub fn terms_in(query: Query) -> List<Term> {
 pub fn has_all(terms: [Term], code: Str, words: Str) -> Bool {
   if terms.is_empty() { return true }
   folded = text_search.fold(words)
-  forms = barcode.forms(code)
+  forms: List<List<u8>> = if terms.any(it => it.digits is not none) {
+    barcode.forms(code)
+  } else {
+    []
+  }
+
   terms.all(it => {
     folded.contains(it.word)
       or (it.digits is some(digits) and forms.any(form => form.contains(digits)))
