@@ -66,14 +66,16 @@ test "a withdrawn report no longer counts, and the last one takes its case with 
   })
 }
 
-test "four cashiers who report a code at once share one case" {
+test "four cashiers who report a code at once share one case, in any of its forms" {
   play(() => {
     chain = new_chain()
     cashiers = [copy chain.ann, copy chain.al, copy chain.bo, copy chain.wes]
+    typed =
+      each([milk, milk, milk, milk], ["00001250", "12000050", "000012000050", "0000012000050"])
     simulate(only: [], () => {
       _ = tasks.map_index(
         cashiers.size,
-        i => cashiers[i].post_call(Server.reports.add(milk, "Milk")),
+        i => cashiers[i].post_call(Server.reports.add(typed[i], "Milk")),
       )
       expect cases_in(chain.cleo, :missing).map(it => (it.stores, it.reports)) == [(3, 4)]
     })
