@@ -12,7 +12,11 @@ pub fn money(price: Price) -> Text { locale.money(price, currency) }
 pub view Digits(code: Str, marked: [Int] = []) {
   <span class="digits">
     for place, digit in code.bytes key place {
-      starts_group = if code.size == 8 and not barcode.is_upc_e(code) { place == 4 } else { place is 1 | 7 }
+      starts_group = if code.size == 8 and not barcode.is_upc_e(code) {
+        place == 4
+      } else {
+        place is 1 | 7
+      }
       <span class.gap={starts_group} class.marked={marked.has(place)}>"{Char(digit)}"</span>
     }
   </span>
