@@ -239,6 +239,9 @@ pub State is saved_state.Stored {
       proved require if consistency.holds(before) {
         every id: Text { case_rules.is_answered_if_added(before, after, id) }
       }
+
+      // `invariants` leaves rows with an outdated code to `main`, so its proof doesn't cover them.
+      proved require if consistency.holds(before) { consistency.holds(after) }
     }
   }
 
