@@ -1,8 +1,7 @@
 # Notes
 
 ## Open questions
-- **Does any data in use have an answered case for a valid UPC-E or a padded EAN-8?** Saved codes that are now read differently are refused at start, and not converted, since merging them could mean choosing between two prices. A product or a waiting report can be removed in the earlier release, but an answered case can't, so such data would need a conversion.
-- **Can a wrong answer be taken back?** We read "exactly once" as no. A clerk can correct the product, and a new report opens a new case. So a wrong match stays on the cashiers' list with its bars. We could let a clerk add a correction under the answer.
+- **Did anyone list a scale label with a price of `00000` before weighed items were read?** Such a product looks just like a weighed item, so it isn't refused at start, and its price is now per pound. A clerk should check any that there is.
 
 ## Rules that must always hold
 
@@ -20,20 +19,30 @@
 - Eight digits that begin with 0 are always a UPC-E. They stand for a 12-digit code, and pass their check only if it does.
 - A valid EAN-8 that's padded with zeros to 12 or 13 digits is another form of that EAN-8.
 - The suggestions for a code are just the listed products that are one wrong digit, or one swap of neighbors, away from it. A code that fails its check is judged as it was typed, and for a valid one, a slip in any of its forms counts.
-- Each suggestion is shown once, in the form that explains the slip, and a product is never suggested for its own code.
-- A suggestion isn't an answer until a clerk confirms it, and a clerk can only confirm a product that's suggested.
+- Each suggestion is shown once, and a product is never suggested for its own code. An ordinary product is shown in the form that explains the slip.
+- A suggestion isn't an answer until a clerk confirms it. A case offers and accepts only the products that are suggested for every report in it.
+
+### Weighed items
+- A valid `2iiiiipppppk`, with or without a 0 in front, is a scale label, with the item's number and the pack's price in cents. Thirteen digits that begin with 2 are an ordinary code.
+- A weighed item has one product and one open case at most, whichever of its labels names it. Both are under its label with a price of `00000`, and the product's price is per pound.
+- A pack's price and bars come only from the valid label of that very lookup or report. They're never another report's, a guess, or the price per pound.
+- A label with a price of `00000` is no pack, and never has a pack price or bars. Nor does a label that fails its check.
+- Each report keeps its own label. Where an answer shows the case's item, "since listed" included, each report gets its own pack's price and bars.
+- Sharing a case tells a cashier nothing of another store's labels or pack prices.
+- A listed item is suggested if any valid label of it is one slip from the code, but never for its own valid labels. The suggestion has its name and number, and no guess at the label.
+- A confirmed match to a weighed item names it and asks for the label again, with no pack price or bars.
 
 ### Reports and cases
 - A cashier never sees another store's reports, or anything that counts them.
 - A report is made in the cashier's own name, for their own store. Nobody can reword it, or move it to another case.
-- Every report is in exactly one case, which is about the same code.
+- Every report is in exactly one case, which is about the same code, or the same weighed item.
 - A case always has a report, so withdrawing its only one removes the case.
 - A valid code never has two open cases.
 - Each report that fails its check digit is a case of its own, since the same wrong digits can come from different products.
 - Adding a product answers its open case, whether it's added from the case, from the product list or by an import.
 - A store's report numbers only go up, and a withdrawn report's number isn't used again.
 - Open cases are ranked by how many different stores have reported them.
-- Answering a case answers every report in it, exactly once. The answer never changes, and no report joins or leaves the case afterward.
+- Answering a case answers every report in it, exactly once. The answer never changes and can't be taken back, and no report joins or leaves the case afterward.
 - A cashier is never told not to ring up a code that's on the list, unless by the clerk's own note. "Not sold here" stays on record, but while its code is listed, each place that shows it says so, and its card has the product's label in place of the advice.
 
 ## Other rules that a user would notice
@@ -45,15 +54,21 @@
 - Several UPC-E codes can stand for one long form, as `01204504` and `01204534` do. All of them are forms of it.
 - If several forms explain a slip, the desk shows the one that was typed. A report doesn't keep which form of a valid code that was, so a clerk sees the form that the case is under.
 - A valid code can have suggestions too, since the check digit misses a swap of two digits that differ by 5.
-- A scale's label has the weight in it, so each weighed pack is a code of its own.
+- A search for any whole, valid label finds its item's product, cases and reports.
+- Two labels of one item in an import are a repeated code.
+- Clerks see a weighed item's price marked as per pound, with no bars, and each report's label with its pack's price. The queues and the case's screen call it by its number.
+- Cashiers aren't shown the price per pound, so that nobody rings it up for a pack.
+- Wherever a cashier gets a pack's price, they're asked to compare it with the printed one, since the check digit misses some swaps.
+- The earlier report that the desk mentions is the store's latest of the code, or of any of the item's labels.
+- A weighed item whose number is just as typed is the first suggestion.
 - A listed code's close matches are shown to clerks, and not to cashiers.
 - A listed code can be reported, as when a register's list is behind. Those reports are gathered too, in a queue of their own.
 - Among cases with as many stores, the one with more reports is first, and then the older one.
 - Answered cases come with the latest answer first. Of those that one import answered, the newer case is first.
-- A suggestion shows a cashier its name and digits, but not its price. They get that for any listed code that they type.
-- A cashier can't report a code again while their own report of it is waiting at the same store. A colleague can. There's no other limit on reports.
+- A suggestion shows a cashier its name and digits, but not its price. They get that for any listed code that they type, apart from a weighed item's.
+- A cashier can't report a code again while their own report of it is waiting at the same store. A colleague can, and they can report another of a weighed item's labels. There's no other limit on reports.
 - A code that's reported after its case was answered opens a new case.
-- An answer shows its product's current name and price, or says that it has since left the list.
+- An answer shows its product's current name and price, or says that it has since left the list. Changing a price per pound changes no pack's price.
 - Every store in a case reads the clerk's note, and the form says so beside it.
 - An answer is refused if the case's reports or products have changed since the clerk saw them. They can look, and press again.
 - A product's code can't be edited. Remove the product and add another.
@@ -62,3 +77,4 @@
 - A cashier who moves sees the new store's reports. Their old reports stay with the old store.
 - A store can't be given another's name. That ignores case, invisible characters and the spaces at each end, and counts any run of spaces of any kind as one. Stores that an earlier release let look alike keep their names until one is renamed.
 - A store can't be removed.
+- Saved data isn't converted. The server won't start if a product, a case or a match has a code that's now read differently, such as a pack's label, and it names the code.
