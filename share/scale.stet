@@ -1,0 +1,66 @@
+// The labels that a scale prints for weighed packs. With a 0 in front, one is 02iiiiipppppk, where
+// iiiii is the item's number and ppppp is the pack's price in cents.
+import ./barcode { Barcode, Code, is_code, passes_check, value_of }
+
+// A code that a product can be listed under.
+pub type ProductCode = Barcode where not is_pack(it), "That's a pack's label."
+
+// A label that fails its check is just a mistyped code, so nothing is read from it.
+pub fn is_label(digits: [u8]) -> Bool {
+  digits is ['0', '2', _, _, _, _, _, _, _, _, _, _, _] and is_code(digits) and passes_check(digits)
+}
+
+// A label with a price of 00000 stands for its item, and is no pack.
+pub fn is_pack(digits: [u8]) -> Bool {
+  is_label(digits) and digits is not [_, _, _, _, _, _, _, '0', '0', '0', '0', '0', _]
+}
+
+pub fn item_number(code: Str) -> Text? {
+  if is_label(code) { code.bytes[2..7].utf8_lossy() } else { none }
+}
+
+pub spec fn are_of_one_item(label: [u8], other: [u8]) -> Bool {
+  is_label(label) and is_label(other) and every i in 2..7 { label[i] == other[i] }
+}
+
+// Gives the code that a product and its cases are kept under. That's the item's for a pack's label,
+// and any other code is its own.
+pub fn product_code(code: Code) -> Code {
+  claim if is_label(code) { are_of_one_item(code, result) } else { result == code }
+  claim not is_pack(result) and (is_pack(code) or result == code)
+  claim passes_check(result) == passes_check(code)
+  claim barcode.is_main_form(result) == barcode.is_main_form(code)
+
+  if not is_pack(code) { return code }
+  var digits: List<u8> = code.bytes[..7] + "000000".bytes
+  digits[12] = u8('0' + barcode.expected_check_digit(digits))
+  Code.of(digits.utf8_lossy()) else panic("it has 13 digits")
+}
+
+// So an item has one product whichever label names it, and two items never share one.
+pub proof fn each_item_has_one_code(label: Code, other: Str) {
+  require is_label(label)
+  claim (are_of_one_item(label, other) and not is_pack(other)) == (other == product_code(label))
+}
+
+pub type PackPrice = Decimal(2)
+
+pub data Pack { label: Barcode, price: PackPrice }
+
+// Whether this is the pack that the label was printed for.
+pub spec fn Pack.is_read_from(self, label: [u8]) -> Bool {
+  d = label.map(digit => Int(digit) - 48)
+  is_label(label)
+    and @label.bytes == label
+    and @price.units == 10_000 * d[7] + 1_000 * d[8] + 100 * d[9] + 10 * d[10] + d[11]
+    and @price.units > 0
+}
+
+pub fn pack(code: Str) -> Pack? {
+  claim if result is some(found) { found.is_read_from(code) } else { not is_pack(code) }
+
+  if not is_pack(code) { return none }
+  var cents = 0
+  for place in 7..12 { cents = 10 * cents + value_of(code[place]) }
+  Pack { label: Barcode.of(code) else panic("a label is valid"), price: PackPrice.units(cents) }
+}
