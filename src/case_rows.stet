@@ -5,6 +5,7 @@
 import server/private_rows { Private }
 import server/store
 import ../share/barcode { Code }
+import ../share/scale
 
 pub type Words = Text
   where not it.is_blank() and it.char_count() <= 200,
@@ -18,13 +19,14 @@ pub type ReportKey = (Text, Int)
 
 pub data Report { code: Code, words: Words, cashier_id: Text, case_id: Text, made_at: Moment }
 
+// `store_and_code` has all the labels of a weighed item under the item's code.
 pub data ReportIndexes { case: store.Index<Text>, store_and_code: store.Index<(Text, Text)> }
 
 pub ReportIndexes is store.Indexes<ReportKey, Private<Report>> {
   fn add_keys(edit self, _key: ReportKey, stored: Private<Report>) {
     report = stored.read_for_index(@case)
     @case.add(report.case_id)
-    @store_and_code.add((stored.owner, report.code))
+    @store_and_code.add((stored.owner, scale.product_code(report.code)))
   }
 }
 
@@ -37,6 +39,7 @@ pub type Outcome =
 
 pub data Answer { outcome: Outcome, note: Note, clerk_id: Text, given_at: Moment }
 
+// A weighed item's case has the item's code, and each of its reports keeps its own label.
 pub data Case { code: Code, opened_at: Moment, answer: Answer? = none }
 
 // `open` and `answered` are by code.

@@ -1,6 +1,7 @@
 // The rules about reports and cases. `State.rules` holds every change to each of them.
 import server/private_rows { Private }
 import ../share/barcode { Code }
+import ../share/scale
 import ./case_rows { Outcome, Report }
 import ./state { State }
 import ./suggestions
@@ -43,7 +44,8 @@ pub fn reports_join_and_leave_open_cases(before: State, after: State) -> Bool {
   after.reports.all_changes(before.reports, (_, old_report, new_report) => {
     if old_report is some(left) and not before.is_open(opened(left).case_id) { return false }
     report = opened(new_report else return true)
-    after.is_open(report.case_id) and after.cases.get(report.case_id)?.code == report.code
+    after.is_open(report.case_id)
+      and after.cases.get(report.case_id)?.code == scale.product_code(report.code)
   })
 }
 
@@ -58,6 +60,11 @@ pub fn reports_keep_their_cases(before: State, after: State) -> Bool {
 // A code has just one main form, so the next rule holds however the code is written.
 pub fn cases_have_main_forms(before: State, after: State) -> Bool {
   after.cases.all_new_values(before.cases, case => case.code, code => barcode.is_main_form(code))
+}
+
+// And a weighed item has just one code that isn't a pack's, so it holds for all of its labels.
+pub fn cases_are_not_for_packs(before: State, after: State) -> Bool {
+  after.cases.all_new_values(before.cases, case => case.code, code => not scale.is_pack(code))
 }
 
 pub fn valid_codes_have_one_open_case(before: State, after: State) -> Bool {

@@ -18,6 +18,12 @@ pub const gum = "96385074"
 // The 7 and the 8 are swapped.
 pub const mistyped_milk = "5012345687900"
 
+// Item 12345 is weighed, and these are its labels for packs of $7.49, $12.05 and $3.10.
+pub const ham = "0212345000007"
+pub const ham_749 = "0212345007495"
+pub const ham_1205 = "0212345012055"
+pub const ham_310 = "0212345003107"
+
 // Cleo is a clerk. Ann and Al work at Northgate, Bo at Southbank, and Wes at Westfield.
 pub data Chain {
   cleo: TestClient,

@@ -2,6 +2,7 @@
 // to be quick. This speaks only of the rows, so its proof would notice a wrong index too.
 import server/private_rows
 import ../share/barcode
+import ../share/scale
 import ./case_rows { Report, ReportKey }
 import ./state { State }
 
@@ -38,7 +39,9 @@ pub spec fn is_open_for(db: State, case_id: Str, code: Str) -> Bool {
 
 spec fn every_report_has_its_case(db: State) -> Bool {
   every key: ReportKey {
-    if report_at(db, key) is some(report) { db.cases.row(report.case_id)?.code == report.code }
+    if report_at(db, key) is some(report) {
+      db.cases.row(report.case_id)?.code == scale.product_code(report.code)
+    }
   }
 }
 
@@ -89,7 +92,7 @@ fn report_passes(db: State, key: ReportKey) -> Bool {
 
   stored = db.reports.get(key) else return true
   report = stored.read(private_rows.read_as(stored.owner)) else return false
-  db.cases.get(report.case_id)?.code == report.code
+  db.cases.get(report.case_id)?.code == scale.product_code(report.code)
     and (barcode.passes_check(report.code) or db.report_count(report.case_id) <= 1)
 }
 

@@ -1,6 +1,7 @@
 // What a cashier is told about a code as they type it.
 import server/backend { User }
 import ../share/barcode { Code }
+import ../share/scale
 import ../share/slips { Likeness }
 import ./products { Product }
 import ./reports { StoreReport }
@@ -10,7 +11,7 @@ import ./suggestions
 // A suggestion that no clerk has confirmed. It has no price, so that nobody rings it up.
 pub data Hint { name: Text, likeness: Likeness }
 
-// `earlier` is the latest report of the code from the cashier's own store.
+// `earlier` is the cashier's own store's latest report of the code, or of any label of its item.
 pub data Findings { product: Product?, hints: List<Hint>, earlier: StoreReport? }
 
 export query find(user: User, db: State, code: Code) -> Findings {
@@ -27,10 +28,10 @@ export query find(user: User, db: State, code: Code) -> Findings {
     }
   }
 
-  main_form = barcode.main_form(code)
-  earlier = reports.of_code(db, user, main_form)  // This refuses anyone who isn't in a store.
+  product_code = scale.product_code(barcode.main_form(code))
+  earlier = reports.of_code(db, user, product_code)  // This refuses anyone who isn't in a store.
   Findings {
-    product: products.find(db, main_form),
+    product: products.find(db, product_code),
     hints: suggestions.for_code(db, code)
       .map(it => Hint { name: it.product.name, likeness: it.likeness }),
     earlier: earlier.last(),

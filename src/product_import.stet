@@ -4,7 +4,8 @@ import csv
 import unicode
 import extra/data_table/clipboard_text
 import server/backend { Staff, Tx }
-import ../share/barcode { Barcode }
+import ../share/barcode
+import ../share/scale { ProductCode }
 import ./case_rules
 import ./consistency
 import ./products
@@ -49,8 +50,8 @@ spec fn is_unchanged_or_added(before: State, after: State, case_id: Str) -> Bool
 
 data BadLine { line: Int, reason: Text }
 
-fn read_rows(text: Str) -> Map<Barcode, Product> {
-  var found = Map<Barcode, Product>()
+fn read_rows(text: Str) -> Map<ProductCode, Product> {
+  var found = Map<ProductCode, Product>()
   for index, row in text.lines() {
     line = index + 1
     cells = cells_in(row, line)
@@ -91,7 +92,7 @@ fn cells_in(row: Str, line: Int) -> List<Text> {
   parsed.first() else []
 }
 
-fn read_row(cells: [Text], line: Int) -> (Barcode, Product) {
+fn read_row(cells: [Text], line: Int) -> (ProductCode, Product) {
   [digits, name_cell, price_cell] = cells
     else fail BadLine { line, reason: "A row needs just a barcode, a name and a price." }
   typed = barcode.read(digits) else fail BadLine {
@@ -99,7 +100,7 @@ fn read_row(cells: [Text], line: Int) -> (Barcode, Product) {
     reason: "A barcode has 8, 12 or 13 digits. Has a 0 been dropped from the front?",
   }
 
-  code = Barcode.of(typed) else fail BadLine { line, reason: products.failed_check }
+  code = ProductCode.of(scale.product_code(typed)) else fail BadLine { line, reason: products.failed_check }
   name = ProductName.of(unicode.trim(name_cell))
     else fail BadLine { line, reason: "Name the product, in up to 100 characters." }
   price = read_price(price_cell) else fail BadLine { line, reason: "Write the price as in 1.29." }

@@ -4,7 +4,8 @@ import fields
 import text_search
 import extra/data_table { Query, ServerPage }
 import server/backend { Staff, Tx }
-import ../share/barcode { Barcode, Code }
+import ../share/barcode { Code }
+import ../share/scale { ProductCode }
 import ./answers
 import ./search
 import ./state { State }
@@ -15,6 +16,7 @@ pub type Price = state.Price
 // What a clerk can change about a product. Its code is fixed.
 pub data Details { name: ProductName, price: Price }
 
+// A weighed item's price is per pound.
 pub data Product { key code: Text, name: ProductName, price: Price }
 
 pub Product is fields.Fields
@@ -56,7 +58,7 @@ export mutation add(
 }
 
 // Stores may be waiting for this very product, so this answers their case too.
-pub fn add_and_answer(edit db: State, tx: Tx, code: Barcode, product: state.Product) {
+pub fn add_and_answer(edit db: State, tx: Tx, code: ProductCode, product: state.Product) {
   db.products.insert(code, product)
   if db.open_case_id(code) is some(case_id) { answers.record(edit db, tx, case_id, :added, "") }
 }
@@ -74,13 +76,14 @@ export mutation remove(_: Staff, edit db: State, seen: Seen<Product>) {
   db.products.remove(product.code)
 }
 
-// Refuses a code that can't be a new product's.
-pub fn unlisted_barcode(db: State, code: Code) -> Barcode {
+// Refuses a code that can't be a new product's. Any of a weighed item's labels names it.
+pub fn unlisted_barcode(db: State, digits: Code) -> ProductCode {
+  code = scale.product_code(digits)
   if db.products.get(code) is some(listed) {
     fail calls.invalid("That code is already listed, as {listed.name}.", field: "code")
   }
 
-  Barcode.of(code) else fail calls.invalid(failed_check, field: "code")
+  ProductCode.of(code) else fail calls.invalid(failed_check, field: "code")
 }
 
 pub const failed_check = "That code fails its check digit, so it can't be a product."

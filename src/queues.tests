@@ -3,7 +3,8 @@ import tasks
 import test_tabs { css }
 import server/scenarios { becomes_true, wait }
 import ./chain {
-  cases_in, gum, milk, mistyped_milk, new_chain, pens, reports_of, send_report, soap,
+  cases_in, gum, ham, ham_1205, ham_310, ham_749, milk, mistyped_milk, new_chain, pens, reports_of,
+  send_report, soap,
 }
 import ./main { play }
 import ./products
@@ -66,12 +67,15 @@ test "a withdrawn report no longer counts, and the last one takes its case with 
   })
 }
 
-test "four cashiers who report a code at once share one case, in any of its forms" {
+test "four cashiers who report a code at once share one case, in any of its forms or labels" {
   play(() => {
     chain = new_chain()
     cashiers = [copy chain.ann, copy chain.al, copy chain.bo, copy chain.wes]
-    typed =
-      each([milk, milk, milk, milk], ["00001250", "12000050", "000012000050", "0000012000050"])
+    typed = each(
+      [milk, milk, milk, milk],
+      ["00001250", "12000050", "000012000050", "0000012000050"],
+      [ham_749, ham_1205, ham_310, ham],
+    )
     simulate(only: [], () => {
       _ = tasks.map_index(
         cashiers.size,

@@ -7,6 +7,7 @@ import extra/data_table { Query, ServerPage }
 import server/backend { Tx, User }
 import server/private_rows { Private }
 import ../share/barcode { Code }
+import ../share/scale
 import ./access
 import ./account
 import ./answers { ShownAnswer }
@@ -100,7 +101,8 @@ fn answered_at(db: State, user: User, key: ReportKey) -> Moment? {
 export mutation add(user: User, edit db: State, edit tx: Tx, digits: Text, words: Words) -> Int {
   store_id = access.workplace(db, user)
   code = barcode.read(digits) else fail calls.invalid(barcode.wrong_length, field: "digits")
-  if of_code(db, user, code).any(earlier => earlier.may_withdraw) {
+  earlier = of_code(db, user, scale.product_code(code))
+  if earlier.any(it => it.may_withdraw and it.entry.code == code) {
     fail calls.invalid(
       "You've already reported this code, and it's still waiting.",
       field: "digits",
@@ -112,7 +114,7 @@ export mutation add(user: User, edit db: State, edit tx: Tx, digits: Text, words
   number
 }
 
-// Saves a report in an open case for its code.
+// Saves a report in an open case for its code, or for its label's item.
 fn file(edit db: State, edit tx: Tx, key: ReportKey, code: Code, words: Words) {
   claim if consistency.holds(old db) { consistency.holds(db) }
   claim db.reports.differs_only_at(old db.reports, key)
@@ -121,11 +123,11 @@ fn file(edit db: State, edit tx: Tx, key: ReportKey, code: Code, words: Words) {
     and filed.code == code
     and filed.words == words
     and filed.cashier_id == tx.user_id
-    and is_open_for(db, filed.case_id, code)
+    and is_open_for(db, filed.case_id, scale.product_code(code))
     and db.cases.differs_only_at(old db.cases, filed.case_id)
     and (identical(db.cases, old db.cases) or (old db).cases.row(filed.case_id) is none)
 
-  case_id = case_for(edit db, edit tx, code)
+  case_id = case_for(edit db, edit tx, scale.product_code(code))
   report = Report { code, words, cashier_id: tx.user_id, case_id, made_at: tx.now }
   spec saved = report
   db.reports.insert(key, Private(key.0, report))
@@ -136,7 +138,8 @@ fn file(edit db: State, edit tx: Tx, key: ReportKey, code: Code, words: Words) {
   prove consistency.is_in_case(db, key, saved.case_id)
 }
 
-// Returns the reports of this code from the user's store, oldest first.
+// Returns the reports of this code from the user's store, oldest first. A weighed item's code gives
+// those of all its labels.
 pub fn of_code(db: State, user: User, code: Str) -> List<StoreReport> {
   all_shown(db, user, keys_of_code(db, access.workplace(db, user), code))
 }

@@ -6,6 +6,7 @@ import server/private_rows { Private }
 import server/saved_state
 import server/store
 import ../share/barcode
+import ../share/scale
 import ./case_rows { Case, CaseIndexes, Report, ReportIndexes, ReportKey }
 import ./case_rules
 import ./consistency
@@ -25,6 +26,7 @@ pub type ProductName = Text
 pub type Amount = Decimal(2)
 pub type Price = Amount where 0.01 <= it <= 99_999.99, "Enter a price from 0.01 to 99,999.99."
 
+// A weighed item's price is per pound.
 pub data Product { name: ProductName, price: Price }
 
 pub data Store { name: StoreName, last_report_number: Int = 0 }
@@ -202,6 +204,12 @@ pub State is saved_state.Stored {
     )
     proved require kept_forms
 
+    kept_items = tx.keeps_rule(
+      "a case's code isn't a pack's label",
+      case_rules.cases_are_not_for_packs(before, after),
+    )
+    proved require kept_items
+
     kept_single = tx.keeps_rule(
       "a valid code never has two open cases",
       case_rules.valid_codes_have_one_open_case(before, after),
@@ -262,6 +270,13 @@ pub State is saved_state.Stored {
 
     kept_forms = checks.keeps_rule("a product's code is in its main form", codes_are_main)
     proved require kept_forms
+
+    none_is_a_pack = products.all_changes(before.products, (code, old_product, _) => {
+      old_product is not none or not scale.is_pack(code)
+    })
+
+    kept_items = checks.keeps_rule("a product's code isn't a pack's label", none_is_a_pack)
+    proved require kept_items
 
     // A start's `before` is empty. No change needs this walk, since it's proved to keep the rows
     // consistent.

@@ -7,6 +7,8 @@ const milk = "4006381333931"
 const mistyped_milk = "4006381333913"
 const gum = "96385074"
 const soap = "0036000291452"
+const ham = "0212345000007"
+const ham_pack = "0212345007495"
 const carton = Product { name: "Milk", price: 1.29 }
 
 // Ann has made three reports. The cases for the gum and the slip are open, and the other is
@@ -102,6 +104,16 @@ test "a product's code is in its main form, and so is a case's" {
     == "a product's code is in its main form"
   expect broken_by("bo", db => report_in_new_case(edit db, code))
     == "a case's code is in its main form"
+}
+
+test "a product's code isn't a pack's label, and nor is a case's" {
+  expect broken_by("admin", db => db.products.put(ham, carton)) is none
+  expect broken_by("admin", db => db.products.put(ham_pack, carton))
+    == "a product's code isn't a pack's label"
+  expect broken_by("bo", db => {
+    report_in_new_case(edit db, ham)
+    open_case(edit db, "other", ham_pack)
+  }) == "a case's code isn't a pack's label"
 }
 
 test "only admins name stores, and none is removed" {
@@ -205,6 +217,19 @@ test "a report only joins or leaves an open case for its code" {
   expect broken_by("ann", db => db.reports.remove(("north", 2))) == rule
 }
 
+fn report_label(edit db: State, label: Code, case_code: Code) {
+  open_case(edit db, "new", case_code)
+  put_report(edit db, ("south", 1), "bo", "new", label)
+}
+
+test "a pack's report only joins its own item's case" {
+  expect broken_by("bo", db => report_label(edit db, ham_pack, ham)) is none
+  for (label, case_code) in [(ham_pack, ham_pack), ("0254321004258", ham), ("0212345007995", ham)] {
+    expect broken_by("bo", db => report_label(edit db, label, case_code))
+      == "a report only joins or leaves an open case for its code"
+  }
+}
+
 test "a report never loses its case" {
   rule = "a report never loses its case"
   expect broken_by("cleo", db => db.cases.remove("gum")) == rule
@@ -295,7 +320,7 @@ fn refusal_of(make_edit: fn(edit State)) -> Text? {
 }
 
 test "a start names a case's code that's now read differently" {
-  code = each("04963406", "00001250", "0000096385074")
+  code = each("04963406", "00001250", "0000096385074", ham_pack)
   expect refusal_of(db => report_in_new_case(edit db, code)) is some(why) and why.contains(code)
   expect refusal_of(db => answer(edit db, "slip", :matched(code))) is some(why)
     and why.contains(code)
@@ -308,4 +333,11 @@ test "a start takes a code that now fails its check for a slip, and names it if 
   report_in_new_case(edit saved, "04963400")
   put_report(edit saved, ("south", 2), "bo", "new", "04963400")
   expect outdated.refuse_cases(saved) fails why and "{why}".contains("04963400")
+}
+
+test "a start takes a weighed item's case, a mistyped label, and 13 digits that begin with 2" {
+  (label, case_code) =
+    each((ham_pack, ham), ("0212345007995", "0212345007995"), ("2123456007497", "2123456007497"))
+  expect refusal_of(db => report_label(edit db, label, case_code)) is none
+  expect would_start(db => report_label(edit db, label, case_code))
 }
