@@ -43,6 +43,7 @@ pub proof fn each_item_has_one_code(label: Code, other: Str) {
   claim (are_of_one_item(label, other) and not is_pack(other)) == (other == product_code(label))
 }
 
+// This is a type of its own, so that it can't be mixed up with a price per pound.
 pub type PackPrice = Decimal(2)
 
 pub data Pack { label: Barcode, price: PackPrice }

@@ -13,7 +13,14 @@ import ./state { State }
 import ./stores
 import ./suggestions
 
-pub data CaseReport { store: Text, number: Int, words: Text, cashier: Text, made_at: Moment }
+pub data CaseReport {
+  store: Text,
+  number: Int,
+  code: Text,
+  words: Text,
+  cashier: Text,
+  made_at: Moment,
+}
 
 pub data CaseFile {
   code: Text,
@@ -65,6 +72,7 @@ fn reports_in(db: State, staff: Staff, id: Str) -> List<CaseReport> {
   access.reports_in(db, staff, id).map(((key, report)) => CaseReport {
     store: stores.name_of(db, key.0),
     number: key.1,
+    code: report.code,
     words: report.words,
     cashier: account.name_of(db, report.cashier_id),
     made_at: report.made_at,

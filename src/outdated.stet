@@ -22,9 +22,7 @@ pub fn code_in_cases(db: State) -> Text? {
 
     // This passed as an EAN-8, but now each of its reports would be a slip with a case of its own.
     if barcode.is_upc_e(case.code) and db.report_count(row.key()) > 1 { return case.code }
-    if case.answer?.outcome is some(:matched(meant)) and is_outdated(meant) {
-      return meant
-    }
+    if case.answer?.outcome is some(:matched(meant)) and is_outdated(meant) { return meant }
   }
 
   none

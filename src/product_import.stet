@@ -100,7 +100,8 @@ fn read_row(cells: [Text], line: Int) -> (ProductCode, Product) {
     reason: "A barcode has 8, 12 or 13 digits. Has a 0 been dropped from the front?",
   }
 
-  code = ProductCode.of(scale.product_code(typed)) else fail BadLine { line, reason: products.failed_check }
+  code = ProductCode.of(scale.product_code(typed))
+    else fail BadLine { line, reason: products.failed_check }
   name = ProductName.of(unicode.trim(name_cell))
     else fail BadLine { line, reason: "Name the product, in up to 100 characters." }
   price = read_price(price_cell) else fail BadLine { line, reason: "Write the price as in 1.29." }

@@ -10,7 +10,7 @@ import ./chain {
 import ./main { play }
 import ./product_import
 import ./products
-import ./reports
+import ./queues { Queue }
 
 with scenarios, test_tabs
 
@@ -69,5 +69,55 @@ test "two labels of an item in an import are a repeated code, and one answers it
       and e.message == "Line 2: That code is on an earlier line too. Nothing was added."
     expect chain.cleo.send(Server.product_import.add_all("254321008805,Brie,12.99")).added == 1
     expect answers_to(chain.ann) == ["Brie"]
+  })
+}
+
+test "a clerk sees each report's label and pack, and lists the item by the pound" {
+  play(() => {
+    chain = chain_that_met_ham()
+    send_report(chain.al, ham, "Ham from the shelf")
+    office = chain.cleo.open_tab("/cases")
+    expect office.texts(css("tbody .digits")) == ["Item 12345"]
+    office.click("Sliced ham")
+    expect office.texts(css("h1")) == ["Item 12345"]
+    expect office.has_text(css(".diagnosis"), "a weighed item that isn't on the price list")
+    expect office.texts(css(".pack > *"))
+      == [ham_749, "$7.49", ham_1205, "$12.05", ham_310, "$3.10", ham, "No pack price"]
+
+    office.click("Add it to the price list")
+    office.type("Product name", "Ham")
+    office.type("Price per pound", "8.99")
+    office.click("Answer 4 reports")
+    office.visit("/products")
+    expect office.texts(css("tbody td")) == ["Ham", ham, "$8.99 per pound", ""]
+    office.click("Edit Ham")
+    office.type("Price per pound", "9.49")
+    office.click("Save")
+
+    // A new case shows the listed item, and the earlier answer.
+    send_report(chain.bo, ham_310)
+    for (queue, labels) in [(Queue.answered, 1), (Queue.listed, 2)] {
+      office.visit("/cases/{cases_in(chain.cleo, queue)[0].id}")
+      expect office.has_text(css(".diagnosis"), "a weighed item that is on the price list")
+      expect office.texts(css(".price")) == List.filled(labels, Text("$9.49 per pound"))
+      expect office.count(css(".bars")) == 0
+    }
+  })
+}
+
+test "the form for a new product asks for a price per pound once it has a label" {
+  play(() => {
+    office = new_chain().cleo.open_tab("/products")
+    office.click("Add a product")
+    for ordinary in ["2123456007497", "212345007995"] {
+      office.type("Barcode digits", ordinary)
+      expect office.is_visible("Shelf price")
+    }
+
+    office.type("Barcode digits", "2 12345 00749 5")
+    office.type("Product name", "Ham")
+    office.type("Price per pound", "8.99")
+    office.click("Add to the list")
+    expect office.texts(css("tbody td")) == ["Ham", ham, "$8.99 per pound", ""]
   })
 }

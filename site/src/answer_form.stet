@@ -8,7 +8,7 @@ import ../../src/answers { Evidence }
 import ../../src/case_rows { Outcome }
 import ../../src/cases { CaseFile }
 import ./layout { Field }
-import ./parts { Digits, money }
+import ./parts { Digits, listed_price }
 import ./product_forms { NameAndPriceFields }
 import ./wording { choice_title }
 
@@ -50,7 +50,7 @@ pub view AnswerForm(file: CaseFile) {
         </label>
       }
     </div>
-    if @choice == Outcome.added { <NameAndPriceFields/> }
+    if @choice == Outcome.added { <NameAndPriceFields code={file.code}/> }
     <div>
       <Field
         label="Note for the cashiers"
@@ -75,7 +75,7 @@ view ChoiceText(outcome: Outcome, evidence: Evidence) {
     if suggested is some(suggestion) {
       Likeness { typed, meant, slip, .. } = suggestion.likeness
       <strong>
-        "{choice_title(outcome)} {suggestion.product.name}, {money(suggestion.product.price)}"
+        "{choice_title(outcome)} {suggestion.product.name}, {listed_price(suggestion.product)}"
       </strong>
       <span class="comparison">
         <small>"Reported"</small>

@@ -2,11 +2,12 @@
 import icons { Icon }
 import widgets/relative_time { RelativeTime }
 import ../../share/barcode
+import ../../share/scale
 import ../../src/cases { CaseFile, CaseReport }
 import ./answer_card { AnswerCard, OutcomeBadge }
 import ./answer_form { AnswerForm }
 import ./layout { Shell }
-import ./parts { Digits, ShelfLabel }
+import ./parts { Digits, ProductDigits, ShelfLabel, money }
 import ./wording { queue_title }
 
 view CaseScreen(id: Text) at "/cases/{id}" in Shell {
@@ -19,7 +20,7 @@ view CaseScreen(id: Text) at "/cases/{id}" in Shell {
   </a>
   <div class="case">
     <div class="stack">
-      <h1><Digits code={@file.code}/></h1>
+      <h1><ProductDigits code={@file.code}/></h1>
       <p class="alert diagnosis" class.warning={not barcode.passes_check(@file.code)}>
         {diagnosis(@file)}
       </p>
@@ -59,6 +60,11 @@ fn diagnosis(file: CaseFile) -> Text {
     return "The check digit fails: the other digits call for {expected}. This code can't be a product."
   }
 
+  if scale.is_label(file.code) {
+    verb = if file.evidence.listed is none { "isn't" } else { "is" }
+    return "These are a scale's labels, for a weighed item that {verb} on the price list."
+  }
+
   if file.evidence.listed is none {
     "The check digit is right, but the code isn't on the price list."
   } else {
@@ -70,6 +76,16 @@ view ReportRow(report: CaseReport) {
   <li>
     <div>
       <span class="words">{report.words}</span>
+      if scale.is_label(report.code) {
+        <span class="row pack">
+          <Digits code={report.code}/>
+          if scale.pack(report.code) is some(pack) {
+            <strong>{money(pack.price)}</strong>
+          } else {
+            <span class="muted">"No pack price"</span>
+          }
+        </span>
+      }
       <small>"{report.store} · {report.cashier} · No. {report.number}"</small>
     </div>
     <RelativeTime at={report.made_at} is_past={true} class="muted"/>

@@ -2,11 +2,25 @@
 import locale
 import ../../share/barcode { Barcode }
 import ../../share/bars
-import ../../src/products { Price, Product }
+import ../../share/scale
+import ../../src/products { Product }
 
 const currency = "USD"
 
-pub fn money(price: Price) -> Text { locale.money(price, currency) }
+pub fn money<D: Decimal>(price: D) -> Text { locale.money(price, currency) }
+
+pub fn listed_price(product: Product) -> Text {
+  money(product.price) + if scale.is_label(product.code) { " per pound" } else { "" }
+}
+
+// A weighed item goes by its number, since its code isn't any pack's.
+pub view ProductDigits(code: Str) {
+  if scale.item_number(code) is some(number) {
+    <span class="digits">"Item {number}"</span>
+  } else {
+    <Digits code={code}/>
+  }
+}
 
 // A code, spaced as it is on a label. The digits at the `marked` places stand out.
 pub view Digits(code: Str, marked: [Int] = []) {
@@ -22,15 +36,16 @@ pub view Digits(code: Str, marked: [Int] = []) {
   </span>
 }
 
+// A weighed item has no bars of its own.
 pub view ShelfLabel(product: Product) {
   <div class="shelf-label light">
     <div class="label-words">
       <strong>{product.name}</strong>
-      <span class="price">{money(product.price)}</span>
+      <span class="price">{listed_price(product)}</span>
     </div>
     <div class="label-code">
-      if Barcode.of(product.code) is some(code) { <Bars code={code}/> }
-      <Digits code={product.code}/>
+      if Barcode.of(product.code) is some(code) and not scale.is_label(code) { <Bars code={code}/> }
+      <ProductDigits code={product.code}/>
     </div>
   </div>
 }

@@ -3,23 +3,35 @@ import calls
 import editing { Draft }
 import widgets/dialog
 import widgets/toasts
+import ../../share/barcode
 import ../../src/product_import { Summary }
 import ../../src/products { Details, Product }
 import ./layout { Field }
 import ./parts { Digits }
+import ./wording { price_title }
 
 pub view NewProductDialog(on.close) {
+  var typed = ""
+
   <dialog.Dialog aria-label="New product" on.close={on.close()}>
     <form
       on.submit={
+        // allow(unchecked-edit): This only adds a product, and its fields start empty.
         await Server.products.add(form)
         toasts.show("It's on the list.", kind: :success)
         on.close()
       }
     >
       <h2>"New product"</h2>
-      <Field label="Barcode digits" name="code" inputmode="numeric" autocomplete="off" required/>
-      <NameAndPriceFields/>
+      <Field
+        label="Barcode digits"
+        name="code"
+        inputmode="numeric"
+        autocomplete="off"
+        required
+        on.input={@typed = value}
+      />
+      <NameAndPriceFields code={barcode.read(@typed) else ""}/>
       <footer>
         <button type="button" on.click={on.close()}>"Cancel"</button>
         <button class="primary">"Add to the list"</button>
@@ -28,10 +40,10 @@ pub view NewProductDialog(on.close) {
   </dialog.Dialog>
 }
 
-pub view NameAndPriceFields() {
+pub view NameAndPriceFields(code: Str) {
   <div class="name-and-price">
     <Field label="Product name" name="name" autocomplete="off" required/>
-    <Field label="Shelf price" name="price" inputmode="decimal" autocomplete="off" required/>
+    <Field label={price_title(code)} name="price" inputmode="decimal" autocomplete="off" required/>
   </div>
 }
 
@@ -47,6 +59,7 @@ pub view ImportDialog(on.close) {
       <h2>"Import products"</h2>
       <p class="muted">
         "Paste three columns from a spreadsheet or a CSV file: barcode, name and price. "
+        "For a weighed item, give any one of its labels, and its price per pound. "
         "Products that are already listed stay as they are."
       </p>
       <div>
@@ -87,7 +100,12 @@ pub view ProductEditor(product: Product, on.close) {
       <h2>"Edit " <Digits code={product.code}/></h2>
       <div class="name-and-price">
         <Field label="Product name" value={edit @draft.name} required/>
-        <Field label="Shelf price" value={edit @draft.price} inputmode="decimal" required/>
+        <Field
+          label={price_title(product.code)}
+          value={edit @draft.price}
+          inputmode="decimal"
+          required
+        />
       </div>
       <footer>
         <button

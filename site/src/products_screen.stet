@@ -4,7 +4,7 @@ import extra/data_table { Query }
 import ../../share/searching { max_search }
 import ../../src/products { Product }
 import ./layout { Shell }
-import ./parts { Digits, money }
+import ./parts { Digits, listed_price }
 import ./product_forms { ImportDialog, NewProductDialog, ProductEditor }
 
 view ProductsScreen(
@@ -67,7 +67,7 @@ view ProductsScreen(
     view cell(product, field) {
       match field {
         "code" => <Digits code={product.code}/>
-        "price" => "{money(product.price)}"
+        "price" => "{listed_price(product)}"
         "actions" => <button
           class="ghost icon small"
           aria-label="Edit {product.name}"

@@ -7,7 +7,7 @@ import ../../src/queues { CaseRow, Queue }
 import ../../src/stores
 import ./answer_card { OutcomeBadge }
 import ./layout { Shell }
-import ./parts { Digits }
+import ./parts { ProductDigits }
 import ./wording { queue_summary, queue_title }
 
 view QueuesScreen(
@@ -100,7 +100,7 @@ fn columns_for(queue: Queue) -> List<data_table.Column> {
 view CaseCell(row: CaseRow, field: Str, store_count: Int) {
   match field {
     "words" => <a class="row-link" href="/cases/{row.id}">{row.words}</a>
-    "code" => <Digits code={row.code}/>
+    "code" => <ProductDigits code={row.code}/>
     "stores" => <Reach met={row.stores} total={store_count}/>
     "reports" => "{row.reports}"
     "outcome" => <OutcomeBadge answer={row.answer}/>

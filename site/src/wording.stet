@@ -1,4 +1,5 @@
-// What the screens call each queue and each kind of answer.
+// What the screens call each queue, each kind of answer and each kind of price.
+import ../../share/scale
 import ../../src/case_rows { Outcome }
 import ../../src/queues { Queue }
 
@@ -45,4 +46,8 @@ pub table outcome_advice(outcome: Outcome) -> Str {
   :already_listed => "The code is right. Ring it up at this price."
   :not_sold       => "This isn't one of our products, so don't ring it up."
   :check_again    => "Compare the digits with the pack, and send a new report."
+}
+
+pub fn price_title(code: Str) -> Str {
+  if scale.is_label(code) { "Price per pound" } else { "Shelf price" }
 }
