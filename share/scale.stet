@@ -65,3 +65,18 @@ pub fn pack(code: Str) -> Pack? {
   for place in 7..12 { cents = 10 * cents + value_of(code[place]) }
   Pack { label: Barcode.of(code) else panic("a label is valid"), price: PackPrice.units(cents) }
 }
+
+// Gives the pack that a cashier has in hand, if their code is a label of the product that they're
+// shown. A product that was matched to the code is another one, so it has no pack.
+pub fn pack_of(product: Str?, code: Code) -> Pack? {
+  claim is_right_pack(result, product, code)
+
+  if product == product_code(code) { pack(code) } else { none }
+}
+
+pub spec fn is_right_pack(shown: Pack?, product: Str?, code: Str) -> Bool {
+  opaque
+  is_due =
+    is_pack(code) and product is some(item) and are_of_one_item(code, item) and not is_pack(item)
+  if shown is some(found) { is_due and found.is_read_from(code) } else { not is_due }
+}

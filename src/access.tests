@@ -5,8 +5,8 @@ import server/two_worlds
 import ../share/barcode { Code }
 import ./account { joined, signed_in }
 import ./chain {
-  Chain, cases_in, first_case, gum, milk, mistyped_milk, new_chain, pens, reports_of, send_report,
-  soap,
+  Chain, cases_in, first_case, gum, ham, ham_1205, ham_310, ham_749, milk, mistyped_milk, new_chain,
+  pens, reports_of, send_report, soap,
 }
 import ./products
 import ./reports
@@ -82,6 +82,29 @@ test "a cashier can't tell that another store has pages of reports, of every kin
     guess = reports.Entry { number: 15, code: gum, words: "Gum" }
     _ = chain.bo.post_call(Server.reports.withdraw(Seen.of(guess)))
     for own in reports_of(chain.bo) { chain.bo.send(Server.reports.withdraw(Seen.of(own.entry))) }
+  })
+}
+
+test "a cashier can't tell which label another store has in their case" with scenarios {
+  set_time_limit(5m)
+  two_worlds.run(play, worlds => {
+    chain = new_chain()
+    _ = worlds.secretly_either(
+      owner: chain.ann,
+      outsiders: [copy chain.bo],
+      () => chain.ann.post_call(Server.reports.add(ham_749, "Ham")),
+      () => chain.ann.post_call(Server.reports.add(ham_310, "Ham")),
+    )
+    for label in [ham_1205, ham_749] {
+      try_code(chain.bo, Code.of(label) else panic("it's a code"))
+    }
+
+    chain.cleo.send(Server.products.add(ham, "Ham", 8.99))
+    for search in ["", ham_749, "00749"] {
+      _ = chain.bo.post_call(Server.reports.list(search: search))
+    }
+
+    try_code(chain.bo, ham_310)
   })
 }
 

@@ -1,7 +1,7 @@
 // What a cashier is told about a code as they type it.
 import server/backend { User }
 import ../share/barcode { Code }
-import ../share/scale
+import ../share/scale { Pack }
 import ../share/slips { Likeness }
 import ./products { Product }
 import ./reports { StoreReport }
@@ -12,7 +12,7 @@ import ./suggestions
 pub data Hint { name: Text, likeness: Likeness }
 
 // `earlier` is the cashier's own store's latest report of the code, or of any label of its item.
-pub data Findings { product: Product?, hints: List<Hint>, earlier: StoreReport? }
+pub data Findings { product: Product?, pack: Pack?, hints: List<Hint>, earlier: StoreReport? }
 
 export query find(user: User, db: State, code: Code) -> Findings {
   claim if succeeds {
@@ -30,8 +30,10 @@ export query find(user: User, db: State, code: Code) -> Findings {
 
   product_code = scale.product_code(barcode.main_form(code))
   earlier = reports.of_code(db, user, product_code)  // This refuses anyone who isn't in a store.
+  product = products.find(db, product_code)
   Findings {
-    product: products.find(db, product_code),
+    pack: scale.pack_of(product?.code, code),
+    product,
     hints: suggestions.for_code(db, code)
       .map(it => Hint { name: it.product.name, likeness: it.likeness }),
     earlier: earlier.last(),

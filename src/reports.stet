@@ -7,7 +7,7 @@ import extra/data_table { Query, ServerPage }
 import server/backend { Tx, User }
 import server/private_rows { Private }
 import ../share/barcode { Code }
-import ../share/scale
+import ../share/scale { Pack }
 import ./access
 import ./account
 import ./answers { ShownAnswer }
@@ -21,11 +21,13 @@ pub type Words = case_rows.Words
 // The part of a report that the cashier typed, and its number in their store.
 pub data Entry { number: Int, code: Text, words: Text }
 
+// Every store in a case gets the same `answer`, so the `pack` that goes with it is kept apart.
 pub data StoreReport {
   entry: Entry,
   cashier: Text,
   made_at: Moment,
   answer: ShownAnswer?,
+  pack: Pack?,
   may_withdraw: Bool,
 }
 
@@ -33,11 +35,13 @@ const page_size = 10
 
 fn shown(db: State, user: User, key: ReportKey) -> StoreReport? {
   saved = try access.report(db, user, key)
+  answer = answers.shown(db, saved.case_id)
   StoreReport {
     entry: Entry { number: key.1, code: saved.code, words: saved.words },
     cashier: account.name_of(db, saved.cashier_id),
     made_at: saved.made_at,
-    answer: answers.shown(db, saved.case_id),
+    pack: scale.pack_of(answer?.product?.code, saved.code),
+    answer,
     may_withdraw: access.withdrawal_refusal(db, user, saved) is none,
   }
 }

@@ -1,7 +1,9 @@
 // Weighed items, whose labels each have a pack's price in them.
-import calls { Seen }
-import test_tabs { css }
-import server/scenarios
+import calls { Edit, Seen }
+import test_tabs { BrowserTab, css }
+import server/scenarios { TestClient, wait }
+import ../share/barcode { Barcode }
+import ../share/bars
 import ./answers
 import ./chain {
   Chain, answers_to, cases_in, first_case, ham, ham_1205, ham_310, ham_749, listed, milk, new_chain,
@@ -9,7 +11,7 @@ import ./chain {
 }
 import ./main { play }
 import ./product_import
-import ./products
+import ./products { Details }
 import ./queues { Queue }
 
 with scenarios, test_tabs
@@ -21,6 +23,27 @@ fn chain_that_met_ham() -> Chain {
   send_report(chain.ann, "212345003107", "Small ham")
   chain
 }
+
+// Returns the name, the price and the digits of each label in that part of the screen.
+fn labels_on(tab: BrowserTab, part: Str) -> List<Text> {
+  tab.texts(css("{part} .label-words > *, {part} .label-code .digits"))
+}
+
+// Whether these are just the bars of this code. bars.tests scans those back to their digits.
+fn has_bars(tab: BrowserTab, part: Str, code: Barcode) -> Bool {
+  stripes = bars.stripes(code)
+  drawn = List.filled_by(stripes.size, i => tab.count(css("{part} rect[x='{11 + i}']")) == 1)
+  drawn == stripes and tab.count(css("{part} .bars")) == 1
+}
+
+fn type_at_desk(cashier: TestClient, digits: Str) -> BrowserTab {
+  tab = cashier.open_tab("/desk")
+  tab.type("Digits under the bars", digits)
+  wait(1s)
+  tab
+}
+
+const compare = "Compare this price with the one printed on the pack."
 
 test "an item's labels share a case, and a cashier can report each of them once" {
   play(() => {
@@ -68,7 +91,7 @@ test "two labels of an item in an import are a repeated code, and one answers it
     expect chain.cleo.send(Server.product_import.add_all(twice)) fails e
       and e.message == "Line 2: That code is on an earlier line too. Nothing was added."
     expect chain.cleo.send(Server.product_import.add_all("254321008805,Brie,12.99")).added == 1
-    expect answers_to(chain.ann) == ["Brie"]
+    expect labels_on(chain.ann.open_tab("/desk"), ".reports") == ["Brie", "$4.25", "0254321004258"]
   })
 }
 
@@ -119,5 +142,90 @@ test "the form for a new product asks for a price per pound once it has a label"
     office.type("Price per pound", "8.99")
     office.click("Add to the list")
     expect office.texts(css("tbody td")) == ["Ham", ham, "$8.99 per pound", ""]
+  })
+}
+
+test "each report gets its own pack's price and bars, whatever the price per pound" {
+  play(() => {
+    chain = chain_that_met_ham()
+    seen = Seen.of(first_case(chain.cleo, :missing).evidence)
+    chain.cleo.send(Server.answers.add_product(seen, "Ham", 8.99))
+    if each(false, true) {
+      change = Edit.of(Details { name: "Ham", price: 8.99 }, Details { name: "Ham", price: 9.49 })
+      _ = chain.cleo.send(Server.products.update(ham, change))
+    }
+
+    (north, south) = (chain.ann.open_tab("/desk"), chain.bo.open_tab("/desk"))
+    expect labels_on(north, ".reports") == ["Ham", "$3.10", ham_310, "Ham", "$7.49", ham_749]
+    expect has_bars(north, ".reports li:first-child", ham_310)
+    expect has_bars(north, ".reports li:last-child", ham_749)
+    expect labels_on(south, ".reports") == ["Ham", "$12.05", ham_1205]
+    expect has_bars(south, ".reports", ham_1205)
+
+    chain.cleo.send(Server.products.remove(Seen.of(listed(chain.cleo)[0])))
+    expect reports_of(chain.bo)[0].pack is none
+  })
+}
+
+test "the desk gives a listed item's label its own price and bars, and 00000 neither" {
+  play(() => {
+    chain = chain_that_met_ham()
+    expect labels_on(type_at_desk(chain.bo, ham_749), ".findings").is_empty()
+    chain.cleo.send(Server.products.add(ham, "Ham", 8.99))
+    packs: [(Barcode, Str)] = [("0212345016206", "$16.20"), ("0212345061206", "$61.20")]
+    for (label, price) in packs {
+      tab = type_at_desk(chain.bo, label[1..])
+      expect labels_on(tab, ".findings") == ["Ham", price, label]
+      expect has_bars(tab, ".findings", label) and tab.texts(css(".findings .compare")) == [compare]
+      expect tab.is_visible("bo reported this item as “Big ham”.")
+    }
+
+    no_pack = type_at_desk(chain.wes, "212345000007")
+    expect labels_on(no_pack, ".findings") == ["Ham", "Item 12345"]
+    expect no_pack.count(css(".bars")) == 0 and not no_pack.screen().contains("$")
+    expect not no_pack.screen().contains("reported this")
+    expect type_at_desk(chain.al, ham_749).is_visible("ann reported this item as “Small ham”.")
+    expect type_at_desk(chain.bo, "2123456007497").texts(css(".findings strong"))
+      == ["This isn't on the price list"]
+  })
+}
+
+test "an item that's already listed is rung up at its pack's price, if the report has one" {
+  play(() => {
+    chain = new_chain()
+    chain.cleo.send(Server.products.add(ham, "Ham", 8.99))
+    send_report(chain.ann, ham_749)
+    send_report(chain.bo, ham)
+    seen = Seen.of(first_case(chain.cleo, :listed).evidence)
+    chain.cleo.send(Server.answers.give(seen, :already_listed))
+    expect labels_on(chain.ann.open_tab("/desk"), ".reports") == ["Ham", "$7.49", ham_749]
+
+    south = chain.bo.open_tab("/desk")
+    expect labels_on(south, ".reports") == ["Ham", "Item 12345"] and south.count(css(".bars")) == 0
+    expect not south.screen().contains("$") and not south.screen().contains("at this price")
+  })
+}
+
+test "reports of an item that wasn't sold each get their own pack once it's listed" {
+  play(() => {
+    chain = new_chain()
+    send_report(chain.ann, "233333006153")
+    send_report(chain.bo, "233333002407")
+    seen = Seen.of(first_case(chain.cleo, :missing).evidence)
+    chain.cleo.send(Server.answers.give(seen, :not_sold))
+    expect reports_of(chain.ann)[0].pack is none
+    chain.cleo.send(Server.products.add("233333006153", "Olives", 6.00))
+
+    (north, south) = (chain.ann.open_tab("/desk"), chain.bo.open_tab("/desk"))
+    for desk in [copy north, copy south] {
+      expect desk.texts(css(".reports .badge")) == ["Not sold here", "Since listed"]
+    }
+
+    expect labels_on(north, ".reports") == ["Olives", "$6.15", "0233333006153"]
+    expect labels_on(south, ".reports") == ["Olives", "$2.40", "0233333002407"]
+    expect has_bars(north, ".reports", "0233333006153")
+      and has_bars(south, ".reports", "0233333002407")
+    office = chain.cleo.open_tab("/cases/{seen.value.case_id}")
+    expect labels_on(office, ".answer") == ["Olives", "$6.00 per pound", "Item 33333"]
   })
 }

@@ -98,6 +98,8 @@ view ReportCard(report: StoreReport) {
         </button>
       }
     </div>
-    if report.answer is some(answer) { <AnswerCard answer={answer}/> }
+    if report.answer is some(answer) {
+      <AnswerCard answer={answer} is_at_desk={true} pack={report.pack}/>
+    }
   </li>
 }

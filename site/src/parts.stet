@@ -2,7 +2,7 @@
 import locale
 import ../../share/barcode { Barcode }
 import ../../share/bars
-import ../../share/scale
+import ../../share/scale { Pack }
 import ../../src/products { Product }
 
 const currency = "USD"
@@ -38,15 +38,37 @@ pub view Digits(code: Str, marked: [Int] = []) {
 
 // A weighed item has no bars of its own.
 pub view ShelfLabel(product: Product) {
+  <Label name={product.name} price={listed_price(product)}>
+    if Barcode.of(product.code) is some(code) and not scale.is_label(code) { <Bars code={code}/> }
+    <ProductDigits code={product.code}/>
+  </Label>
+}
+
+// What a cashier can ring up. They're never shown a price per pound, which could pass for a pack's.
+pub view RegisterLabel(product: Product, pack: Pack?) {
+  if pack is some(own) {
+    <Label name={product.name} price={money(own.price)}>
+      <Bars code={own.label}/>
+      <Digits code={own.label}/>
+    </Label>
+
+    // The check digit misses a swap of two digits that differ by 5.
+    <p class="compare">"Compare this price with the one printed on the pack."</p>
+  } else if scale.is_label(product.code) {
+    <Label name={product.name} price={none}><ProductDigits code={product.code}/></Label>
+    <p>"It's sold by weight. For a price, type the label that's on the pack."</p>
+  } else {
+    <ShelfLabel product={product}/>
+  }
+}
+
+view Label(name: Str, price: Str?, children: view()) {
   <div class="shelf-label light">
     <div class="label-words">
-      <strong>{product.name}</strong>
-      <span class="price">{listed_price(product)}</span>
+      <strong>{name}</strong>
+      if price is some(amount) { <span class="price">{amount}</span> }
     </div>
-    <div class="label-code">
-      if Barcode.of(product.code) is some(code) and not scale.is_label(code) { <Bars code={code}/> }
-      <ProductDigits code={product.code}/>
-    </div>
+    <div class="label-code">children()</div>
   </div>
 }
 

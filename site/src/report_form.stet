@@ -2,12 +2,13 @@
 import icons { Icon }
 import widgets/toasts
 import ../../share/barcode { Code }
+import ../../share/scale
 import ../../share/slips { Likeness }
 import ../../src/lookup { Hint }
 import ../../src/reports
 import ./answer_card { OutcomeBadge }
 import ./layout { Field }
-import ./parts { Digits, ShelfLabel }
+import ./parts { Digits, RegisterLabel }
 
 pub view ReportForm() {
   var typed = ""
@@ -98,7 +99,7 @@ view Findings(code: Code) {
     <Verdict class="success" title="This is on the price list">
       "If your register still won't take it, send a report."
     </Verdict>
-    <ShelfLabel product={product}/>
+    <RegisterLabel product={product} pack={found.pack}/>
   } else if barcode.passes_check(code) {
     <Verdict title="This isn't on the price list">
       "The digits add up, so the product may be missing."
@@ -106,8 +107,9 @@ view Findings(code: Code) {
   }
   if found.product is none and not found.hints.is_empty() { <Hints hints={found.hints}/> }
   if found.earlier is some(earlier) {
+    subject = if scale.is_label(code) { "item" } else { "code" }
     <div class="row">
-      <p>"{earlier.cashier} reported this code as “{earlier.entry.words}”."</p>
+      <p>"{earlier.cashier} reported this {subject} as “{earlier.entry.words}”."</p>
       <OutcomeBadge answer={earlier.answer}/>
     </div>
   }

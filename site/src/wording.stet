@@ -48,6 +48,12 @@ pub table outcome_advice(outcome: Outcome) -> Str {
   :check_again    => "Compare the digits with the pack, and send a new report."
 }
 
+// A weighed item has no one price to ring up.
+pub table weighed_advice(outcome: Outcome) -> Str {
+  :already_listed => "The item is on the list. Each pack has its own price."
+  else            => outcome_advice(outcome)
+}
+
 pub fn price_title(code: Str) -> Str {
   if scale.is_label(code) { "Price per pound" } else { "Shelf price" }
 }
