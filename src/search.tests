@@ -1,6 +1,6 @@
 import extra/data_table { Query }
 import server/scenarios
-import ./chain { gum, new_chain, send_report, soap }
+import ./chain { gum, ham, ham_1205, ham_310, ham_749, new_chain, send_report, soap }
 import ./main { play }
 import ./product_import
 import ./products
@@ -36,5 +36,34 @@ test "the longest report can be searched for whole, with its code, in any case" 
     expect ann.send(Server.reports.list(search: search)).reports.size == 1
     expect ann.send(Server.reports.list(search: "{search} milk")).reports.is_empty()
     expect ann.send(Server.reports.list(search: "x".repeat(251))) fails e and e.kind is :invalid
+  })
+}
+
+test "any whole label finds its item's product, cases and reports, and no others" with scenarios {
+  play(() => {
+    chain = new_chain()
+    for code in [ham_749, ham_310, "254321004258", "212345007995"] { send_report(chain.ann, code) }
+    send_report(chain.bo, ham_1205)
+    _ = chain.cleo.send(
+      Server.product_import.add_all("{ham},Ham item,8.99\n254321008805,Brie,12.99")
+    )
+
+    spellings = [
+      "212345016206", "0212345016206", "2-12345-01620-6", "0 212345 016206", "item 2 12345 01620 6",
+      "2 12345 01602 2",
+      "2 1 2 3 4 5 0 1 6 2 0 6", ham, ham_1205,
+    ]
+    for search in spellings {
+      query = Query { search }
+      expect chain.cleo.send(Server.products.list(query)).rows.map(it => it.code) == [ham]
+      expect chain.cleo.send(Server.queues.list(:answered, query)).rows.map(it => it.code) == [ham]
+      at_desk = chain.ann.send(Server.reports.list(search: search)).reports
+      expect at_desk.map(it => it.entry.code) == [ham_310, ham_749]
+    }
+
+    for search in ["212345016207", "21234501620", "2123456007497", "212345016206 brie"] {
+      expect chain.cleo.send(Server.products.list(Query { search })).total == 0
+      expect chain.ann.send(Server.reports.list(search: search)).reports.is_empty()
+    }
   })
 }
