@@ -23,6 +23,10 @@ pub spec fn are_of_one_item(label: [u8], other: [u8]) -> Bool {
   is_label(label) and is_label(other) and every i in 2..7 { label[i] == other[i] }
 }
 
+pub spec fn are_one_product(code: [u8], other: [u8]) -> Bool {
+  barcode.are_one_code(code, other) or are_of_one_item(code, other)
+}
+
 // Gives the code that a product and its cases are kept under. That's the item's for a pack's label,
 // and any other code is its own.
 pub fn product_code(code: Code) -> Code {
@@ -41,6 +45,15 @@ pub fn product_code(code: Code) -> Code {
 pub proof fn each_item_has_one_code(label: Code, other: Str) {
   require is_label(label)
   claim (are_of_one_item(label, other) and not is_pack(other)) == (other == product_code(label))
+}
+
+// The same goes for any code, in any of its forms.
+pub proof fn each_product_has_one_code(code: Code, other: Str) {
+  claim (barcode.is_main_form(other) and not is_pack(other) and are_one_product(code, other))
+    == (other == product_code(barcode.main_form(code)))
+
+  barcode.each_code_has_one_main_form(code, other)
+  if is_label(code) { each_item_has_one_code(code, other) }
 }
 
 // This is a type of its own, so that it can't be mixed up with a price per pound.

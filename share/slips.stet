@@ -1,5 +1,6 @@
 // The two typing slips that we look for: one wrong digit, and two neighbors swapped.
 import ./barcode { Code, are_one_code, is_code, is_upc_e, long_form, passes_check, standard_total }
+import ./scale { are_one_product }
 
 // A place counts from 0. A swap is of the digit at that place and the next.
 pub type Slip = wrong_digit(place: Int) | swap(place: Int)
@@ -120,11 +121,15 @@ fn neighbors_at(code: [u8], place: Size) -> List<List<u8>> {
   found
 }
 
-// A barcode that may have been meant. The slip is between `typed` and `meant`, which are forms of
-// the cashier's code and of this one.
-pub data Likeness { code: Text, typed: Text, meant: Text, slip: Slip }
+// The code of a product that may have been meant. A weighed item has no `comparison`, which would
+// be a guess at the label, and so at the pack's price.
+pub data Likeness { code: Text, comparison: Comparison? }
 
-// Whether `code` is another valid code, and some form of it is one slip from some form of `typed`.
+// The slip is between `typed` and `meant`, which are forms of the cashier's code and the product's.
+pub data Comparison { typed: Text, meant: Text, slip: Slip }
+
+// Whether `code` is another product's, and some form or valid label of it is one slip from some
+// form of `typed`.
 pub spec fn is_close(typed: Str, code: Str) -> Bool {
   any form: List<u8> {
     any meant: List<u8> { is_close_by(typed, code, form, meant) }
@@ -135,17 +140,22 @@ spec fn is_close_by(typed: [u8], code: [u8], form: [u8], meant: [u8]) -> Bool {
   opaque
   passes_check(code)
     and barcode.is_main_form(code)
-    and not are_one_code(typed, code)
+    and not scale.is_pack(code)
+    and not are_one_product(typed, code)
     and are_one_code(typed, form)
-    and are_one_code(code, meant)
+    and are_one_product(meant, code)
     and between(form, meant) is not none
 }
 
 pub spec fn Likeness.is_true_of(self, typed: Str) -> Bool {
-  is_close_by(typed, @code, @typed, @meant) and between(@typed, @meant) == @slip
+  shown = @comparison else return scale.is_label(@code) and is_close(typed, @code)
+  not scale.is_label(@code)
+    and is_close_by(typed, @code, shown.typed, shown.meant)
+    and between(shown.typed, shown.meant) == shown.slip
 }
 
-// If several forms explain a slip, the result has the first, which is the one that was typed.
+// If several forms explain a slip, the result has the first, which is the one that was typed. A
+// weighed item whose number is just as typed comes before the rest.
 pub fn likenesses(typed: Code) -> List<Likeness> {
   claim every it in result { it.is_true_of(typed) }
   claim every code: Text {
@@ -154,7 +164,13 @@ pub fn likenesses(typed: Code) -> List<Likeness> {
 
   claim result.all_distinct(it => it.code)
 
-  once_each(barcode.forms(typed).flat_map(form => likenesses_in(typed, form)))
+  found = once_each(barcode.forms(typed).flat_map(form => likenesses_in(typed, form)))
+  found.sorted_by(it => not has_number_as_typed(it.code, typed))
+}
+
+// If the slip is in a label's price or its check digit, the item's number is right.
+fn has_number_as_typed(code: Str, typed: Str) -> Bool {
+  scale.is_label(code) and typed.size == 13 and code.bytes[2..7] == typed.bytes[2..7]
 }
 
 fn likenesses_in(typed: Code, form: [u8]) -> List<Likeness> {
@@ -184,19 +200,22 @@ fn likeness(typed: Code, form: [u8], meant: [u8]) -> Likeness? {
 
   if not passes_check(meant) { return none }
   digits = try Code.of(meant.utf8_lossy())
-  (code, own_code) = (barcode.main_form(digits), barcode.main_form(typed))
-  prove are_one_code(typed, code) == (code == own_code) by {
-    barcode.each_code_has_one_main_form(typed, code)
+  code = scale.product_code(barcode.main_form(digits))
+  own_code = scale.product_code(barcode.main_form(typed))
+  prove are_one_product(typed, code) == (code == own_code) by {
+    scale.each_product_has_one_code(typed, code)
   }
 
   prove every other: Text {
     if is_close_by(typed, other, form, meant) { other == code }
   } by {
-    if is_close_by(typed, other, form, meant) { barcode.each_code_has_one_main_form(digits, other) }
+    if is_close_by(typed, other, form, meant) { scale.each_product_has_one_code(digits, other) }
   }
 
   if code == own_code { return none }
-  Likeness { code, typed: form.utf8_lossy(), meant: digits, slip: try between(form, meant) }
+  slip = try between(form, meant)
+  if scale.is_label(code) { return Likeness { code, comparison: none } }
+  Likeness { code, comparison: Comparison { typed: form.utf8_lossy(), meant: digits, slip } }
 }
 
 // Keeps the first for each code.

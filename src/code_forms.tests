@@ -265,3 +265,38 @@ test "any slip in any form suggests its product once, unless it's still that pro
     }
   }
 }
+
+fn draw_label(edit rng: random.Rng, number: Str) -> Text {
+  digits = "02{number}{draw_digits(edit rng, 5)}"
+  "{digits}{check_digit(digits)}"
+}
+
+// The code that a product with these 13 digits is listed under, if they're valid.
+fn listed_under(digits: Str) -> Text? {
+  if digits[12..] != "{check_digit(digits[..12])}" { return none }
+  start = if digits.starts_with("02") { "{digits[..7]}00000" } else { Text(digits[..12]) }
+  "{start}{check_digit(start)}"
+}
+
+test "near a label, just the other products are suggested, with no guess at a label" (seed: u64) {
+  var rng = random.new(seed)
+  label = draw_label(edit rng, draw_digits(edit rng, 5))
+  near = slips.neighbors(label).map(it => it.utf8_lossy())
+  for digits in [label] + near {
+    // An earlier test has the codes that have short forms.
+    if digits.starts_with("00") { continue }
+    meant = slips.neighbors(digits).filter_map(it => listed_under(it.utf8_lossy()))
+    expected = meant.filter(code => not code.starts_with("00") and code != listed_under(digits))
+
+    typed = Code.of(digits) else panic("it's a code")
+    found =
+      slips.likenesses(typed).filter(it => it.code.size == 13 and not it.code.starts_with("00"))
+    expect Set.of(found.map(it => it.code)) == Set.of(expected)
+      and found.size == Set.of(expected).size
+    for place, it in found {
+      is_weighed = it.code.starts_with("02")
+      expect (it.comparison is none) == is_weighed
+      if is_weighed and it.code[2..7] == digits[2..7] { expect place == 0 }
+    }
+  }
+}

@@ -3,6 +3,7 @@ import fields
 import extra/data_table { Query, ServerPage }
 import server/backend { Staff }
 import ../share/barcode
+import ../share/scale
 import ./access
 import ./answers { ShownAnswer }
 import ./case_rows { Case, ReportKey }
@@ -10,7 +11,7 @@ import ./consistency { are_reports_of }
 import ./ranking { Standing }
 import ./search
 import ./state { State }
-import ./suggestions
+import ./suggestions { Suggestion }
 
 // An open case's queue follows the product list, so it isn't saved.
 pub type Queue = missing | slips | listed | answered
@@ -166,10 +167,14 @@ pub fn standing(db: State, case_id: Str, case: Case) -> Standing {
 
 spec fn names_its_suggestions(row: CaseRow, db: State) -> Bool {
   opaque
-  any found: List<suggestions.Suggestion> {
-    suggestions.are_right(found, db, row.code)
-      and row.suggested == found.map(it => Text(it.product.name))
+  any found: List<Suggestion> {
+    suggestions.are_right(found, db, row.code) and row.suggested == found.map(it => title(it))
   }
+}
+
+fn title(suggestion: Suggestion) -> Text {
+  number = scale.item_number(suggestion.product.code) else return suggestion.product.name
+  "{suggestion.product.name} (item {number})"
 }
 
 fn row_for(db: State, staff: Staff, id: Str) -> CaseRow {
@@ -185,7 +190,7 @@ fn row_for(db: State, staff: Staff, id: Str) -> CaseRow {
     words: access.reports_in(db, staff, id).first()?.1.words else "",
     stores,
     reports,
-    suggested: suggestions.for_code(db, case.code).map(it => Text(it.product.name)),
+    suggested: suggestions.for_code(db, case.code).map(it => title(it)),
     opened_at: case.opened_at,
     answer: answers.shown(db, id),
   }

@@ -7,7 +7,8 @@ import ./state { State }
 pub data Suggestion { product: Product, likeness: Likeness }
 
 // The suggestions are all the listed products that are one slip away, once each, and no others.
-// Each has its product's own name and price, and says which slip it was, and in which form.
+// Each has its product's own name and price, and says which slip it was, and in which form, unless
+// it's a weighed item.
 pub spec fn are_right(found: [Suggestion], db: State, typed: Str) -> Bool {
   every it in found {
     db.products.row(it.product.code) is some(listed)

@@ -229,3 +229,46 @@ test "reports of an item that wasn't sold each get their own pack once it's list
     expect labels_on(office, ".answer") == ["Olives", "$6.00 per pound", "Item 33333"]
   })
 }
+
+test "a mistyped label suggests items by name and number, and once confirmed is asked for again" {
+  play(() => {
+    chain = new_chain()
+    chain.cleo.send(Server.products.add("212845007995", "Turkey", 7.25))
+    chain.cleo.send(Server.products.add(ham, "Ham", 8.99))
+    desk = type_at_desk(chain.ann, "212345007995")
+    expect desk.texts(css(".hints li > *"))
+      == ["Ham Sold by weight", "Item 12345", "Turkey Sold by weight", "Item 12845"]
+    expect not desk.screen().contains("$")
+
+    send_report(chain.ann, "212345007995", "Sliced ham")
+    send_report(chain.bo, "212345007995")
+    expect cases_in(chain.cleo, :slips).map(it => it.suggested.join(", "))
+      == List.filled(2, Text("Ham (item 12345), Turkey (item 12845)"))
+    seen = Seen.of(first_case(chain.cleo, :slips).evidence)
+    expect chain.cleo.send(Server.answers.give(seen, :matched(ham_749))) fails e
+      and e.kind is :invalid
+
+    office = chain.cleo.open_tab("/cases/{seen.value.case_id}")
+    expect office.texts(css(".choice .digits")) == ["Item 12345", "Item 12845"]
+    expect office.is_visible("It's a slip for Ham, $8.99 per pound")
+      and office.count(css(".pack")) == 0
+    office.click(css(".choice:first-child input"))
+    office.click("Answer 1 report")
+    wait(5s)
+    expect desk.is_visible("The digits were mistyped. This is the item, so type its label again.")
+    expect labels_on(desk, ".reports") == ["Ham", "Item 12345"]
+    expect desk.count(css(".bars")) == 0 and not desk.screen().contains("$")
+  })
+}
+
+test "a valid label that's confirmed as a slip for another item gets no pack's price" {
+  play(() => {
+    chain = new_chain()
+    chain.cleo.send(Server.products.add("216345000005", "Salami", 11.00))
+    send_report(chain.ann, "261345007493")
+    seen = Seen.of(first_case(chain.cleo, :missing).evidence)
+    chain.cleo.send(Server.answers.give(seen, :matched("0216345000005")))
+    desk = chain.ann.open_tab("/desk")
+    expect labels_on(desk, ".reports") == ["Salami", "Item 16345"] and desk.count(css(".bars")) == 0
+  })
+}

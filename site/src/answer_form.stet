@@ -3,12 +3,12 @@
 import calls
 import router
 import widgets/toasts
-import ../../share/slips { Likeness }
+import ../../share/slips { Comparison }
 import ../../src/answers { Evidence }
 import ../../src/case_rows { Outcome }
 import ../../src/cases { CaseFile }
 import ./layout { Field }
-import ./parts { Digits, listed_price }
+import ./parts { Digits, ProductDigits, listed_price }
 import ./product_forms { NameAndPriceFields }
 import ./wording { choice_title }
 
@@ -73,17 +73,21 @@ view ChoiceText(outcome: Outcome, evidence: Evidence) {
 
   <span class="choice-text">
     if suggested is some(suggestion) {
-      Likeness { typed, meant, slip, .. } = suggestion.likeness
       <strong>
         "{choice_title(outcome)} {suggestion.product.name}, {listed_price(suggestion.product)}"
       </strong>
-      <span class="comparison">
-        <small>"Reported"</small>
-        <Digits code={typed} marked={slip.places()}/>
-        <small>"Listed"</small>
-        <Digits code={meant} marked={slip.places()}/>
-      </span>
-      <small>{slip.description()}</small>
+      if suggestion.likeness.comparison is some(Comparison { typed, meant, slip }) {
+        <span class="comparison">
+          <small>"Reported"</small>
+          <Digits code={typed} marked={slip.places()}/>
+          <small>"Listed"</small>
+          <Digits code={meant} marked={slip.places()}/>
+        </span>
+        <small>{slip.description()}</small>
+      } else {
+        <ProductDigits code={suggestion.product.code}/>
+        <small>"The cashier will be asked to type the label again."</small>
+      }
     } else {
       <strong>{choice_title(outcome)}</strong>
     }

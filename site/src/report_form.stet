@@ -3,12 +3,12 @@ import icons { Icon }
 import widgets/toasts
 import ../../share/barcode { Code }
 import ../../share/scale
-import ../../share/slips { Likeness }
+import ../../share/slips { Comparison }
 import ../../src/lookup { Hint }
 import ../../src/reports
 import ./answer_card { OutcomeBadge }
 import ./layout { Field }
-import ./parts { Digits, RegisterLabel }
+import ./parts { Digits, ProductDigits, RegisterLabel }
 
 pub view ReportForm() {
   var typed = ""
@@ -124,10 +124,14 @@ view Hints(hints: [Hint]) {
     <p class="muted">"Close matches. A clerk has to confirm one before you use it."</p>
     <ul class="list hints">
       for hint in hints key hint.likeness.code {
-        Likeness { meant, slip, .. } = hint.likeness
         <li>
-          <div>{hint.name}<small>{slip.description()}</small></div>
-          <Digits code={meant} marked={slip.places()}/>
+          if hint.likeness.comparison is some(Comparison { meant, slip, .. }) {
+            <div>{hint.name}<small>{slip.description()}</small></div>
+            <Digits code={meant} marked={slip.places()}/>
+          } else {
+            <div>{hint.name}<small>"Sold by weight"</small></div>
+            <ProductDigits code={hint.likeness.code}/>
+          }
         </li>
       }
     </ul>

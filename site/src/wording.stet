@@ -50,6 +50,7 @@ pub table outcome_advice(outcome: Outcome) -> Str {
 
 // A weighed item has no one price to ring up.
 pub table weighed_advice(outcome: Outcome) -> Str {
+  :matched(_)     => "The digits were mistyped. This is the item, so type its label again."
   :already_listed => "The item is on the list. Each pack has its own price."
   else            => outcome_advice(outcome)
 }
