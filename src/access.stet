@@ -3,7 +3,9 @@
 import calls
 import server/backend { Staff, User }
 import server/private_rows
+import ../share/barcode { Code }
 import ./case_rows { Report, ReportKey }
+import ./consistency
 import ./roles { Role }
 import ./state { State }
 
@@ -36,6 +38,16 @@ pub fn reports_in(db: State, staff: Staff, case_id: Str) -> List<(ReportKey, Rep
   var found = keys.filter_map(key => (key, try report(db, User.of_staff(staff), key)))
   found.sort_by(((_, saved)) => saved.made_at)
   found
+}
+
+// Returns the code of each of a case's reports. Those differ only for a weighed item.
+pub fn codes_in(db: State, staff: Staff, case_id: Str) -> List<Code> {
+  claim consistency.are_codes_of(result, db, case_id)
+
+  db.report_keys(case_id).map(key => {
+    saved = report(db, User.of_staff(staff), key) else panic("head office can open every report")
+    saved.code
+  })
 }
 
 // Returns why the user may not withdraw this report, or none if they may. The list asks this too,

@@ -2,6 +2,7 @@
 import calls { Seen }
 import server/backend { Staff, Tx }
 import ../share/barcode { Code }
+import ./access
 import ./account
 import ./case_rows { Answer, Case, Outcome, ReportKey }
 import ./products { Price, Product, ProductName }
@@ -19,31 +20,32 @@ pub data Evidence {
   suggestions: List<Suggestion>,
 }
 
-pub fn evidence(db: State, case_id: Str, case: Case) -> Evidence {
+pub fn evidence(db: State, staff: Staff, case_id: Str, case: Case) -> Evidence {
   Evidence {
     case_id,
     reports: db.report_keys(case_id),
     listed: products.find(db, case.code),
-    suggestions: suggestions.for_code(db, case.code),
+    suggestions: suggestions.for_all(db, access.codes_in(db, staff, case_id)),
   }
 }
 
 // Gives any answer that leaves the product list as it is.
 export mutation give(
-  _: Staff,
+  staff: Staff,
   edit db: State,
   edit tx: Tx,
   seen: Seen<Evidence>,
   outcome: Outcome,
   note: Note = "",
 ) {
-  case = case_to_answer(db, seen)
-  if refusal(db, case.code, outcome) is some(reason) { fail calls.invalid(reason) }
+  case = case_to_answer(db, staff, seen)
+  reported = access.codes_in(db, staff, seen.value.case_id)
+  if refusal(db, case.code, reported, outcome) is some(reason) { fail calls.invalid(reason) }
   record(edit db, tx, seen.value.case_id, outcome, note)
 }
 
 export mutation add_product(
-  _: Staff,
+  staff: Staff,
   edit db: State,
   edit tx: Tx,
   seen: Seen<Evidence>,
@@ -51,12 +53,12 @@ export mutation add_product(
   price: Price,
   note: Note = "",
 ) {
-  code = products.unlisted_barcode(db, case_to_answer(db, seen).code)
+  code = products.unlisted_barcode(db, case_to_answer(db, staff, seen).code)
   db.products.insert(code, state.Product { name, price })
   record(edit db, tx, seen.value.case_id, :added, note)
 }
 
-fn case_to_answer(db: State, seen: Seen<Evidence>) -> Case {
+fn case_to_answer(db: State, staff: Staff, seen: Seen<Evidence>) -> Case {
   id = seen.value.case_id
   case = db.cases.get(id) else fail calls.not_found("That case's reports have been withdrawn.")
   if case.answer is some(answer) {
@@ -64,17 +66,18 @@ fn case_to_answer(db: State, seen: Seen<Evidence>) -> Case {
   }
 
   seen.check_unchanged(
-    evidence(db, id, case),
+    evidence(db, staff, id, case),
     message: "This case's reports or products have just changed. Have another look.",
   )
   case
 }
 
-// Returns why `give` won't answer this code that way, or none if it will.
-pub fn refusal(db: State, code: Code, outcome: Outcome) -> Str? {
+// Returns why `give` won't answer a case that way, or none if it will. `code` is the case's, and
+// `reported` has those of its reports.
+pub fn refusal(db: State, code: Code, reported: [Code], outcome: Outcome) -> Str? {
   match outcome {
     :added => "Enter the product's name and price to add it."
-    :matched(meant) if not suggestions.is_suggested(db, code, meant) =>
+    :matched(meant) if not suggestions.is_suggested_for_all(db, reported, meant) =>
       "That isn't one of the suggested products."
     :already_listed if not db.products.has(code) => "That code isn't on the list."
     :not_sold if db.products.has(code) => "That code is on the list. Remove its product first."

@@ -3,6 +3,7 @@ import server/private_rows { Private }
 import ../share/barcode { Code }
 import ../share/scale
 import ./case_rows { Outcome, Report }
+import ./consistency
 import ./state { State }
 import ./suggestions
 
@@ -127,18 +128,24 @@ pub fn answers_are_from_clerks(before: State, after: State, user_id: Str, is_cle
 }
 
 pub fn answers_fit_the_list(before: State, after: State) -> Bool {
-  after.cases.all_changes(before.cases, (_, _, new_case) => {
+  after.cases.all_changes(before.cases, (id, _, new_case) => {
     case = new_case else return true
     answer = case.answer else return true
-    fits(after, case.code, answer.outcome)
+    fits(after, id, case.code, answer.outcome)
   })
 }
 
-fn fits(db: State, code: Code, outcome: Outcome) -> Bool {
+fn fits(db: State, case_id: Str, code: Code, outcome: Outcome) -> Bool {
   match outcome {
-    :matched(meant) => suggestions.is_suggested(db, code, meant)
+    :matched(meant) => suggestions.is_suggested_for_all(db, codes_in(db, case_id), meant)
     :added | :already_listed => db.products.has(code)
     :not_sold => not db.products.has(code)
     :check_again => true
   }
+}
+
+fn codes_in(db: State, case_id: Str) -> List<Code> {
+  claim consistency.are_codes_of(result, db, case_id)
+
+  db.report_keys(case_id).filter_map(key => opened(try db.reports.get(key)).code)
 }

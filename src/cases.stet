@@ -37,7 +37,7 @@ export query get(staff: Staff, db: State, id: Text) -> CaseFile {
   claim succeeds == db.cases.has(id)
   claim if succeeds {
     db.cases.row(id)?.code == result.code
-      and suggestions.are_right(result.evidence.suggestions, db, result.code)
+      and suggestions.are_right_for_case(result.evidence.suggestions, db, id)
   }
 
   claim if succeeds {
@@ -45,23 +45,23 @@ export query get(staff: Staff, db: State, id: Text) -> CaseFile {
       and queues.has_counts(db, id, result.evidence.reports.size, result.store_count)
   }
 
-  // The clerk is offered each close match to confirm, and no other product.
+  // The clerk is offered each product that's close to every report, and no other.
   claim if succeeds and db.is_open(id) {
     every meant: Code {
-      result.choices.has(:matched(meant)) == suggestions.is_close_match(db, result.code, meant)
+      result.choices.has(:matched(meant)) == suggestions.is_match_for_case(db, id, meant)
     }
   }
 
   case = db.cases.get(id)
     else fail calls.not_found("There's no such case. Its reports may have been withdrawn.")
-  evidence = answers.evidence(db, id, case)
+  evidence = answers.evidence(db, staff, id, case)
   other_id = db.cases.all_with_key(it => it.answered, case.code).keys().last_where(it => it != id)
   CaseFile {
     code: case.code,
     queue: queues.queue_of(db, case),
     store_count: ranking.count_stores(evidence.reports),
     reports: reports_in(db, staff, id),
-    choices: choices(db, case, evidence),
+    choices: choices(db, case, access.codes_in(db, staff, id), evidence),
     evidence,
     answer: answers.shown(db, id),
     other_answer: if other_id is some(other) { answers.shown(db, other) } else { none },
@@ -80,13 +80,13 @@ fn reports_in(db: State, staff: Staff, id: Str) -> List<CaseReport> {
 }
 
 // Returns the answers that the server would accept, with the likeliest first.
-fn choices(db: State, case: Case, evidence: Evidence) -> List<Outcome> {
+fn choices(db: State, case: Case, reported: [Code], evidence: Evidence) -> List<Outcome> {
   claim every outcome in result {
-    outcome is :added or answers.refusal(db, case.code, outcome) is none
+    outcome is :added or answers.refusal(db, case.code, reported, outcome) is none
   }
 
   claim every it in evidence.suggestions {
-    if case.answer is none and suggestions.is_close_match(db, case.code, it.product.code) {
+    if case.answer is none and suggestions.is_suggested_for_all(db, reported, it.product.code) {
       result.has(:matched(it.product.code))
     }
   }
@@ -96,7 +96,7 @@ fn choices(db: State, case: Case, evidence: Evidence) -> List<Outcome> {
   found.insert(0, :already_listed)
   found.extend([Outcome.check_again, Outcome.not_sold])
   prove every it in evidence.suggestions { found.has(:matched(it.product.code)) }
-  found.retain(outcome => answers.refusal(db, case.code, outcome) is none)
+  found.retain(outcome => answers.refusal(db, case.code, reported, outcome) is none)
   if queues.queue_of(db, case) is :missing { found.insert(0, :added) }
   found
 }

@@ -1,7 +1,7 @@
 // What's always true of the saved reports and cases. The rules in case_rules.stet count by indexes,
 // to be quick. This speaks only of the rows, so its proof would notice a wrong index too.
 import server/private_rows
-import ../share/barcode
+import ../share/barcode { Code }
 import ../share/scale
 import ./case_rows { Report, ReportKey }
 import ./state { State }
@@ -31,6 +31,19 @@ pub spec fn are_reports_of(keys: [ReportKey], db: State, case_id: Str) -> Bool {
     and every key: ReportKey {
       if is_in_case(db, key, case_id) { keys.has(key) }
     }
+}
+
+// Whether `codes` has the code of each of the case's reports, and no other.
+pub spec fn are_codes_of(codes: [Code], db: State, case_id: Str) -> Bool {
+  every code in codes { has_report_of(db, case_id, code) } and every key: ReportKey {
+    if report_at(db, key) is some(report) and report.case_id == case_id { codes.has(report.code) }
+  }
+}
+
+pub spec fn has_report_of(db: State, case_id: Str, code: Str) -> Bool {
+  any key: ReportKey {
+    is_in_case(db, key, case_id) and report_at(db, key)?.code == code
+  }
 }
 
 pub spec fn is_open_for(db: State, case_id: Str, code: Str) -> Bool {

@@ -168,7 +168,8 @@ pub fn standing(db: State, case_id: Str, case: Case) -> Standing {
 spec fn names_its_suggestions(row: CaseRow, db: State) -> Bool {
   opaque
   any found: List<Suggestion> {
-    suggestions.are_right(found, db, row.code) and row.suggested == found.map(it => title(it))
+    suggestions.are_right_for_case(found, db, row.id)
+      and row.suggested == found.map(it => title(it))
   }
 }
 
@@ -190,7 +191,7 @@ fn row_for(db: State, staff: Staff, id: Str) -> CaseRow {
     words: access.reports_in(db, staff, id).first()?.1.words else "",
     stores,
     reports,
-    suggested: suggestions.for_code(db, case.code).map(it => title(it)),
+    suggested: suggestions.for_all(db, access.codes_in(db, staff, id)).map(it => title(it)),
     opened_at: case.opened_at,
     answer: answers.shown(db, id),
   }

@@ -282,6 +282,21 @@ test "an answer agrees with the product list" {
   expect broken_by("cleo", db => add_gum(edit db, :not_sold)) == rule
 }
 
+test "a match has to be close to each label in its case" {
+  tea = "0720001004509"
+  var before = sample_state(), tx = saved_state.fake_tx("cleo", Moment.epoch(), Role.clerk.rank())
+  before.products.put(tea, carton)
+  report_label(edit before, "0270001004509", "0270001000006")
+  other_label: Code = each("0270001004509", "0270001009757")
+  put_report(edit before, (each("north", "south"), 9), "ann", "new", other_label)
+
+  var after = copy before
+  answer(edit after, "new", :matched(tea))
+  saved_state.run_rules(before, after, edit tx)
+  expect tx.broken_rule.map(rule => "{rule.text()}")
+    == if other_label == "0270001004509" { none } else { "an answer agrees with the product list" }
+}
+
 // Returns whether the server would start on the sample, if another release had made this edit.
 fn would_start(make_edit: fn(edit State)) -> Bool {
   var saved = sample_state()

@@ -13,6 +13,7 @@ import ./main { play }
 import ./product_import
 import ./products { Details }
 import ./queues { Queue }
+import ./reports
 
 with scenarios, test_tabs
 
@@ -270,5 +271,42 @@ test "a valid label that's confirmed as a slip for another item gets no pack's p
     chain.cleo.send(Server.answers.give(seen, :matched("0216345000005")))
     desk = chain.ann.open_tab("/desk")
     expect labels_on(desk, ".reports") == ["Salami", "Item 16345"] and desk.count(css(".bars")) == 0
+  })
+}
+
+test "a case offers and accepts only a match that's suggested for all of its reports" {
+  play(() => {
+    (chain, tea) = (new_chain(), "0720001004509")
+    chain.cleo.send(Server.products.add(tea, "Tea", 3.25))
+    send_report(chain.ann, "270001004509")
+    alone = first_case(chain.cleo, :missing)
+    expect alone.choices == [:added, :matched(tea), :check_again, :not_sold]
+
+    send_report(chain.bo, "270001009757")
+    shared = first_case(chain.cleo, :missing)
+    expect shared.choices == [:added, :check_again, :not_sold]
+    expect cases_in(chain.cleo, :missing).map(it => (it.reports, it.suggested.size)) == [(2, 0)]
+    expect chain.cleo.send(Server.answers.give(Seen.of(shared.evidence), :matched(tea))) fails e
+      and e.message == "That isn't one of the suggested products."
+    expect chain.cleo.send(Server.answers.give(Seen.of(alone.evidence), :matched(tea))) fails e
+      and e.code == "changed_elsewhere"
+
+    chain.bo.send(Server.reports.withdraw(Seen.of(reports_of(chain.bo)[0].entry)))
+    expect cases_in(chain.cleo, :missing)[0].suggested == ["Tea"]
+    office = chain.cleo.open_tab("/cases/{alone.evidence.case_id}")
+    expect office.texts(css(".comparison .digits")) == ["0270001004509", tea]
+    office.click(css(".choice:nth-child(2) input"))
+    office.click("Answer 1 report")
+    expect labels_on(chain.ann.open_tab("/desk"), ".reports") == ["Tea", "$3.25", tea]
+  })
+}
+
+test "a product that's only close to an item's own code isn't offered for its packs" {
+  play(() => {
+    chain = new_chain()
+    chain.cleo.send(Server.products.add("720001000006", "Tea", 3.25))
+    send_report(chain.ann, "270001004509")
+    expect first_case(chain.cleo, :missing).code == "0270001000006"
+    expect first_case(chain.cleo, :missing).choices == [:added, :check_again, :not_sold]
   })
 }
