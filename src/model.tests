@@ -13,16 +13,32 @@ import ./products
 import ./queues { Queue }
 import ./reports { Entry, Showing }
 
-table Item      | code: Str       | other_spelling: Str | is_valid: Bool {
-  soap          | "0036000291452" | "0 36000 29145 2"   | true
-  mistyped_soap | "0036000291453" | "036000-291453"     | false
-  pens          | "4006381333931" | " 4 006381 333931"  | true
-  swapped_pens  | "4006831333931" | "4-006831-333931"   | true
-  cola          | "0049000006346" | "04963406"          | true
-  near_cola     | "0049634000086" | "0 496348 6"        | true
-  mistyped_cola | "04963436"      | "0496-3436"         | false
-  gum           | "96385074"      | "0000096385074"     | true
-  mistyped_gum  | "0000096385075" | "000096385075"      | false
+table Item       | code: Str       | other_spelling: Str | is_valid: Bool {
+  soap           | "0036000291452" | "0 36000 29145 2"   | true
+  mistyped_soap  | "0036000291453" | "036000-291453"     | false
+  pens           | "4006381333931" | " 4 006381 333931"  | true
+  swapped_pens   | "4006831333931" | "4-006831-333931"   | true
+  cola           | "0049000006346" | "04963406"          | true
+  near_cola      | "0049634000086" | "0 496348 6"        | true
+  mistyped_cola  | "04963436"      | "0496-3436"         | false
+  gum            | "96385074"      | "0000096385074"     | true
+  mistyped_gum   | "0000096385075" | "000096385075"      | false
+  tea            | "0720001004509" | "720001004509"      | true
+  roast          | "0270001000006" | "2 70001 00000 6"   | true
+  roast_450      | "0270001004509" | "270001004509"      | true
+  roast_975      | "0270001009757" | "2-70001-00975-7"   | true
+  mistyped_roast | "0270001004500" | "270001004500"      | false
+}
+
+// The roast is weighed, and two of its labels are for packs.
+table pack_cents(item: Item) -> Int? {
+  :roast_450 => 450
+  :roast_975 => 975
+  else       => none
+}
+
+fn product_of(item: Item) -> Item {
+  if pack_cents(item) is none { item } else { :roast }
 }
 
 // The items on a shelf are each one slip from the others.
@@ -31,10 +47,19 @@ const shelves: List<List<Item>> = [
   [:pens, :swapped_pens],
   [:cola, :near_cola, :mistyped_cola],
   [:gum, :mistyped_gum],
+  [:tea, :roast_450],
+  [:mistyped_roast, :roast_450],
+  [:roast],
+  [:roast_975],
 ]
 
-fn Model.close_matches(self, item: Item) -> List<Item> {
-  @listed.filter(other => other != item and shelves.any(it => it.has(item) and it.has(other)))
+fn is_close(item: Item, product: Item) -> Bool {
+  product != product_of(item)
+    and shelves.any(it => it.has(item) and it.any(other => product_of(other) == product))
+}
+
+fn Model.close_matches(self, id: Int) -> List<Item> {
+  @listed.filter(product => @reports.all(it => it.case != id or is_close(it.item, product)))
 }
 
 table Cashier | store: Int {
@@ -45,7 +70,7 @@ table Cashier | store: Int {
 }
 
 data ModelCase { item: Item, outcome: Outcome? = none, answered_at: Int = 0 }
-data ModelReport { cashier: Cashier, number: Int, case: Int }
+data ModelReport { cashier: Cashier, number: Int, case: Int, item: Item }
 
 // Cases are keyed by the step that opened them.
 type Model {
@@ -62,12 +87,12 @@ fn Model.open_case(self, item: Item) -> Int? {
 
 // Each of these steps returns whether it's accepted.
 fn Model.report(edit self, cashier: Cashier, item: Item) -> Bool {
-  own_cases = @reports.filter(it => it.cashier == cashier).map(it => copy @cases[it.case])
-  if own_cases.any(case => case.item == item and case.outcome is none) { return false }
-  case = (if item.is_valid { @open_case(item) } else { none }) else @now
-  @cases[case] = ModelCase { item }
+  own = @reports.filter(it => it.cashier == cashier and it.item == item)
+  if own.any(it => @cases[it.case].outcome is none) { return false }
+  case = (if item.is_valid { @open_case(product_of(item)) } else { none }) else @now
+  @cases[case] = ModelCase { item: product_of(item) }
   @last_numbers[cashier.store] += 1
-  @reports.push(ModelReport { cashier, number: @last_numbers[cashier.store], case })
+  @reports.push(ModelReport { cashier, number: @last_numbers[cashier.store], case, item })
   true
 }
 
@@ -78,7 +103,8 @@ fn Model.withdraw(edit self, cashier: Cashier, report: ModelReport) -> Bool {
   true
 }
 
-fn Model.add_product(edit self, item: Item) -> Bool {
+fn Model.add_product(edit self, typed: Item) -> Bool {
+  item = product_of(typed)
   if not item.is_valid or @listed.has(item) { return false }
   @listed.push(item)
   if @open_case(item) is some(id) {
@@ -93,7 +119,7 @@ fn Model.answer(edit self, id: Int, outcome: Outcome) -> Bool {
   if @cases[id].outcome is not none { return false }
   fits = match outcome {
     :added => return @add_product(item)
-    :matched(code) => @close_matches(item).any(it => it.code == code)
+    :matched(code) => @close_matches(id).any(it => it.code == code)
     :already_listed => @listed.has(item)
     :not_sold => not @listed.has(item)
     :check_again => true
@@ -119,6 +145,11 @@ fn Model.ids_in(self, queue: Queue) -> List<Int> {
   ids = @cases.keys().filter(id => @queue_of(id) == queue)
   if queue is :answered { return ids.sorted_by(id => (-@cases[id].answered_at, -id)) }
   ids.sorted_by(id => (-@store_count(id), -@report_count(id), id))
+}
+
+fn Model.cents_shown(self, report: ModelReport) -> Int? {
+  shows_item = @cases[report.case].outcome is some(:added | :already_listed | :not_sold)
+  if shows_item and @listed.has(product_of(report.item)) { pack_cents(report.item) } else { none }
 }
 
 fn client(chain: Chain, cashier: Cashier) -> TestClient {
@@ -152,11 +183,7 @@ fn take_step(chain: Chain, items: [Item], edit model: Model, edit rng: random.Rn
       at_store = model.reports.filter(it => it.cashier.store == cashier.store)
       if at_store.is_empty() { return }
       report = pick(edit rng, at_store)
-      entry = Entry {
-        number: report.number,
-        code: model.cases[report.case].item.code,
-        words: "An item",
-      }
+      entry = Entry { number: report.number, code: report.item.code, words: "An item" }
 
       reply = client(chain, cashier).post_call(Server.reports.withdraw(Seen.of(entry)))
       expect is_accepted(reply) == model.withdraw(cashier, report)
@@ -224,7 +251,7 @@ fn compare_queues(chain: Chain, model: Model) {
       (id, case) = (ids[place], model.cases[ids[place]])
       expect row.code == case.item.code and row.answer?.outcome == case.outcome
       expect row.stores == model.store_count(id) and row.reports == model.report_count(id)
-      expect row.suggested.size == model.close_matches(case.item).size
+      expect row.suggested.size == model.close_matches(id).size
     }
   }
 }
@@ -236,15 +263,18 @@ fn compare_desk(chain: Chain, model: Model, cashier: Cashier, showing: Showing) 
     expected.sort_by(it => -model.cases[it.case].answered_at)
   }
 
-  var shown = List<(Int, Outcome?)>()
+  var shown = List<(Int, Outcome?, Int?)>()
   page_count = (expected.size + 9) / 10
   for page in 1..=max(page_count, 1) {
     found = client(chain, cashier).send(Server.reports.list(showing: showing, page: page))
     expect found.page_count == page_count
-    shown += found.reports.map(it => (it.entry.number, copy it.answer?.outcome))
+    shown += found.reports.map(
+      it => (it.entry.number, copy it.answer?.outcome, it.pack?.price.units)
+    )
   }
 
-  expect shown == expected.map(it => (it.number, copy model.cases[it.case].outcome))
+  expect shown
+    == expected.map(it => (it.number, copy model.cases[it.case].outcome, model.cents_shown(it)))
 }
 
 test "the server accepts and shows just what a plain model does" (seed: u64) with scenarios {
@@ -253,7 +283,7 @@ test "the server accepts and shows just what a plain model does" (seed: u64) wit
     chain = new_chain()
 
     // A run has only a few items, so that its steps often meet.
-    items = each(shelves[..2], shelves[2..]).flatten()
+    items = each(shelves[..2], shelves[2..4], shelves[4..]).flatten()
     var model = Model {}, rng = random.new(seed)
     for step in 1..=80 {
       model.now = step
