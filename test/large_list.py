@@ -13,7 +13,9 @@ import urllib.request
 
 URL = os.environ["URL"]
 ADMIN = {"email": "admin@example.com", "password": "a-password"}
+CASHIER = {"email": "ann@example.com", "password": "a-password"}
 MAX_ROWS = 10_000
+PACKS = 1_000
 browser = urllib.request.build_opener(
     urllib.request.ProxyHandler({}),
     urllib.request.HTTPCookieProcessor(http.cookiejar.CookieJar()),
@@ -32,7 +34,14 @@ def call(name, /, is_quiet=False, **arguments):
 
 
 def barcode(number):
-    digits = f"50{number:010}"
+    return with_check_digit(f"50{number:010}")
+
+
+def label(item, cents):
+    return with_check_digit(f"02{item:05}{cents:05}")
+
+
+def with_check_digit(digits):
     total = sum(int(digit) * (3 if place % 2 else 1) for place, digit in enumerate(digits))
     return f"{digits}{-total % 10}"
 
@@ -70,15 +79,14 @@ def check_large_list():
 
 
 def sign_in_as_new_cashier():
-    cashier = {"email": "ann@example.com", "password": "a-password"}
     store_id = call("stores/add", name="Northgate")
-    call("people/invite", name="Ann", email=cashier["email"], role="cashier", store_id=store_id)
+    call("people/invite", name="Ann", email=CASHIER["email"], role="cashier", store_id=store_id)
     for _ in range(300):
         with open(log.name) as printed:
             link = re.search(r'/reset#(\w+)"', printed.read())
         if link:
-            call("reset/set_password", code=link[1], password=cashier["password"])
-            return call("account/sign_in", **cashier)
+            call("reset/set_password", code=link[1], password=CASHIER["password"])
+            return call("account/sign_in", **CASHIER)
         time.sleep(0.1)
     raise SystemExit("The invitation wasn't mailed.")
 
@@ -121,6 +129,28 @@ def check_long_searches():
         check_is_quick("products/list", query={"search": search})
 
 
+def check_many_packs():
+    """Every pack of item 61345 is one swap from item 16345, so each is tested for that match."""
+    items = "\n".join(f"{label(10_000 + number, number)},Weighed,8.99" for number in range(MAX_ROWS))
+    assert call("product_import/add_all", rows=items)["added"] == MAX_ROWS
+    call("account/sign_in", **CASHIER)
+    for cents in range(1, PACKS + 1):
+        call("reports/add", is_quiet=cents < PACKS, digits=label(61_345, cents), words="Ham")
+
+    unreported = label(61_345, 99_999)
+    assert call("lookup/find", code=unreported)["earlier"]["entry"]["code"] == label(61_345, PACKS)
+    assert call("reports/list", search=unreported)["page_count"] == PACKS // 10
+
+    call("account/sign_in", **ADMIN)
+    [row] = call("queues/list", queue="missing", query={"search": unreported})["rows"]
+    assert row["reports"] == PACKS and row["suggested"] == ["Weighed (item 16345)"], row
+    evidence = call("cases/get", id=row["id"])["evidence"]
+    assert len(evidence["reports"]) == PACKS
+    call("products/add", code=unreported, name="Ham", price="8.99")
+    assert call("products/list", query={"search": label(61_345, 1)})["total"] == 1
+    check_is_quick("products/list", query={"search": " ".join("02" * 62)})
+
+
 settings = {"ADMIN_EMAIL": ADMIN["email"], "ADMIN_PASSWORD": ADMIN["password"], "SMTP": "log"}
 log = tempfile.NamedTemporaryFile()
 server = subprocess.Popen(
@@ -130,6 +160,7 @@ try:
     wait_for_server()
     check_large_list()
     check_long_searches()
+    check_many_packs()
 finally:
     server.terminate()
     server.wait()
