@@ -35,6 +35,10 @@ pub fn product_code(code: Code) -> Code {
   claim passes_check(result) == passes_check(code)
   claim barcode.is_main_form(result) == barcode.is_main_form(code)
 
+  // An index calls this, and a proof only follows one that returns.
+  claim never panics
+  claim terminates
+
   if not is_pack(code) { return code }
   var digits: List<u8> = code.bytes[..7] + "000000".bytes
   digits[12] = u8('0' + barcode.expected_check_digit(digits))

@@ -164,11 +164,28 @@ pub fn likenesses(typed: Code) -> List<Likeness> {
 
   claim result.all_distinct(it => it.code)
 
-  found = once_each(barcode.forms(typed).flat_map(form => likenesses_in(typed, form)))
-  found.sorted_by(it => not has_number_as_typed(it.code, typed))
+  once_each(likeliest_first(likenesses_in_any_form(typed), typed))
+}
+
+fn likenesses_in_any_form(typed: Code) -> List<Likeness> {
+  claim every it in result { it.is_true_of(typed) }
+  claim every code: Text {
+    if is_close(typed, code) {
+      any it in result { it.code == code }
+    }
+  }
+
+  barcode.forms(typed).flat_map(form => likenesses_in(typed, form))
 }
 
 // If the slip is in a label's price or its check digit, the item's number is right.
+fn likeliest_first(found: [Likeness], typed: Str) -> List<Likeness> {
+  claim every it in result { found.has(it) }
+  claim every it in found { result.has(it) }
+
+  found.sorted_by(it => not has_number_as_typed(it.code, typed))
+}
+
 fn has_number_as_typed(code: Str, typed: Str) -> Bool {
   scale.is_label(code) and typed.size == 13 and code.bytes[2..7] == typed.bytes[2..7]
 }

@@ -55,13 +55,15 @@ export query get(staff: Staff, db: State, id: Text) -> CaseFile {
   case = db.cases.get(id)
     else fail calls.not_found("There's no such case. Its reports may have been withdrawn.")
   evidence = answers.evidence(db, staff, id, case)
+  reported = access.codes_in(db, staff, id)
+  proof suggestions.matches_are_close_to_all(db, id, reported)
   other_id = db.cases.all_with_key(it => it.answered, case.code).keys().last_where(it => it != id)
   CaseFile {
     code: case.code,
     queue: queues.queue_of(db, case),
     store_count: ranking.count_stores(evidence.reports),
     reports: reports_in(db, staff, id),
-    choices: choices(db, case, access.codes_in(db, staff, id), evidence),
+    choices: choices(db, case, reported, evidence),
     evidence,
     answer: answers.shown(db, id),
     other_answer: if other_id is some(other) { answers.shown(db, other) } else { none },
@@ -86,7 +88,7 @@ fn choices(db: State, case: Case, reported: [Code], evidence: Evidence) -> List<
   }
 
   claim every it in evidence.suggestions {
-    if case.answer is none and suggestions.is_suggested_for_all(db, reported, it.product.code) {
+    if case.answer is none and suggestions.is_close_to_all(db, reported, it.product.code) {
       result.has(:matched(it.product.code))
     }
   }

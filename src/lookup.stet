@@ -28,6 +28,12 @@ export query find(user: User, db: State, code: Code) -> Findings {
     }
   }
 
+  // A pack's price and bars are those of the label that was typed, and come just with its item.
+  claim if succeeds { scale.is_right_pack(result.pack, result.product?.code, code) }
+  claim if succeeds and scale.is_label(code) {
+    result.product?.name == db.products.row(scale.product_code(code))?.name
+  }
+
   product_code = scale.product_code(barcode.main_form(code))
   earlier = reports.of_code(db, user, product_code)  // This refuses anyone who isn't in a store.
   product = products.find(db, product_code)

@@ -54,7 +54,8 @@ export mutation add(
   price: Price,
 ) {
   digits = barcode.read(code) else fail calls.invalid(barcode.wrong_length, field: "code")
-  add_and_answer(edit db, tx, unlisted_barcode(db, digits), state.Product { name, price })
+  new_code = unlisted_barcode(db, scale.product_code(digits))
+  add_and_answer(edit db, tx, new_code, state.Product { name, price })
 }
 
 // Stores may be waiting for this very product, so this answers their case too.
@@ -76,9 +77,8 @@ export mutation remove(_: Staff, edit db: State, seen: Seen<Product>) {
   db.products.remove(product.code)
 }
 
-// Refuses a code that can't be a new product's. Any of a weighed item's labels names it.
-pub fn unlisted_barcode(db: State, digits: Code) -> ProductCode {
-  code = scale.product_code(digits)
+// Refuses a code that can't be a new product's.
+pub fn unlisted_barcode(db: State, code: Code) -> ProductCode {
   if db.products.get(code) is some(listed) {
     fail calls.invalid("That code is already listed, as {listed.name}.", field: "code")
   }

@@ -33,7 +33,16 @@ pub data StoreReport {
 
 const page_size = 10
 
+// A pack's price and bars are those of the report's own label, and come just with its item.
+spec fn StoreReport.has_its_own_pack(self) -> Bool {
+  scale.is_right_pack(@pack, @answer?.product?.code, @entry.code)
+}
+
 fn shown(db: State, user: User, key: ReportKey) -> StoreReport? {
+  claim if result is some(it) {
+    report_at(db, key)?.code == it.entry.code and it.has_its_own_pack()
+  }
+
   saved = try access.report(db, user, key)
   answer = answers.shown(db, saved.case_id)
   StoreReport {
@@ -62,6 +71,10 @@ export query list(
   search: Text = "",
   page: Int = 1,
 ) -> ReportPage {
+  claim if succeeds {
+    every it in result.reports { it.has_its_own_pack() }
+  }
+
   query = Query { search, page, page_size }
   keys = matching(db, user, keys_for(db, user, showing), terms_in(query))
   ReportPage {
@@ -162,6 +175,8 @@ fn case_for(edit db: State, edit tx: Tx, code: Code) -> Text {
 }
 
 fn take_number(edit db: State, store_id: Str) -> Int {
+  claim if consistency.holds(old db) { consistency.holds(db) }
+
   var store = db.stores.get(store_id) else panic("a store is never removed")
   store.last_report_number += 1
   db.stores.put(store_id, store)

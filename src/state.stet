@@ -103,6 +103,13 @@ pub fn State.report_count(self, case_id: Str) -> Int {
     }
   }
 
+  spec rows = @reports.rows_with(it => it.case, case_id)
+  spec keys = rows.keys()
+  prove every key: ReportKey {
+    if keys.size == 1 and rows.has(key) { key == keys[0] }
+  }
+
+  prove if keys.size > 0 { consistency.is_in_case(self, keys[0], case_id) }
   @reports.count_by(it => it.case, case_id)
 }
 

@@ -71,13 +71,38 @@ pub fn for_all(db: State, reported: [Code]) -> List<Suggestion> {
     if consistency.are_codes_of(reported, db, case_id) { are_right_for_case(result, db, case_id) }
   }
 
-  for_code(db, reported.first() else return [])
-    .filter(it => is_suggested_for_all(db, reported, it.product.code))
+  first = reported.first() else return []
+  candidates = for_code(db, first)
+  found = candidates.filter(it => is_suggested_for_all(db, reported, it.product.code))
+  prove found.all_distinct(it => it.product.code)
+  prove every it in found { it.is_true_of(db, first) }
+  prove every code: Text {
+    (any it in found { it.product.code == code }) == is_close_to_all(db, reported, code)
+  }
+
+  prove every case_id: Text {
+    if consistency.are_codes_of(reported, db, case_id) { are_right_for_case(found, db, case_id) }
+  } by {
+    matches_are_close_to_all(db, case_id, reported)
+    prove consistency.has_report_of(db, case_id, first)
+  }
+
+  found
+}
+
+pub spec fn is_close_to_all(db: State, reported: [Code], code: Str) -> Bool {
+  reported.size > 0 and every typed in reported { is_close_match(db, typed, code) }
+}
+
+pub proof fn matches_are_close_to_all(db: State, case_id: Str, reported: [Code]) {
+  require consistency.are_codes_of(reported, db, case_id)
+  claim every code: Text {
+    is_match_for_case(db, case_id, code) == is_close_to_all(db, reported, code)
+  }
 }
 
 pub fn is_suggested_for_all(db: State, reported: [Code], code: Str) -> Bool {
-  claim result
-    == (reported.size > 0 and every typed in reported { is_close_match(db, typed, code) })
+  claim result == is_close_to_all(db, reported, code)
 
   first = reported.first() else return false
   is_suggested(db, first, code)
