@@ -84,7 +84,6 @@ pub fn for_all(db: State, reported: [Code]) -> List<Suggestion> {
     if consistency.are_codes_of(reported, db, case_id) { are_right_for_case(found, db, case_id) }
   } by {
     matches_are_close_to_all(db, case_id, reported)
-    prove consistency.has_report_of(db, case_id, first)
   }
 
   found
