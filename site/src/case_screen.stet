@@ -77,14 +77,14 @@ view ReportRow(report: CaseReport) {
     <div>
       <span class="words">{report.words}</span>
       if scale.is_label(report.code) {
-        <span class="row pack">
+        <div class="row pack">
           <Digits code={report.code}/>
           if scale.pack(report.code) is some(pack) {
             <strong>{money(pack.price)}</strong>
           } else {
             <span class="muted">"No pack price"</span>
           }
-        </span>
+        </div>
       }
       <small>"{report.store} · {report.cashier} · No. {report.number}"</small>
     </div>

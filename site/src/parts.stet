@@ -56,7 +56,7 @@ pub view RegisterLabel(product: Product, pack: Pack?) {
     <p class="compare">"Compare this price with the one printed on the pack."</p>
   } else if scale.is_label(product.code) {
     <Label name={product.name} price={none}><ProductDigits code={product.code}/></Label>
-    <p>"It's sold by weight. For a price, type the label that's on the pack."</p>
+    <p>"It's sold by weight, so only a pack's own label gives a price."</p>
   } else {
     <ShelfLabel product={product}/>
   }
