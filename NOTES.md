@@ -1,7 +1,7 @@
 # Notes
 
 ## Open questions
-- **Did anyone list a scale label with a price of `00000` before weighed items were read?** Such a product looks just like a weighed item, so it isn't refused at start, and its price is now per pound. A clerk should check any that there is.
+- **Should "We don't sell this" reach stores that weren't in the case?** The ticket speaks of the latest answer for a code, from any store. But a cashier may only see the answers to their own store's reports, and a notice that began or ended with another store's case would give that report away. So the notice goes by the store's own answers. Each store has to ask once, and keeps its notice even if another store is later told something else, unless the code is listed. To share it, the owner would have to relax that rule, and the form's word on who reads a note.
 
 ## Rules that must always hold
 
@@ -45,6 +45,12 @@
 - Answering a case answers every report in it, exactly once. The answer never changes and can't be taken back, and no report joins or leaves the case afterward.
 - A cashier is never told not to ring up a code that's on the list, unless by the clerk's own note. "Not sold here" stays on record, but while its code is listed, each place that shows it says so, and its card has the product's label in place of the advice.
 
+### The notice that we don't sell something
+- The desk shows it just when the typed code is valid, isn't on the list, and the latest answer to the store's own reports of it is "We don't sell this". Any form of the code counts, and so does any label of a weighed item.
+- It's never shown for a code that's on the list, or for one that fails its check digit.
+- A case that the store has no report in never starts, changes or ends its notice.
+- It only repeats an answer that a clerk gave, with their note, their name and the time. It has no price and no bars, and showing it changes no report, case or answer.
+
 ## Other rules that a user would notice
 - There's one price list for the whole chain, in dollars.
 - Spaces and hyphens of any kind in a code are ignored, in a search too. A code of any length but 8, 12 or 13 is refused, and the cashier is asked to count again.
@@ -60,6 +66,8 @@
 - Cashiers aren't shown the price per pound, so that nobody rings it up for a pack.
 - Wherever a cashier gets a pack's price, they're asked to compare it with the printed one, since the check digit misses some swaps.
 - The earlier report that the desk mentions is the store's latest of the code, or of any of the item's labels.
+- The notice that we don't sell something takes the place of "This isn't on the price list". Close matches and the earlier report come under it, and the code can still be reported.
+- A report that's still waiting doesn't end that notice. Listing the code only hides it until the product is removed, unless that answers a waiting report of the store's.
 - A weighed item whose number is just as typed is the first suggestion.
 - A listed code's close matches are shown to clerks, and not to cashiers.
 - A listed code can be reported, as when a register's list is behind. Those reports are gathered too, in a queue of their own.
@@ -74,7 +82,7 @@
 - A product's code can't be edited. Remove the product and add another.
 - An import adds all of its new products or none, and leaves listed products as they are. It takes up to 10,000 rows or 2 MB, and skips a first line that has no digits, or whose first and last cells both begin with a letter.
 - Picking a cashier's store changes nothing until the clerk presses Move.
-- A cashier who moves sees the new store's reports. Their old reports stay with the old store.
+- A cashier who moves sees the new store's reports and notices. Their old reports stay with the old store.
 - A store can't be given another's name. That ignores case, invisible characters and the spaces at each end, and counts any run of spaces of any kind as one. Stores that an earlier release let look alike keep their names until one is renamed.
 - A store can't be removed.
 - Saved data isn't converted. The server won't start if a product, a case or a match has a code that's now read differently, such as a pack's label, and it names the code.
