@@ -1,6 +1,7 @@
 // The supermarket chain that the scenes are set in.
 import extra/data_table { Query }
-import server/scenarios { TestClient }
+import test_tabs { BrowserTab }
+import server/scenarios { TestClient, wait }
 import ./account { signed_in }
 import ./cases { CaseFile }
 import ./people { invited }
@@ -53,6 +54,13 @@ pub fn new_chain() -> Chain {
 
 pub fn send_report(cashier: TestClient, digits: Str, words: Words = "An item") {
   _ = cashier.send(Server.reports.add(digits, words))
+}
+
+pub fn type_at_desk(cashier: TestClient, digits: Str) -> BrowserTab {
+  tab = cashier.open_tab("/desk")
+  tab.type("Digits under the bars", digits)
+  wait(1s)
+  tab
 }
 
 pub fn reports_of(cashier: TestClient) -> List<StoreReport> {

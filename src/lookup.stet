@@ -3,6 +3,7 @@ import server/backend { User }
 import ../share/barcode { Code }
 import ../share/scale { Pack }
 import ../share/slips { Likeness }
+import ./answers { ShownAnswer }
 import ./products { Product }
 import ./reports { StoreReport }
 import ./state { State }
@@ -12,7 +13,14 @@ import ./suggestions
 pub data Hint { name: Text, likeness: Likeness }
 
 // `earlier` is the cashier's own store's latest report of the code, or of any label of its item.
-pub data Findings { product: Product?, pack: Pack?, hints: List<Hint>, earlier: StoreReport? }
+// `notice` is the answer that we don't sell it, while that stands.
+pub data Findings {
+  product: Product?,
+  pack: Pack?,
+  notice: ShownAnswer?,
+  hints: List<Hint>,
+  earlier: StoreReport?,
+}
 
 export query find(user: User, db: State, code: Code) -> Findings {
   claim if succeeds {
@@ -39,9 +47,20 @@ export query find(user: User, db: State, code: Code) -> Findings {
   product = products.find(db, product_code)
   Findings {
     pack: scale.pack_of(product?.code, code),
+    notice: if product is none and barcode.passes_check(code) { not_sold(earlier) } else { none },
     product,
     hints: suggestions.for_code(db, code)
       .map(it => Hint { name: it.product.name, likeness: it.likeness }),
     earlier: earlier.last(),
   }
+}
+
+// Gives the latest answer to a store's reports of a valid code, if it's that we don't sell it. An
+// answer to another store would give its report away, so it doesn't count.
+//
+// A valid code has one open case at a time, so its reports are answered in the order that they were
+// made. That holds even if the clock was put back.
+fn not_sold(oldest_first: [StoreReport]) -> ShownAnswer? {
+  answer = try oldest_first.last_where(it => it.answer is not none)?.answer
+  if answer.outcome is :not_sold { answer } else { none }
 }

@@ -7,7 +7,7 @@ import ../share/bars
 import ./answers
 import ./chain {
   Chain, answers_to, cases_in, first_case, ham, ham_1205, ham_310, ham_749, listed, milk, new_chain,
-  reports_of, send_report,
+  reports_of, send_report, type_at_desk,
 }
 import ./main { play }
 import ./product_import
@@ -35,13 +35,6 @@ fn has_bars(tab: BrowserTab, part: Str, code: Barcode) -> Bool {
   stripes = bars.stripes(code)
   drawn = List.filled_by(stripes.size, i => tab.count(css("{part} rect[x='{11 + i}']")) == 1)
   drawn == stripes and tab.count(css("{part} .bars")) == 1
-}
-
-fn type_at_desk(cashier: TestClient, digits: Str) -> BrowserTab {
-  tab = cashier.open_tab("/desk")
-  tab.type("Digits under the bars", digits)
-  wait(1s)
-  tab
 }
 
 const compare = "Compare this price with the one printed on the pack."

@@ -41,9 +41,13 @@ pub view AnswerCard(answer: ShownAnswer, is_at_desk: Bool = false, pack: Pack? =
         <ShelfLabel product={product}/>
       }
     }
-    if not answer.note.is_blank() { <p class="note">"“{answer.note}”"</p> }
-    <small class="muted">
-      "{answer.clerk} answered " <RelativeTime at={answer.given_at} is_past={true}/>
-    </small>
+    <NoteAndClerk answer={answer}/>
   </div>
+}
+
+pub view NoteAndClerk(answer: ShownAnswer) {
+  if not answer.note.is_blank() { <p class="note">"“{answer.note}”"</p> }
+  <small class="muted">
+    "{answer.clerk} answered " <RelativeTime at={answer.given_at} is_past={true}/>
+  </small>
 }

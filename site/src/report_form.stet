@@ -6,9 +6,10 @@ import ../../share/scale
 import ../../share/slips { Comparison }
 import ../../src/lookup { Hint }
 import ../../src/reports
-import ./answer_card { OutcomeBadge }
+import ./answer_card { NoteAndClerk, OutcomeBadge }
 import ./layout { Field }
 import ./parts { Digits, ProductDigits, RegisterLabel }
+import ./wording { outcome_advice }
 
 pub view ReportForm() {
   var typed = ""
@@ -89,7 +90,7 @@ view Findings(code: Code) {
   // The page tests the check digit itself, so this shows without waiting for the server.
   if not barcode.passes_check(code) {
     <Verdict class="warning" title="These digits don't add up">
-      "If that's the whole code, there's a typing slip in it. Compare it with the pack."
+      <p>"If that's the whole code, there's a typing slip in it. Compare it with the pack."</p>
     </Verdict>
   }
 
@@ -97,12 +98,17 @@ view Findings(code: Code) {
 
   if found.product is some(product) {
     <Verdict class="success" title="This is on the price list">
-      "If your register still won't take it, send a report."
+      <p>"If your register still won't take it, send a report."</p>
     </Verdict>
     <RegisterLabel product={product} pack={found.pack}/>
+  } else if found.notice is some(answer) {
+    <Verdict class="danger" title="We don't sell this">
+      <p>{outcome_advice(:not_sold)}</p>
+      <NoteAndClerk answer={answer}/>
+    </Verdict>
   } else if barcode.passes_check(code) {
     <Verdict title="This isn't on the price list">
-      "The digits add up, so the product may be missing."
+      <p>"The digits add up, so the product may be missing."</p>
     </Verdict>
   }
   if found.product is none and not found.hints.is_empty() { <Hints hints={found.hints}/> }
@@ -116,7 +122,7 @@ view Findings(code: Code) {
 }
 
 view Verdict(title: Str, children: view(), ...div) {
-  <div class="alert" ...><div><strong>{title}</strong><p>children()</p></div></div>
+  <div class="alert" ...><div><strong>{title}</strong>children()</div></div>
 }
 
 view Hints(hints: [Hint]) {
