@@ -4,6 +4,7 @@ import server/scenarios { TestClient, anonymous }
 import server/two_worlds
 import ../share/barcode { Code }
 import ./account { joined, signed_in }
+import ./case_rows { Outcome }
 import ./chain {
   Chain, cases_in, first_case, gum, ham, ham_1205, ham_310, ham_749, milk, mistyped_milk, new_chain,
   pens, reports_of, send_report, soap,
@@ -106,6 +107,28 @@ test "a cashier can't tell which label another store has in their case" with sce
 
     try_code(chain.bo, ham_310)
   })
+}
+
+test "a cashier can't tell what another store was told about a code" with scenarios {
+  set_time_limit(5m)
+  two_worlds.run(play, worlds => {
+    chain = new_chain()
+    _ = rule_on(chain, chain.bo, pens, :not_sold)
+    _ = worlds.secretly(owner: chain.ann, outsiders: [copy chain.bo], () => {
+      _ = rule_on(chain, chain.ann, gum, :not_sold)
+      rule_on(chain, chain.ann, pens, :check_again)
+    })
+
+    // Neither of those answers may start or end a notice at Southbank.
+    try_code(chain.bo, gum)
+    try_code(chain.bo, pens)
+  })
+}
+
+fn rule_on(chain: Chain, cashier: TestClient, code: Str, outcome: Outcome) -> scenarios.Reply {
+  send_report(cashier, code)
+  seen = Seen.of(first_case(chain.cleo, :missing).evidence)
+  chain.cleo.post_call(Server.answers.give(seen, outcome))
 }
 
 // Makes 14 reports: a confirmed slip, one that's not sold, one that's withdrawn, a listed code, and

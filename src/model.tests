@@ -3,10 +3,12 @@
 import calls { Seen }
 import random
 import server/scenarios { TestClient, kill, start, wait }
+import ../share/barcode
 import ./answers
 import ./case_rows { Outcome }
 import ./cases
 import ./chain { Chain, cases_in, listed, new_chain }
+import ./lookup
 import ./main { play }
 import ./product_import
 import ./products
@@ -152,6 +154,15 @@ fn Model.cents_shown(self, report: ModelReport) -> Int? {
   if shows_item and @listed.has(product_of(report.item)) { pack_cents(report.item) } else { none }
 }
 
+// Returns the step at which the answer in the notice was given, if the cashier gets one.
+fn Model.notice(self, cashier: Cashier, item: Item) -> Int? {
+  if not item.is_valid or @listed.has(product_of(item)) { return none }
+  own = @reports.filter(it => it.cashier.store == cashier.store).map(it => @cases[it.case])
+  answered = own.filter(it => it.item == product_of(item) and it.outcome is not none)
+  latest = try answered.max_by(it => it.answered_at)
+  if latest.outcome is some(:not_sold) { latest.answered_at } else { none }
+}
+
 fn client(chain: Chain, cashier: Cashier) -> TestClient {
   match cashier {
     :ann => chain.ann
@@ -228,7 +239,7 @@ fn answer(chain: Chain, edit model: Model, id: Int, outcome: Outcome) {
     if outcome is :added {
       Server.answers.add_product(seen, "A product", 1.00)
     } else {
-      Server.answers.give(seen, outcome)
+      Server.answers.give(seen, outcome, note: "{model.now}")
     }
   )
   expect is_accepted(reply) == model.answer(id, outcome)
@@ -277,6 +288,13 @@ fn compare_desk(chain: Chain, model: Model, cashier: Cashier, showing: Showing) 
     == expected.map(it => (it.number, copy model.cases[it.case].outcome, model.cents_shown(it)))
 }
 
+// Each answer's note is its step, which tells it from any other.
+fn compare_notice(chain: Chain, model: Model, cashier: Cashier, item: Item) {
+  code = barcode.read_as_typed(item.other_spelling) else panic("it has 8, 12 or 13 digits")
+  found = client(chain, cashier).send(Server.lookup.find(code))
+  expect found.notice?.note == model.notice(cashier, item).map(step => "{step}")
+}
+
 test "the server accepts and shows just what a plain model does" (seed: u64) with scenarios {
   set_time_limit(5m)
   play(() => {
@@ -298,6 +316,7 @@ test "the server accepts and shows just what a plain model does" (seed: u64) wit
       compare_queues(chain, model)
       for cashier in [Cashier.al, :bo, :wes] {
         for showing in Showing.all { compare_desk(chain, model, cashier, showing) }
+        for item in items { compare_notice(chain, model, cashier, item) }
       }
     }
   })
