@@ -1,11 +1,12 @@
 // What a cashier is told about a code as they type it.
 import server/backend { User }
 import ../share/barcode { Code }
-import ../share/scale { Pack }
+import ../share/scale { Pack, ProductCode }
 import ../share/slips { Likeness }
 import ./answers { ShownAnswer }
+import ./case_rows { ReportKey }
 import ./products { Product }
-import ./reports { StoreReport }
+import ./reports { StoreReport, answer_to, is_last_answered, repeats }
 import ./state { State }
 import ./suggestions
 
@@ -42,9 +43,39 @@ export query find(user: User, db: State, code: Code) -> Findings {
     result.product?.name == db.products.row(scale.product_code(code))?.name
   }
 
+  // Nobody is told to turn away a listed product, or a code that they may have mistyped.
+  claim if succeeds and result.notice is not none {
+    barcode.passes_check(code) and every listed: ProductCode {
+      if db.products.has(listed) { not scale.are_one_product(code, listed) }
+    }
+  }
+
+  // The notice is the latest answer to the store's reports, and comes whenever it's due.
+  spec item = scale.product_code(barcode.main_form(code))
+  claim if succeeds and result.notice is some(notice) {
+    notice.outcome is :not_sold and any key: ReportKey {
+      is_last_answered(db, user, item, key) and repeats(notice, db, key)
+    }
+  }
+
+  claim if succeeds and barcode.passes_check(code) and not db.products.has(item) {
+    every key: ReportKey {
+      if is_last_answered(db, user, item, key) and answer_to(db, key)?.outcome is some(:not_sold) {
+        result.notice is not none
+      }
+    }
+  }
+
   product_code = scale.product_code(barcode.main_form(code))
   earlier = reports.of_code(db, user, product_code)  // This refuses anyone who isn't in a store.
   product = products.find(db, product_code)
+  proof reports.last_answer_is_found(db, user, product_code)
+  prove every listed: ProductCode {
+    if scale.are_one_product(code, listed) { listed == product_code }
+  } by {
+    scale.each_product_has_one_code(code, listed)
+  }
+
   Findings {
     pack: scale.pack_of(product?.code, code),
     notice: if product is none and barcode.passes_check(code) { not_sold(earlier) } else { none },
@@ -61,6 +92,6 @@ export query find(user: User, db: State, code: Code) -> Findings {
 // A valid code has one open case at a time, so its reports are answered in the order that they were
 // made. That holds even if the clock was put back.
 fn not_sold(oldest_first: [StoreReport]) -> ShownAnswer? {
-  answer = try oldest_first.last_where(it => it.answer is not none)?.answer
+  answer = try reports.last_answer(oldest_first)
   if answer.outcome is :not_sold { answer } else { none }
 }

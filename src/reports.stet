@@ -1,5 +1,6 @@
 // What a cashier does: report a code, follow their store's reports, and withdraw their own.
 part privacy
+part proofs/last_answer
 part proofs/privacy
 
 import calls { Seen }
@@ -159,6 +160,10 @@ fn file(edit db: State, edit tx: Tx, key: ReportKey, code: Code, words: Words) {
 // those of all its labels.
 pub fn of_code(db: State, user: User, code: Str) -> List<StoreReport> {
   all_shown(db, user, keys_of_code(db, access.workplace(db, user), code))
+}
+
+pub fn last_answer(oldest_first: [StoreReport]) -> ShownAnswer? {
+  oldest_first.last_where(it => it.answer is not none)?.answer
 }
 
 fn keys_of_code(db: State, store_id: Str, code: Str) -> List<ReportKey> {
