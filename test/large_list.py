@@ -151,6 +151,24 @@ def check_many_packs():
     check_is_quick("products/list", query={"search": " ".join("02" * 62)})
 
 
+def check_notice():
+    """The answer has the longest note, and is behind as many waiting reports as it answered."""
+    def report_packs():
+        call("account/sign_in", **CASHIER)
+        for cents in range(1, PACKS + 1):
+            call("reports/add", is_quiet=True, digits=label(77_777, cents), words="Sample")
+
+    unreported, note = label(77_777, 99_999), "é" * 300
+    report_packs()
+    call("account/sign_in", **ADMIN)
+    [row] = call("queues/list", queue="missing", query={"search": unreported})["rows"]
+    evidence = call("cases/get", id=row["id"])["evidence"]
+    call("answers/give", seen=evidence, outcome="not_sold", note=note)
+    report_packs()
+    found = call("lookup/find", code=unreported)
+    assert found["notice"]["note"] == note and found["earlier"].get("answer") is None, found
+
+
 settings = {"ADMIN_EMAIL": ADMIN["email"], "ADMIN_PASSWORD": ADMIN["password"], "SMTP": "log"}
 log = tempfile.NamedTemporaryFile()
 server = subprocess.Popen(
@@ -161,6 +179,7 @@ try:
     check_large_list()
     check_long_searches()
     check_many_packs()
+    check_notice()
 finally:
     server.terminate()
     server.wait()
