@@ -10,6 +10,8 @@ It takes EAN-13, UPC-A, EAN-8 with or without zeros in front, and the short UPC-
 
 A scale's label for a weighed pack is a valid 12-digit `2iiiiipppppk`, with or without a 0 in front. `iiiii` is the item's number, `ppppp` is the pack's price in cents, and `k` is the check digit. **No other layout is read,** so set your scales to this one. A 12-digit code that begins with 2 is taken for it even if the scale put a weight or a second check digit there, and 13 digits that begin with 2 are an ordinary code. A weighed item is one product, listed under its label with a price of `00000`, and priced per pound. To see one, list `212345007495` and have the cashier type `212345016206`.
 
+Once head office has told a store "We don't sell this", its desk says so whenever that code is typed, until the code is listed or the store gets another answer. A cashier never sees the answer to another store's report, so each store has to ask once.
+
 Anyone can create an account, but sees nothing until head office puts them in a store. Admins can demote or disable each other. NOTES.md has all the rules, and the open questions.
 
 ## What's proved
@@ -33,6 +35,7 @@ Anyone can create an account, but sees nothing until head office puts them in a 
 - **Packs.** A lookup, or a report in a store's list, comes with a pack just when its own code is a label, with a price above zero, of the product that it's shown. The pack has that very label for its bars, and that label's cents for its price. A listed item's label finds that item. Which codes count as labels is only tested, and so is that an answer shows the right product.
 - **Suggestions.** The desk is sent all the listed products that are one slip away in some form or valid label, and no others. The queues and the case screen are sent just those that are so for every report in the case. An ordinary product comes with two forms that its slip is between, and a weighed item with no label or slip at all. That the typed form is preferred, and that an item whose number is as typed comes first, are only tested. An open case offers just those to confirm. The desk doesn't show them for a code that's itself listed.
 - **"Not sold here."** That answer comes with its code's product, at today's name and price, just when the code is listed. That each screen passes it on, and drops the advice not to ring it up, is only tested.
+- **The notice that we don't sell something.** A lookup never comes with it if the code fails its check, or is listed in any form or under any label. Otherwise it does just when the store's newest answered report of that code or item was answered "We don't sell this", and it has that answer's note, clerk and time. That this is also the answer that the store was given last is only tested. A lookup can only read, so it changes nothing.
 - **Queues.** Each open case is in the right queue, once, and in no other. They're ranked by stores, then reports, then age. A case's count of stores is the number of different ones that have a report in it. That searching and paging keep the order and lose no case is only tested, and so are the totals on the tabs and the order of answered cases.
 - **Privacy.** A cashier can open the reports of the store that they're in, and no other store's. That they're in the store that head office chose is only tested. Their list and their lookup of a code are the same whatever other stores have reported, even labels in the same case, down to the order, the page count and any refusal. Stores that share a case do share its answer, with whatever the clerk wrote in its note. That making or withdrawing a report gives nothing away is only tested, and how long a reply takes isn't checked at all.
 
@@ -43,8 +46,8 @@ Anyone can create an account, but sees nothing until head office puts them in a 
 
 ## What's only tested
 `stet test --thorough --scripts` covers the rest, and its scripts need Python and Chromium.
-- That reports, withdrawals, products and answers are accepted when they should be. src/model.tests compares the server with a plain model on that, and on the queues and each store's list.
-- That each screen shows the right rows and figures.
+- That reports, withdrawals, products and answers are accepted when they should be. src/model.tests compares the server with a plain model on that, and on the queues and each store's list and notices.
+- That each screen shows the right rows and figures, and that the notice has no price or bars.
 - That the other calls tell a cashier nothing about another store's reports.
 - People acting at once, screens that are out of date, lost replies and crashes.
 - That a search finds a code by any of its forms, and a weighed item by any whole label. Also which earlier report the desk mentions, and which first lines an import skips.
