@@ -1,6 +1,6 @@
 // The supermarket chain that the scenes are set in.
-import extra/data_table { Query }
 import test_tabs { BrowserTab }
+import extra/data_table { Query }
 import server/scenarios { TestClient, wait }
 import ./account { signed_in }
 import ./cases { CaseFile }

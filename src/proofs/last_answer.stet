@@ -33,9 +33,12 @@ pub spec fn repeats(answer: ShownAnswer, db: State, key: ReportKey) -> Bool {
 
 pub proof fn last_answer_is_found(db: State, user: User, code: Str) {
   require of_code(db, user, code) returns _
+
   spec found = last_answer(of_code(db, user, code))
   claim if found is some(answer) {
-    any key: ReportKey { is_last_answered(db, user, code, key) and repeats(answer, db, key) }
+    any key: ReportKey {
+      is_last_answered(db, user, code, key) and repeats(answer, db, key)
+    }
   }
 
   claim every key: ReportKey {
@@ -45,14 +48,21 @@ pub proof fn last_answer_is_found(db: State, user: User, code: Str) {
   store_id = db.workplaces.row(user.id) else return
   keys = keys_of_code(db, store_id, code)
   prove every key in keys { is_own_report_of(db, user, code, key) }
-  prove every key: ReportKey { if is_own_report_of(db, user, code, key) { keys.has(key) } }
+  prove every key: ReportKey {
+    if is_own_report_of(db, user, code, key) { keys.has(key) }
+  }
+
   prove every i in 1..keys.size { keys[i] > keys[i - 1] }
   prove every key in keys { shown(db, user, key) is not none }
   listed = all_shown(db, user, keys)
   prove listed.size == keys.size
   prove every i in 0..keys.size { identical(shown(db, user, keys[i]), some(listed[i])) }
   prove every i in 0..keys.size {
-    if listed[i].answer is some(answer) { repeats(answer, db, keys[i]) } else { answer_to(db, keys[i]) is none }
+    if listed[i].answer is some(answer) {
+      repeats(answer, db, keys[i])
+    } else {
+      answer_to(db, keys[i]) is none
+    }
   }
 
   prove every i in 0..keys.size {
@@ -62,5 +72,7 @@ pub proof fn last_answer_is_found(db: State, user: User, code: Str) {
   last = listed.find_last_where(it => it.answer is not none) else return
   prove identical(found, listed[last].answer)
   prove is_last_answered(db, user, code, keys[last])
-  prove every key: ReportKey { if is_last_answered(db, user, code, key) { key == keys[last] } }
+  prove every key: ReportKey {
+    if is_last_answered(db, user, code, key) { key == keys[last] }
+  }
 }
