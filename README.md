@@ -15,29 +15,32 @@ Once head office has told a store "We don't sell this", its desk says so wheneve
 Anyone can create an account, but sees nothing until head office puts them in a store. Admins can demote or disable each other. NOTES.md has all the rules, and the open questions.
 
 ## What's proved
-`stet prove --thorough` proves all of this section. It takes Stet's store and sign-in on trust, and says nothing of a call that panics.
+`stet prove --thorough` proves the rules in this section. It takes Stet's store and sign-in on trust, and says nothing of a call that panics. These gaps apply throughout, and are only tested:
+- That a call is accepted when it should be, and that the page draws what the server sends.
+- Which codes count as scale labels, and which 13-digit long form a UPC-E or an EAN-8 stands for.
+- That each person has the role and the store that head office chose, and is shown under the right name.
 
 **No call to the server can break these.** They're also checked whenever something is saved.
 - A code that fails its check digit is never added as a product.
 - Only clerks and admins change the product list, put people in stores and answer cases. Only admins add or rename a store, and none is removed.
-- A valid code is only saved in one of its forms, as a product or a case, so it has one product at most. A weighed item is only saved under its label with a price of `00000`, so the same goes for all of its labels.
-- A clerk can only confirm another listed product. For every report in the case, some form or valid label of that product has to be one wrong digit or one swap from a form of the reported code.
-- Every report is in a case for its code, or for its label's item, and every case has a report.
-- A valid code never has two open cases, however it's written, and nor does a weighed item. Reports that fail the check digit never share a case.
-- A report only joins an open case, and can't leave it once it's answered. The case holds the one answer for all its reports, and that never changes. That it's the answer the clerk picked, and that cashiers are sent it with the right product and price, is only tested.
+- A valid code has one product and one open case at most, however it's written. So does a weighed item, whichever of its labels names it.
+- Reports that fail the check digit never share a case.
+- A clerk can only confirm a match to another listed product, which has to be one slip from every report in the case. A slip is one wrong digit or one swap of neighbors, in any form of either code or any valid label of a weighed product.
+- Every report is in a case for its own code or weighed item, and every case has a report.
+- A report only joins an open case, and can't leave it once it's answered. The case holds one answer for all its reports, and that never changes. That it's the answer the clerk picked is only tested.
 - Adding a product answers its open case, however it's added.
 - A report is made or withdrawn only by its own cashier, at their own store, and is never edited.
 - A store's report numbers only go up, so none is used twice.
 
-**These are proved of what the server works out.** That the page then draws it is only tested.
-- **Reading a code.** Any 8, 12 or 13 digits are read, with plain spaces and hyphens anywhere. The code is just those digits, with a 0 in front of 12, or else the one form that they're saved in if they're valid. Two codes are saved alike just when they have the same long form. That a UPC-E or an EAN-8 is given the right long form is only tested. Other kinds of space and hyphen are only tested, and so is that reports, new products, imports and searches all read codes this way.
-- **The check digit** agrees with the EAN standard's sum, which for a UPC-E is over its long form. It catches any one wrong digit, except in the first or seventh place of a UPC-E.
-- **Packs.** A lookup, or a report in a store's list, comes with a pack just when its own code is a label, with a price above zero, of the product that it's shown. The pack has that very label for its bars, and that label's cents for its price. A listed item's label finds that item. Which codes count as labels is only tested, and so is that an answer shows the right product.
-- **Suggestions.** The desk is sent all the listed products that are one slip away in some form or valid label, and no others. The queues and the case screen are sent just those that are so for every report in the case. An ordinary product comes with two forms that its slip is between, and a weighed item with no label or slip at all. That the typed form is preferred, and that an item whose number is as typed comes first, are only tested. An open case offers just those to confirm. The desk doesn't show them for a code that's itself listed.
-- **"Not sold here."** That answer comes with its code's product, at today's name and price, just when the code is listed. That each screen passes it on, and drops the advice not to ring it up, is only tested.
-- **The notice that we don't sell something.** A lookup never comes with it if the code fails its check, or is listed in any form or under any label. Otherwise it does just when the store's newest answered report of that code or item was answered "We don't sell this", and it has that answer's note, clerk and time. That this is also the answer that the store was given last is only tested. A lookup can only read, so it changes nothing.
-- **Queues.** Each open case is in the right queue, once, and in no other. They're ranked by stores, then reports, then age. A case's count of stores is the number of different ones that have a report in it. That searching and paging keep the order and lose no case is only tested, and so are the totals on the tabs and the order of answered cases.
-- **Privacy.** A cashier can open the reports of the store that they're in, and no other store's. That they're in the store that head office chose is only tested. Their list and their lookup of a code are the same whatever other stores have reported, even labels in the same case, down to the order, the page count and any refusal. Stores that share a case do share its answer, with whatever the clerk wrote in its note. That making or withdrawing a report gives nothing away is only tested, and how long a reply takes isn't checked at all.
+**These are proved of what the server works out.**
+- **Reading a code.** Any 8, 12 or 13 digits are read as just the code that was typed, with plain spaces and hyphens anywhere. Two valid codes count as one just when they have the same long form. Other kinds of space and hyphen are only tested, and so is that the desk, reports, new products, imports and searches all read codes this way.
+- **The check digit** agrees with the EAN standard, and catches any one wrong digit in a 12- or 13-digit code. In an 8-digit code it can miss a wrong first digit, if either that or the right one is 0, and a UPC-E's wrong seventh digit. It catches any other wrong digit there, but can miss a swap in any code.
+- **Prices.** A lookup, or a report in a store's list, gets a pack's price and bars just when its own code is a label of the product shown, with a price above zero. Both come from that very label. A listed item's label finds that item. That any other lookup, or an answer, has the right product and shelf price is only tested, apart from the next rule.
+- **"Not sold here."** While its code is listed, that answer comes with the product's current name and price, and otherwise with no product. That each screen then drops the advice not to ring it up is only tested.
+- **The notice that we don't sell something** never comes for a code that fails its check, or is listed in any form or under any label. For any other code, it comes just when the store's newest answered report of that code or item was answered "We don't sell this". It has that answer's note, clerk and time, and looking it up changes nothing. That the newest answered report is also the one that was answered last is only tested.
+- **Suggestions.** The desk is sent all the other listed products that are one slip away, and no more, though it hides them for a listed code. Clerks are sent, and offered to confirm, just those that are one slip from every report in the case. An ordinary product comes with its slip, and a weighed item with no guess at its label. Their order is only tested, and so is that a slip is shown in the form that was typed.
+- **Queues.** Each open case is in the right queue, once, and in no other. They're ranked by how many different stores have reported them, then by reports, then by age. That each page or search of a queue keeps that order and loses no case is only tested, and so are the totals on the tabs and the order of answered cases.
+- **Privacy.** A cashier can open their own store's reports, and no other store's. Their list and their lookups don't depend on other stores' reports, down to the order, the page count and any refusal. But the proof lets them see any case that their store is in, even one that another store opened. They do get its answer, with whatever the clerk wrote in the note. That they can't tell that the case was opened before their report is only tested, and so is that making or withdrawing a report gives nothing away. How long a reply takes isn't checked at all.
 
 ## What's only checked at run time
 - Only head office can set someone else's name, and no store is given a name that looks like another's.
