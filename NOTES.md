@@ -1,7 +1,7 @@
 # Notes
 
 ## Open questions
-- **Should "We don't sell this" reach stores that weren't in the case?** The ticket speaks of the latest answer for a code, from any store. But a cashier may only see the answers to their own store's reports, and a notice that began or ended with another store's case would give that report away. So the notice goes by the store's own answers. Each store has to ask once, and keeps its notice even if another store is later told something else, unless the code is listed. To share it, the owner would have to relax that rule, and the form's word on who reads a note.
+There are none.
 
 ## Rules that must always hold
 
@@ -48,7 +48,7 @@
 ### The notice that we don't sell something
 - The desk shows it just when the typed code is valid, isn't on the list, and the latest answer to the store's own reports of it is "We don't sell this". Any form of the code counts, and so does any label of a weighed item.
 - It's never shown for a code that's on the list, or for one that fails its check digit.
-- A case that the store has no report in never starts, changes or ends its notice.
+- A case that the store has no report in never starts, changes or ends its notice, since a cashier mustn't learn of another store's reports. So each store has to ask once.
 - It only repeats an answer that a clerk gave, with their note, their name and the time. It has no price and no bars, and showing it changes no report, case or answer.
 
 ## Other rules that a user would notice
