@@ -1,0 +1,63 @@
+// A desk can stay open through an upgrade, and its old page then draws what the new server sends.
+import json { Json }
+import server/scenarios { TestClient }
+import ./chain { ham, ham_749, milk, new_chain, send_report }
+import ./main { play }
+import ./products { Price }
+
+with scenarios
+
+// A page from before weighed items reads these parts of a reply. It draws each product's price with
+// the bars of its code, and if it can't read the reply, it asks for a reload.
+data OldProduct { code: Text, name: Text, price: Price }
+data OldFindings { product: OldProduct? }
+data OldAnswer { product: OldProduct? }
+data OldReport { answer: OldAnswer? }
+data OldPage { reports: List<OldReport> }
+
+OldFindings is Json
+OldPage is Json
+
+// These are that page's own addresses, by which the server knows what it expects.
+const old_lookup =
+  "/_calls/lookup/find?stet-names=3a3779.495411.7111fd.776093.7b3c11.daa178.f6454b.f90a50"
+
+const old_list = "/_calls/reports/list?stet-names=776093.7b3c11.e49399.f90a50"
+
+fn drawn(product: OldProduct?) -> Text {
+  shown = product else return "no product"
+  "{shown.name} {shown.price} {shown.code}"
+}
+
+fn old_desk_shows(cashier: TestClient, code: Str) -> Text {
+  reply = cashier.post(old_lookup, "\{\"code\":\"{code}\"}")
+  expect reply.status() == 200
+  drawn((json.try_decode<OldFindings>(reply.body) else return "reload").product)
+}
+
+fn old_card_shows(cashier: TestClient) -> Text {
+  reply = cashier.post(old_list, `{"showing":"everything","search":"","page":1}`)
+  expect reply.status() == 200
+  page = json.try_decode<OldPage>(reply.body) else return "reload"
+  drawn(page.reports[0].answer?.product)
+}
+
+test "a desk from before weighed items asks for a reload in place of showing one" {
+  play(() => {
+    (chain, label) = (new_chain(), each("0212345016206", ham))
+    send_report(chain.ann, label)
+    chain.cleo.send(Server.products.add(ham_749, "Ham", 8.99))
+    expect old_desk_shows(chain.bo, label) == "reload"
+    expect old_card_shows(chain.ann) == "reload"
+  })
+}
+
+test "a desk from before weighed items still shows an ordinary product" {
+  play(() => {
+    chain = new_chain()
+    send_report(chain.ann, milk)
+    chain.cleo.send(Server.products.add(milk, "Milk", 1.29))
+    expect old_desk_shows(chain.ann, milk) == "Milk 1.29 {milk}"
+    expect old_card_shows(chain.ann) == "Milk 1.29 {milk}"
+  })
+}
