@@ -1,9 +1,19 @@
 // A desk can stay open through an upgrade, and its old page then draws what the new server sends.
+import calls { Seen }
 import json { Json }
 import server/scenarios { TestClient }
-import ./chain { ham, ham_749, milk, new_chain, send_report }
+import server/two_worlds
+import ../share/barcode { Code }
+import ./answers
+import ./case_rows { Outcome }
+import ./cases
+import ./chain {
+  Chain, answers_to, cases_in, ham, ham_1205, ham_310, ham_749, milk, new_chain, send_report,
+}
+import ./lookup
 import ./main { play }
 import ./products { Price }
+import ./queues { Queue }
 
 with scenarios
 
@@ -60,4 +70,36 @@ test "a desk from before weighed items still shows an ordinary product" {
     expect old_desk_shows(chain.ann, milk) == "Milk 1.29 {milk}"
     expect old_card_shows(chain.ann) == "Milk 1.29 {milk}"
   })
+}
+
+// No page, however old, can show what it isn't sent. This tries every route.
+test "a cashier can't tell what a weighed item costs per pound" {
+  set_time_limit(5m)
+  two_worlds.run(play, worlds => {
+    chain = new_chain()
+    answer_ham_report(chain, ham_310, :not_sold)
+    send_report(chain.ann, ham_749)
+    _ = worlds.secretly_either(
+      owner: chain.cleo,
+      outsiders: [copy chain.ann],
+      () => chain.cleo.post_call(Server.products.add(ham, "Ham", 8.99)),
+      () => chain.cleo.post_call(Server.products.add(ham, "Ham", 9.49)),
+    )
+    answer_ham_report(chain, ham, :already_listed)
+    answer_ham_report(chain, mistyped_ham, :matched(ham))
+
+    // Ann now has each kind of answer that names the item.
+    expect answers_to(chain.ann) == ["Ham", "Ham", "Ham", "Ham"]
+    typed: [Code] = [ham, ham_749, ham_1205, mistyped_ham]
+    for code in typed { _ = chain.ann.post_call(Server.lookup.find(code)) }
+  })
+}
+
+const mistyped_ham = "0212345007995"
+
+fn answer_ham_report(chain: Chain, code: Str, outcome: Outcome) {
+  send_report(chain.ann, code)
+  open = [Queue.missing, :slips, :listed].flat_map(queue => cases_in(chain.cleo, queue))
+  seen = Seen.of(chain.cleo.send(Server.cases.get(open[0].id)).evidence)
+  chain.cleo.send(Server.answers.give(seen, outcome))
 }
