@@ -27,6 +27,7 @@ There are none.
 - A weighed item has one product and one open case at most, whichever of its labels names it. Both are under its label with a price of `00000`, and the product's price is per pound.
 - A pack's price and bars come only from the valid label of that very lookup or report. They're never another report's, a guess, or the price per pound.
 - A label with a price of `00000` is no pack, and never has a pack price or bars. Nor does a label that fails its check.
+- However long a desk has been open, it's never given a price per pound as a pack's price, or bars for a label with a price of `00000`. So a cashier is never sent a price per pound at all.
 - Each report keeps its own label. Where an answer shows the case's item, "since listed" included, each report gets its own pack's price and bars.
 - Sharing a case tells a cashier nothing of another store's labels or pack prices.
 - A listed item is suggested if any valid label of it is one slip from the code, but never for its own valid labels. The suggestion has its name and number, and no guess at the label.
@@ -63,7 +64,6 @@ There are none.
 - A search for any whole, valid label finds its item's product, cases and reports.
 - Two labels of one item in an import are a repeated code.
 - Clerks see a weighed item's price marked as per pound, with no bars, and each report's label with its pack's price. The queues and the case's screen call it by its number.
-- Cashiers aren't shown the price per pound, so that nobody rings it up for a pack.
 - Wherever a cashier gets a pack's price, they're asked to compare it with the printed one, since the check digit misses some swaps.
 - The earlier report that the desk mentions is the store's latest of the code, or of any of the item's labels.
 - The notice that we don't sell something takes the place of "This isn't on the price list". Close matches and the earlier report come under it, and the code can still be reported.

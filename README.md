@@ -35,8 +35,8 @@ Anyone can create an account, but sees nothing until head office puts them in a 
 **These are proved of what the server works out.**
 - **Reading a code.** Any 8, 12 or 13 digits are read as just the code that was typed, with plain spaces and hyphens anywhere. Two valid codes count as one just when they have the same long form. Other kinds of space and hyphen are only tested, and so is that the desk, reports, new products, imports and searches all read codes this way.
 - **The check digit** agrees with the EAN standard, and catches any one wrong digit in a 12- or 13-digit code. In an 8-digit code it can miss a wrong first digit, if either that or the right one is 0, and a UPC-E's wrong seventh digit. It catches any other wrong digit there, but can miss a swap in any code.
-- **Prices.** A lookup, or a report in a store's list, gets a pack's price and bars just when its own code is a label of the product shown, with a price above zero. Both come from that very label. A listed item's label finds that item. That any other lookup, or an answer, has the right product and shelf price is only tested, apart from the next rule.
-- **"Not sold here."** While its code is listed, that answer comes with the product's current name and price, and otherwise with no product. That each screen then drops the advice not to ring it up is only tested.
+- **Prices.** A lookup, or a report in a store's list, gets a pack's price and bars just when its own code is a label of the product shown, with a price above zero. Both come from that very label. The product that comes with a lookup or a report has a price just when it isn't a weighed item. A listed item's label finds that item. That any other lookup, or an answer, has the right product and shelf price is only tested, apart from the next rule.
+- **"Not sold here."** While its code is listed, that answer comes with the product's current name and price, and otherwise with no product. A cashier's copy leaves out a price per pound. That each screen then drops the advice not to ring it up is only tested.
 - **The notice that we don't sell something** never comes for a code that fails its check, or is listed in any form or under any label. For any other code, it comes just when the store's newest answered report of that code or item was answered "We don't sell this". It has that answer's note, clerk and time, and looking it up changes nothing. That the newest answered report is also the one that was answered last is only tested.
 - **Suggestions.** The desk is sent all the other listed products that are one slip away, and no more, though it hides them for a listed code. Clerks are sent, and offered to confirm, just those that are one slip from every report in the case. An ordinary product comes with its slip, and a weighed item with no guess at its label. Their order is only tested, and so is that a slip is shown in the form that was typed.
 - **Queues.** Each open case is in the right queue, once, and in no other. They're ranked by how many different stores have reported them, then by reports, then by age. That each page or search of a queue keeps that order and loses no case is only tested, and so are the totals on the tabs and the order of answered cases.
@@ -52,6 +52,7 @@ Anyone can create an account, but sees nothing until head office puts them in a 
 - That reports, withdrawals, products and answers are accepted when they should be. src/model.tests compares the server with a plain model on that, and on the queues and each store's list and notices.
 - That each screen shows the right rows and figures, and that the notice has no price or bars.
 - That the other calls tell a cashier nothing about another store's reports.
+- That no other reply tells a cashier a price per pound, and that a desk from before weighed items can't read a reply that has one of those items. The test copies how that page reads a reply, and doesn't run it.
 - People acting at once, screens that are out of date, lost replies and crashes.
 - That a search finds a code by any of its forms, and a weighed item by any whole label. Also which earlier report the desk mentions, and which first lines an import skips.
 - That a code with a letter in it is refused, importing a list of 40,000 products, and that no search is slow.
@@ -75,5 +76,7 @@ For a hosting service, run `stet release --verify --target x86_64-linux-gnu` and
 - DATA is the folder that it saves in, which has to be on a disk that lasts. After the first start, set DATA_THERE=1, so that it won't start empty if that disk is missing. Back it up with `out/backup --from FOLDER --to NEW_FOLDER`, and never with cp.
 - ADMIN_EMAIL and ADMIN_PASSWORD add an admin. Use an address that's yours, since its mail can reset the password. If no admin can sign in, a new address adds another.
 - SMTP is the mail relay's HOST:PORT, and SMTP_LOGIN is user:password@HOST if it needs a login. MAIL_FROM is the sender's address, and SITE_URL is where a mail's links lead.
+
+**An upgrade doesn't reload open desks.** Each keeps its old page, which goes on working for as long as it can read the server's replies. Once it can't, it says "This page is out of date. Please reload it." It says that only once, shows nothing of such a reply, and keeps what was already on the screen. A desk from a release that sent cashiers the price per pound, or from before weighed items, gets that request in place of any listed weighed item. So have everyone reload after an upgrade, and clerks too, whose screens from before weighed items don't mark a price as per pound.
 
 Data from before the app read UPC-E codes, padded EAN-8s and scale labels may have a code that's now read differently. The server then won't start, changes nothing, and names the code in its log. Go back to the earlier release to remove that product or withdraw those reports. An answered case can't be mended that way, and nothing is converted. A product that was listed under a label with a price of `00000` isn't refused, and becomes a weighed item, so check that its price is per pound. While any report has a pack's label, a release from before scale labels won't start on the data.

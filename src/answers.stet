@@ -5,7 +5,7 @@ import ../share/barcode { Code }
 import ./access
 import ./account
 import ./case_rows { Answer, Case, Outcome, ReportKey }
-import ./products { Price, Product, ProductName }
+import ./products { DeskProduct, Price, Product, ProductName }
 import ./state { State }
 import ./suggestions { Suggestion }
 
@@ -92,16 +92,19 @@ pub fn record(edit db: State, tx: Tx, case_id: Str, outcome: Outcome, note: Note
 
 // `product` is as it's listed now, so that a corrected price reaches the cashier. If a code that
 // wasn't sold has one, it has since been listed.
-pub data ShownAnswer {
-  outcome: Outcome,
-  product: Product?,
-  note: Text,
-  clerk: Text,
-  given_at: Moment,
+pub data ShownAnswer<P> { outcome: Outcome, product: P?, note: Text, clerk: Text, given_at: Moment }
+
+pub type DeskAnswer = ShownAnswer<DeskProduct>
+
+pub fn for_desk(answer: ShownAnswer<Product>) -> DeskAnswer {
+  claim result.outcome == answer.outcome and result.product == answer.product?.for_desk()
+
+  ShownAnswer { outcome, product, note, clerk, given_at } = answer
+  ShownAnswer { outcome, product: product?.for_desk(), note, clerk, given_at }
 }
 
 // Returns none while the case is open.
-pub fn shown(db: State, case_id: Str) -> ShownAnswer? {
+pub fn shown(db: State, case_id: Str) -> ShownAnswer<Product>? {
   // Nobody is told that a listed code isn't sold without being sent its product, as it is now.
   claim if result is some(answer) and answer.outcome is :not_sold {
     db.cases.row(case_id) is some(case)

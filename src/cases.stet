@@ -7,6 +7,7 @@ import ./account
 import ./answers { Evidence, ShownAnswer }
 import ./case_rows { Case, Outcome }
 import ./consistency
+import ./products { Product }
 import ./queues { Queue }
 import ./ranking
 import ./state { State }
@@ -29,8 +30,8 @@ pub data CaseFile {
   reports: List<CaseReport>,
   evidence: Evidence,
   choices: List<Outcome>,
-  answer: ShownAnswer?,
-  other_answer: ShownAnswer?,  // from the latest other case for the same code
+  answer: ShownAnswer<Product>?,
+  other_answer: ShownAnswer<Product>?,  // from the latest other case for the same code
 }
 
 export query get(staff: Staff, db: State, id: Text) -> CaseFile {

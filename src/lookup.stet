@@ -3,9 +3,9 @@ import server/backend { User }
 import ../share/barcode { Code }
 import ../share/scale { Pack, ProductCode }
 import ../share/slips { Likeness }
-import ./answers { ShownAnswer }
+import ./answers { DeskAnswer }
 import ./case_rows { ReportKey }
-import ./products { Product }
+import ./products { DeskProduct }
 import ./reports { StoreReport, answer_to, is_last_answered, repeats }
 import ./state { State }
 import ./suggestions
@@ -16,9 +16,9 @@ pub data Hint { name: Text, likeness: Likeness }
 // `earlier` is the cashier's own store's latest report of the code, or of any label of its item.
 // `notice` is the answer that we don't sell it, while that stands.
 pub data Findings {
-  product: Product?,
+  product: DeskProduct?,
   pack: Pack?,
-  notice: ShownAnswer?,
+  notice: DeskAnswer?,
   hints: List<Hint>,
   earlier: StoreReport?,
 }
@@ -68,7 +68,7 @@ export query find(user: User, db: State, code: Code) -> Findings {
 
   product_code = scale.product_code(barcode.main_form(code))
   earlier = reports.of_code(db, user, product_code)  // This refuses anyone who isn't in a store.
-  product = products.find(db, product_code)
+  product = products.find(db, product_code)?.for_desk()
   proof reports.last_answer_is_found(db, user, product_code)
   prove every listed: ProductCode {
     if scale.are_one_product(code, listed) { listed == product_code }
@@ -91,7 +91,7 @@ export query find(user: User, db: State, code: Code) -> Findings {
 //
 // A valid code has one open case at a time, so its reports are answered in the order that they were
 // made. That holds even if the clock was put back.
-fn not_sold(oldest_first: [StoreReport]) -> ShownAnswer? {
+fn not_sold(oldest_first: [StoreReport]) -> DeskAnswer? {
   answer = try reports.last_answer(oldest_first)
   if answer.outcome is :not_sold { answer } else { none }
 }

@@ -101,5 +101,8 @@ fn answer_ham_report(chain: Chain, code: Str, outcome: Outcome) {
   send_report(chain.ann, code)
   open = [Queue.missing, :slips, :listed].flat_map(queue => cases_in(chain.cleo, queue))
   seen = Seen.of(chain.cleo.send(Server.cases.get(open[0].id)).evidence)
+
+  // two_worlds can't make up this call's arguments.
+  _ = chain.ann.post_call(Server.answers.add_product(seen, "Ham", 1.00))
   chain.cleo.send(Server.answers.give(seen, outcome))
 }

@@ -8,6 +8,7 @@ import ./access
 import ./answers { ShownAnswer }
 import ./case_rows { Case, ReportKey }
 import ./consistency { are_reports_of }
+import ./products { Product }
 import ./ranking { Standing }
 import ./search
 import ./state { State }
@@ -42,7 +43,7 @@ pub data CaseRow {
   reports: Int,
   suggested: List<Text>,
   opened_at: Moment,
-  answer: ShownAnswer?,
+  answer: ShownAnswer<Product>?,
 }
 
 pub CaseRow is fields.Fields

@@ -11,7 +11,7 @@ import ../share/barcode { Code }
 import ../share/scale { Pack }
 import ./access
 import ./account
-import ./answers { ShownAnswer }
+import ./answers { DeskAnswer }
 import ./case_rows { Case, Report, ReportKey }
 import ./consistency { is_open_for, report_at }
 import ./search { Term, has_all, terms_in }
@@ -27,7 +27,7 @@ pub data StoreReport {
   entry: Entry,
   cashier: Text,
   made_at: Moment,
-  answer: ShownAnswer?,
+  answer: DeskAnswer?,
   pack: Pack?,
   may_withdraw: Bool,
 }
@@ -45,7 +45,7 @@ fn shown(db: State, user: User, key: ReportKey) -> StoreReport? {
   }
 
   saved = try access.report(db, user, key)
-  answer = answers.shown(db, saved.case_id)
+  answer = answers.shown(db, saved.case_id).map(answers.for_desk)
   StoreReport {
     entry: Entry { number: key.1, code: saved.code, words: saved.words },
     cashier: account.name_of(db, saved.cashier_id),
@@ -162,7 +162,7 @@ pub fn of_code(db: State, user: User, code: Str) -> List<StoreReport> {
   all_shown(db, user, keys_of_code(db, access.workplace(db, user), code))
 }
 
-pub fn last_answer(oldest_first: [StoreReport]) -> ShownAnswer? {
+pub fn last_answer(oldest_first: [StoreReport]) -> DeskAnswer? {
   oldest_first.last_where(it => it.answer is not none)?.answer
 }
 

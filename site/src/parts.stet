@@ -3,7 +3,7 @@ import locale
 import ../../share/barcode { Barcode }
 import ../../share/bars
 import ../../share/scale { Pack }
-import ../../src/products { Product }
+import ../../src/products { DeskProduct, Product }
 
 const currency = "USD"
 
@@ -36,16 +36,12 @@ pub view Digits(code: Str, marked: [Int] = []) {
   </span>
 }
 
-// A weighed item has no bars of its own.
 pub view ShelfLabel(product: Product) {
-  <Label name={product.name} price={listed_price(product)}>
-    if Barcode.of(product.code) is some(code) and not scale.is_label(code) { <Bars code={code}/> }
-    <ProductDigits code={product.code}/>
-  </Label>
+  <ProductLabel code={product.code} name={product.name} price={listed_price(product)}/>
 }
 
-// What a cashier can ring up. They're never shown a price per pound, which could pass for a pack's.
-pub view RegisterLabel(product: Product, pack: Pack?) {
+// What a cashier can ring up.
+pub view RegisterLabel(product: DeskProduct, pack: Pack?) {
   if pack is some(own) {
     <Label name={product.name} price={money(own.price)}>
       <Bars code={own.label}/>
@@ -54,12 +50,20 @@ pub view RegisterLabel(product: Product, pack: Pack?) {
 
     // The check digit misses a swap of two digits that differ by 5.
     <p class="compare">"Compare this price with the one printed on the pack."</p>
-  } else if scale.is_label(product.code) {
-    <Label name={product.name} price={none}><ProductDigits code={product.code}/></Label>
-    <p>"It's sold by weight, so only a pack's own label gives a price."</p>
+  } else if product.price is some(price) {
+    <ProductLabel code={product.code} name={product.name} price={money(price)}/>
   } else {
-    <ShelfLabel product={product}/>
+    <ProductLabel code={product.code} name={product.name} price={none}/>
+    <p>"It's sold by weight, so only a pack's own label gives a price."</p>
   }
+}
+
+// A weighed item has no bars of its own.
+view ProductLabel(code: Str, name: Str, price: Str?) {
+  <Label name={name} price={price}>
+    if Barcode.of(code) is some(valid) and not scale.is_label(code) { <Bars code={valid}/> }
+    <ProductDigits code={code}/>
+  </Label>
 }
 
 view Label(name: Str, price: Str?, children: view()) {

@@ -23,7 +23,7 @@ spec fn is_own_report_of(db: State, user: User, code: Str, key: ReportKey) -> Bo
     and db.reports.row(key)?.owner == db.workplaces.row(user.id)
 }
 
-pub spec fn repeats(answer: ShownAnswer, db: State, key: ReportKey) -> Bool {
+pub spec fn repeats(answer: DeskAnswer, db: State, key: ReportKey) -> Bool {
   answer_to(db, key) is some(given)
     and answer.outcome == given.outcome
     and answer.note == given.note
