@@ -1,21 +1,28 @@
 // Where the desk says that a slip is, which a cashier counts along the digits on the pack.
+import random
 import test_tabs { BrowserTab, css }
 import server/scenarios
+import ../share/barcode
+import ../share/scale
+import ../share/slips
 import ./chain { gum, milk, new_chain, send_report, soap, type_at_desk }
 import ./main { play }
 import ./products
 
 with scenarios, test_tabs
 
+fn is_marked(tab: BrowserTab, place: Int) -> Bool {
+  tab.count(css(".hints .marked:nth-child({place + 1})")) == 1
+}
+
 // Gives the digits of the only close match, with each marked one in brackets.
 fn marked_digits(tab: BrowserTab) -> Text {
-  digits = tab.texts(css(".hints .digits > span"))
-  List
-    .filled_by(digits.size, place => {
-      is_marked = tab.count(css(".hints .marked:nth-child({place + 1})")) == 1
-      if is_marked { "[{digits[place]}]" } else { digits[place] }
-    })
-    .join("")
+  var shown = ""
+  for place, digit in tab.texts(css(".hints .digits > span")) {
+    shown.add(if is_marked(tab, place) { "[{digit}]" } else { digit })
+  }
+
+  shown
 }
 
 test "a slip in 12 typed digits is counted in those 12" {
@@ -53,5 +60,41 @@ test "a clerk's screen counts a slip in the 13 digits that it shows" {
     office.click("A box")
     expect office.is_visible("Digit 13 differs")
     expect office.texts(css(".comparison .digits")) == ["0036000291453", soap]
+  })
+}
+
+// Draws a valid code as it's printed on a pack that isn't weighed. Half of its digits are 0, since
+// that's where one form can be mistaken for another.
+fn draw_printed(edit rng: random.Rng, size: Size) -> Text {
+  loop {
+    printed = List.filled_by(size, _ => "{rng.below(2) * rng.below(10)}").join("")
+    code = barcode.read(printed) else panic("it has 8, 12 or 13 digits")
+    if barcode.passes_check(code) and not scale.is_label(code) { return printed }
+  }
+}
+
+test "the place that's named is the marked one, and is where the typing went wrong" (seed: u64) {
+  set_time_limit(5m)
+  play(() => {
+    chain = new_chain()
+    var rng = random.new(seed)
+    printed = draw_printed(edit rng, each(8, 12, 13))
+    chain.cleo.send(Server.products.add(printed, "Item", 1.00))
+    var slipped = slips.neighbors(printed).map(it => it.utf8_lossy())
+    slipped.retain(it => barcode.read(it) != barcode.read(printed))
+    rng.shuffle(edit slipped)
+    for typed in slipped[..5] {
+      tab = type_at_desk(chain.ann, typed)
+      shown = tab.texts(css(".hints .digits"))[0]
+      expect barcode.read(shown) == barcode.read(printed) and shown.size == typed.size
+
+      named = tab.texts(css(".hints small"))[0].words().list().filter_map(word => word.to_int())
+      for place in 0..shown.size {
+        expect named.has(place + 1) == (shown[place] != typed[place])
+        expect named.has(place + 1) == is_marked(tab, place)
+      }
+
+      tab.close()
+    }
   })
 }
