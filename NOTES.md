@@ -20,6 +20,7 @@ There are none.
 - A valid EAN-8 that's padded with zeros to 12 or 13 digits is another form of that EAN-8.
 - The suggestions for a code are just the listed products that are one wrong digit, or one swap of neighbors, away from it. A code that fails its check is judged as it was typed, and for a valid one, a slip in any of its forms counts.
 - Each suggestion is shown once, and a product is never suggested for its own code. An ordinary product is shown in the form that explains the slip.
+- When a close match names a digit's place, counting along the digits shown beside it leads to the marked digit.
 - A suggestion isn't an answer until a clerk confirms it. A case offers and accepts only the products that are suggested for every report in it.
 
 ### Weighed items
@@ -59,6 +60,7 @@ There are none.
 - A 12-digit code is the same product as that code with a 0 in front, and is shown that way. So is a valid UPC-E, whose label has the long form's bars.
 - A padded EAN-8 is shown as its 8 digits. So is a UPC-E whose long form is one, such as `00001250`, which is `12000050`.
 - Several UPC-E codes can stand for one long form, as `01204504` and `01204534` do. All of them are forms of it.
+- If a cashier types 12 digits, the desk shows a 13-digit close match without the 0 in front, and counts its slip in those 12. If it has no such 0, all 13 are shown and marked, with "It has 13 digits, and you typed 12" for the slip. Clerks always see 13.
 - If several forms explain a slip, the desk shows the one that was typed. A report doesn't keep which form of a valid code that was, so a clerk sees the form that the case is under.
 - A valid code can have suggestions too, since the check digit misses a swap of two digits that differ by 5.
 - A search for any whole, valid label finds its item's product, cases and reports.

@@ -38,7 +38,7 @@ Anyone can create an account, but sees nothing until head office puts them in a 
 - **Prices.** A lookup, or a report in a store's list, gets a pack's price and bars just when its own code is a label of the product shown, with a price above zero. Both come from that very label. The product that comes with a lookup or a report has a price just when it isn't a weighed item. A listed item's label finds that item. That any other lookup, or an answer, has the right product and shelf price is only tested, apart from the next rule.
 - **"Not sold here."** While its code is listed, that answer comes with the product's current name and price, and otherwise with no product. A cashier's copy leaves out a price per pound. That each screen then drops the advice not to ring it up is only tested.
 - **The notice that we don't sell something** never comes for a code that fails its check, or is listed in any form or under any label. For any other code, it comes just when the store's newest answered report of that code or item was answered "We don't sell this". It has that answer's note, clerk and time, and looking it up changes nothing. That the newest answered report is also the one that was answered last is only tested.
-- **Suggestions.** The desk is sent all the other listed products that are one slip away, and no more, though it hides them for a listed code. Clerks are sent, and offered to confirm, just those that are one slip from every report in the case. An ordinary product comes with its slip, and a weighed item with no guess at its label. Their order is only tested, and so is that a slip is shown in the form that was typed.
+- **Suggestions.** The desk is sent all the other listed products that are one slip away, and no more, though it hides them for a listed code. Clerks are sent, and offered to confirm, just those that are one slip from every report in the case. An ordinary product comes with its slip, and a weighed item with no guess at its label. Their order is only tested, and so is that a slip is shown in the form that was typed. Taking the 0 off the front of a match changes no other digit, and leaves a slip that's in the right place in those 12. That the desk does so just for 12 typed digits, and names the place that it marks, is only tested.
 - **Queues.** Each open case is in the right queue, once, and in no other. They're ranked by how many different stores have reported them, then by reports, then by age. That each page or search of a queue keeps that order and loses no case is only tested, and so are the totals on the tabs and the order of answered cases.
 - **Privacy.** A cashier can open their own store's reports, and no other store's. Their list and their lookups don't depend on other stores' reports, down to the order, the page count and any refusal. But the proof lets them see any case that their store is in, even one that another store opened. They do get its answer, with whatever the clerk wrote in the note. That they can't tell that the case was opened before their report is only tested, and so is that making or withdrawing a report gives nothing away. How long a reply takes isn't checked at all.
 

@@ -128,6 +128,24 @@ pub data Likeness { code: Text, comparison: Comparison? }
 // The slip is between `typed` and `meant`, which are forms of the cashier's code and the product's.
 pub data Comparison { typed: Text, meant: Text, slip: Slip }
 
+// Twelve typed digits are compared with a 0 in front. This takes it off both codes, if both have it.
+pub fn Comparison.without_padding(self) -> Comparison? {
+  claim if result is some(it) {
+    it.typed.size == 12
+      and @typed == "0{it.typed}"
+      and @meant == "0{it.meant}"
+      and explains(it.slip, it.typed, it.meant)
+  }
+
+  claim if explains(@slip, @typed, @meant) and @typed.size == 13 {
+    (result is not none) == (@typed[0] == '0' and @meant[0] == '0')
+  }
+
+  if @typed.size != 13 { return none }
+  (typed, meant) = (try @typed.strip_prefix("0"), try @meant.strip_prefix("0"))
+  Comparison { typed, meant, slip: try between(typed, meant) }
+}
+
 // Whether `code` is another product's, and some form or valid label of it is one slip from some
 // form of `typed`.
 pub spec fn is_close(typed: Str, code: Str) -> Bool {

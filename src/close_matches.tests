@@ -1,11 +1,12 @@
 // Where the desk says that a slip is, which a cashier counts along the digits on the pack.
+import calls { Seen }
 import random
 import test_tabs { BrowserTab, css }
-import server/scenarios
+import server/scenarios { wait }
 import ../share/barcode
 import ../share/scale
 import ../share/slips
-import ./chain { gum, milk, new_chain, send_report, soap, type_at_desk }
+import ./chain { gum, listed, milk, new_chain, send_report, soap, type_at_desk }
 import ./main { play }
 import ./products
 
@@ -51,6 +52,29 @@ test "a slip in 12 typed digits is counted in those 12" {
   })
 }
 
+test "the count follows the field when a 0 is put in front or taken away" {
+  play(() => {
+    chain = new_chain()
+    chain.cleo.send(Server.products.add(soap, "Tissues", 1.00))
+    tab = chain.ann.open_tab("/desk")
+    for (typed, last) in [("0036000291453", 13), ("0 36000 29145 3", 12), ("0036000291453", 13)] {
+      tab.type("Digits under the bars", typed)
+      wait(1s)
+      expect tab.texts(css(".hints small")) == ["Digit {last} differs"]
+    }
+  })
+}
+
+test "12 typed digits leave a match that's shown as 8 as it is, even if it begins with 0" {
+  play(() => {
+    chain = new_chain()
+    chain.cleo.send(Server.products.add("04963406", "Cola", 1.00))
+    tab = type_at_desk(chain.ann, "049634000086")
+    expect tab.texts(css(".hints small")) == ["Digit 7 differs"]
+      and marked_digits(tab) == "049634[0]6"
+  })
+}
+
 test "a clerk's screen counts a slip in the 13 digits that it shows" {
   play(() => {
     chain = new_chain()
@@ -73,28 +97,35 @@ fn draw_printed(edit rng: random.Rng, size: Size) -> Text {
   }
 }
 
-test "the place that's named is the marked one, and is where the typing went wrong" (seed: u64) {
+fn check_place(tab: BrowserTab, printed: Str, typed: Str) {
+  shown = tab.texts(css(".hints .digits"))[0]
+  expect barcode.read(shown) == barcode.read(printed) and shown.size == typed.size
+
+  named = tab.texts(css(".hints small"))[0].words().list().filter_map(word => word.to_int())
+  for place in 0..shown.size {
+    expect named.has(place + 1) == (shown[place] != typed[place])
+    expect named.has(place + 1) == is_marked(tab, place)
+  }
+}
+
+test "the place that's named is the marked one, and is where the typing went wrong" {
   set_time_limit(5m)
   play(() => {
-    chain = new_chain()
-    var rng = random.new(seed)
-    printed = draw_printed(edit rng, each(8, 12, 13))
-    chain.cleo.send(Server.products.add(printed, "Item", 1.00))
-    var slipped = slips.neighbors(printed).map(it => it.utf8_lossy())
-    slipped.retain(it => barcode.read(it) != barcode.read(printed))
-    rng.shuffle(edit slipped)
-    for typed in slipped[..5] {
-      tab = type_at_desk(chain.ann, typed)
-      shown = tab.texts(css(".hints .digits"))[0]
-      expect barcode.read(shown) == barcode.read(printed) and shown.size == typed.size
-
-      named = tab.texts(css(".hints small"))[0].words().list().filter_map(word => word.to_int())
-      for place in 0..shown.size {
-        expect named.has(place + 1) == (shown[place] != typed[place])
-        expect named.has(place + 1) == is_marked(tab, place)
+    (chain, size) = (new_chain(), each(8, 12, 13))
+    var rng = random.new(1)
+    for _ in 0..12 {
+      printed = draw_printed(edit rng, size)
+      chain.cleo.send(Server.products.add(printed, "Item", 1.00))
+      var slipped = slips.neighbors(printed).map(it => it.utf8_lossy())
+      slipped.retain(it => barcode.read(it) != barcode.read(printed))
+      rng.shuffle(edit slipped)
+      for typed in slipped[..5] {
+        tab = type_at_desk(chain.ann, typed)
+        check_place(tab, printed, typed)
+        tab.close()
       }
 
-      tab.close()
+      chain.cleo.send(Server.products.remove(Seen.of(listed(chain.cleo)[0])))
     }
   })
 }

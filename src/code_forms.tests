@@ -135,7 +135,7 @@ test "a slip that both forms explain is suggested once, in the form that was typ
     expect at_desk(chain.ann, "06134570", "li > *")
       == ["Tea Digits 2 and 3 are swapped", "01634570"]
     expect at_desk(chain.ann, "061345000070", "li > *")
-      == ["Tea Digits 3 and 4 are swapped", "0016345000070"]
+      == ["Tea Digits 2 and 3 are swapped", "016345000070"]
   })
 }
 

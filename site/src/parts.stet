@@ -26,10 +26,10 @@ pub view ProductDigits(code: Str) {
 pub view Digits(code: Str, marked: [Int] = []) {
   <span class="digits">
     for place, digit in code.bytes key place {
-      starts_group = if code.size == 8 and not barcode.is_upc_e(code) {
-        place == 4
-      } else {
-        place is 1 | 7
+      starts_group = match code.size {
+        8 if not barcode.is_upc_e(code) => place == 4
+        12 => place is 1 | 6 | 11
+        else => place is 1 | 7
       }
       <span class.gap={starts_group} class.marked={marked.has(place)}>"{Char(digit)}"</span>
     }

@@ -59,7 +59,7 @@ pub view ReportForm() {
     />
     <div class="stack findings" role="status">
       if @finished_code is some(code) {
-        <Findings code={code}/>
+        <Findings code={code} has_typed_12={@digits?.size == 12}/>
       } else {
         <p class="muted">{progress(@digits)}</p>
       }
@@ -84,7 +84,7 @@ fn progress(typed_digits: Str?) -> Text {
   "That's {digits.size.with_noun("digit", "digits")}. A barcode has 8, 12 or 13."
 }
 
-view Findings(code: Code) {
+view Findings(code: Code, has_typed_12: Bool) {
   live findings = Server.lookup.find(code)
 
   // The page tests the check digit itself, so this shows without waiting for the server.
@@ -111,7 +111,9 @@ view Findings(code: Code) {
       <p>"The digits add up, so the product may be missing."</p>
     </Verdict>
   }
-  if found.product is none and not found.hints.is_empty() { <Hints hints={found.hints}/> }
+  if found.product is none and not found.hints.is_empty() {
+    <Hints hints={found.hints} has_typed_12={has_typed_12}/>
+  }
   if found.earlier is some(earlier) {
     subject = if scale.is_label(code) { "item" } else { "code" }
     <div class="row">
@@ -125,15 +127,14 @@ view Verdict(title: Str, children: view(), ...div) {
   <div class="alert" ...><div><strong>{title}</strong>children()</div></div>
 }
 
-view Hints(hints: [Hint]) {
+view Hints(hints: [Hint], has_typed_12: Bool) {
   <div>
     <p class="muted">"Close matches. A clerk has to confirm one before you use it."</p>
     <ul class="list hints">
       for hint in hints key hint.likeness.code {
         <li>
-          if hint.likeness.comparison is some(Comparison { meant, slip, .. }) {
-            <div>{hint.name}<small>{slip.description()}</small></div>
-            <Digits code={meant} marked={slip.places()}/>
+          if hint.likeness.comparison is some(comparison) {
+            <Slipped name={hint.name} comparison={comparison} has_typed_12={has_typed_12}/>
           } else {
             <div>{hint.name}<small>"Sold by weight"</small></div>
             <ProductDigits code={hint.likeness.code}/>
@@ -142,4 +143,17 @@ view Hints(hints: [Hint]) {
       }
     </ul>
   </div>
+}
+
+// A cashier counts along the digits that they typed, so a slip in 12 is shown in 12.
+view Slipped(name: Str, comparison: Comparison, has_typed_12: Bool) {
+  shown = (if has_typed_12 { comparison.without_padding() } else { none }) else comparison
+  description = if has_typed_12 and shown.meant.size == 13 {
+    "It has 13 digits, and you typed 12"
+  } else {
+    shown.slip.description()
+  }
+
+  <div>{name}<small>{description}</small></div>
+  <Digits code={shown.meant} marked={shown.slip.places()}/>
 }
