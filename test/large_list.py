@@ -1,36 +1,13 @@
 #!/usr/bin/env python3
 """Gives the built server a supermarket's whole list, and then its costliest searches."""
-import http.cookiejar
-import json
-import os
 import random
-import re
-import subprocess
-import tempfile
 import time
 import urllib.error
-import urllib.request
 
-URL = os.environ["URL"]
-ADMIN = {"email": "admin@example.com", "password": "a-password"}
-CASHIER = {"email": "ann@example.com", "password": "a-password"}
+from support.server import ADMIN, CASHIER, call, running_server, sign_in_as_new_cashier
+
 MAX_ROWS = 10_000
 PACKS = 1_000
-browser = urllib.request.build_opener(
-    urllib.request.ProxyHandler({}),
-    urllib.request.HTTPCookieProcessor(http.cookiejar.CookieJar()),
-)
-
-
-def call(name, /, is_quiet=False, **arguments):
-    headers = {"Content-Type": "application/json", "Origin": URL}
-    body = json.dumps(arguments, ensure_ascii=False).encode()
-    request = urllib.request.Request(f"{URL}/_calls/{name}", body, headers)
-    started = time.monotonic()
-    with browser.open(request, timeout=60) as reply:
-        if not is_quiet:
-            print(f"{name}: {time.monotonic() - started:.3f} s")
-        return json.loads(reply.read() or "null")
 
 
 def barcode(number):
@@ -51,15 +28,6 @@ def rows(first, count):
     return "\n".join(f"{barcode(n)},{f'Item {n:05} ':x<100},1.29" for n in range(first, first + count))
 
 
-def wait_for_server():
-    for _ in range(300):
-        try:
-            return browser.open(f"{URL}/healthz", timeout=5).close()
-        except OSError:
-            time.sleep(0.1)
-    raise SystemExit("The server didn't start.")
-
-
 def check_large_list():
     call("account/sign_in", **ADMIN)
     try:
@@ -76,19 +44,6 @@ def check_large_list():
     assert page["total"] == 4 * MAX_ROWS and page["rows"][0]["code"] == barcode(39_999)
     found = call("products/list", query={"search": barcode(31_415)})
     assert [row["name"][:10] for row in found["rows"]] == ["Item 31415"]
-
-
-def sign_in_as_new_cashier():
-    store_id = call("stores/add", name="Northgate")
-    call("people/invite", name="Ann", email=CASHIER["email"], role="cashier", store_id=store_id)
-    for _ in range(300):
-        with open(log.name) as printed:
-            link = re.search(r'/reset#(\w+)"', printed.read())
-        if link:
-            call("reset/set_password", code=link[1], password=CASHIER["password"])
-            return call("account/sign_in", **CASHIER)
-        time.sleep(0.1)
-    raise SystemExit("The invitation wasn't mailed.")
 
 
 def searches(text):
@@ -169,17 +124,8 @@ def check_notice():
     assert found["notice"]["note"] == note and found["earlier"].get("answer") is None, found
 
 
-settings = {"ADMIN_EMAIL": ADMIN["email"], "ADMIN_PASSWORD": ADMIN["password"], "SMTP": "log"}
-log = tempfile.NamedTemporaryFile()
-server = subprocess.Popen(
-    [os.environ["PROGRAM"]], env={**os.environ, **settings}, stdout=log, stderr=log
-)
-try:
-    wait_for_server()
+with running_server():
     check_large_list()
     check_long_searches()
     check_many_packs()
     check_notice()
-finally:
-    server.terminate()
-    server.wait()
