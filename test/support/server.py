@@ -13,9 +13,10 @@ URL = os.environ["URL"]
 ADMIN = {"email": "admin@example.com", "password": "a-password"}
 CASHIER = {"email": "ann@example.com", "password": "a-password"}
 log = tempfile.NamedTemporaryFile()
+cookies = http.cookiejar.CookieJar()
 browser = urllib.request.build_opener(
     urllib.request.ProxyHandler({}),
-    urllib.request.HTTPCookieProcessor(http.cookiejar.CookieJar()),
+    urllib.request.HTTPCookieProcessor(cookies),
 )
 
 
