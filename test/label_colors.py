@@ -1,12 +1,17 @@
 #!/usr/bin/env python3
 """Reads labels' bars from Chromium's own pixels, as a scanner would."""
+import itertools
 import json
 
 from support.chromium import open_tab
 from support.server import ADMIN, CASHIER, URL, call, cookies, running_server, sign_in_as_new_cashier
 
 MARGIN = 11  # blank stripes on each side
-MILK = "5012345678900"
+CODES = ["5012345678900", "96385074", "212345016206"]  # The last is a pack's label.
+
+# Each is a color scheme, whether colors are forced, and whether the browser darkens pages itself.
+THEMES = list(itertools.product(["light", "dark"], ["none", "active"], [False, True]))
+WIDTHS = [1200, 320]
 
 # Gives the colors along the middle of a picture.
 MIDDLE_ROW = """async png => {
@@ -46,12 +51,19 @@ def check_bars(tab, count, where):
         assert seen.startswith("." * MARGIN + "#.#") and seen.endswith("#.#" + "." * MARGIN), seen
 
 
-def set_theme(tab, scheme, forced_colors):
-    features = {"prefers-color-scheme": scheme, "forced-colors": forced_colors}
-    tab.send(
-        "Emulation.setEmulatedMedia",
-        features=[{"name": name, "value": value} for name, value in features.items()],
-    )
+def check_in_each_theme(tab, count, screen):
+    for width, (scheme, forced_colors, is_darkened) in itertools.product(WIDTHS, THEMES):
+        features = {"prefers-color-scheme": scheme, "forced-colors": forced_colors}
+        tab.send(
+            "Emulation.setEmulatedMedia",
+            features=[{"name": name, "value": value} for name, value in features.items()],
+        )
+        tab.send("Emulation.setAutoDarkModeOverride", enabled=is_darkened)
+        tab.send(
+            "Emulation.setDeviceMetricsOverride",
+            width=width, height=900, deviceScaleFactor=1, mobile=False,
+        )
+        check_bars(tab, count, f"{screen}, {width} wide, {features}, darkened: {is_darkened}")
 
 
 def visit(tab, person, path):
@@ -70,9 +82,21 @@ def type_code(tab, code):
 
 with running_server(), open_tab() as tab:
     call("account/sign_in", **ADMIN)
-    call("products/add", code=MILK, name="Milk", price="1.29")
     sign_in_as_new_cashier()
+    for code in CODES:
+        call("reports/add", digits=code, words="An item")
+
+    call("account/sign_in", **ADMIN)
+    for code in CODES:
+        call("products/add", code=code, name="An item", price="1.29")
+
+    [row] = call("queues/list", queue="answered", query={"search": CODES[0]})["rows"]
+    visit(tab, ADMIN, f"/cases/{row['id']}")
+    check_in_each_theme(tab, 1, "a clerk's case")
+
     visit(tab, CASHIER, "/desk")
-    type_code(tab, MILK)
-    set_theme(tab, "dark", "active")
-    check_bars(tab, 1, "the desk, with dark forced colors")
+    check_in_each_theme(tab, len(CODES), "the reports' cards")
+    visit(tab, CASHIER, "/desk?showing=waiting")
+    for code in CODES:
+        type_code(tab, code)
+        check_in_each_theme(tab, 1, f"the desk with {code}")
