@@ -56,6 +56,7 @@ There are none.
 ## Other rules that a user would notice
 - There's one price list for the whole chain, in dollars.
 - Spaces and hyphens of any kind in a code are ignored, in a search too. A code of any length but 8, 12 or 13 is refused, and the cashier is asked to count again.
+- A label's bars are black on white, with a white margin at each side, in any theme.
 - A search takes up to 250 characters, and finds the rows that have all of its words. Digits may be from any form of the row's code.
 - A 12-digit code is the same product as that code with a 0 in front, and is shown that way. So is a valid UPC-E, whose label has the long form's bars.
 - A padded EAN-8 is shown as its 8 digits. So is a UPC-E whose long form is one, such as `00001250`, which is `12000050`.

@@ -56,7 +56,7 @@ Anyone can create an account, but sees nothing until head office puts them in a 
 - People acting at once, screens that are out of date, lost replies and crashes.
 - That a search finds a code by any of its forms, and a weighed item by any whole label. Also which earlier report the desk mentions, and which first lines an import skips.
 - That a code with a letter in it is refused, importing a list of 40,000 products, and that no search is slow.
-- That the bars read back as their code by the standard's tables, for every first digit. They haven't been tried with a real scanner.
+- That the bars read back as their code by the standard's tables, for every first digit, and that Chromium draws them black on white in light, dark and high-contrast themes. They haven't been tried with a real scanner.
 
 ## Reading the code
 - share/ has the check digit, a code's forms, scale labels, the slips and the bars, which both sides can use.

@@ -128,7 +128,8 @@ pub data Likeness { code: Text, comparison: Comparison? }
 // The slip is between `typed` and `meant`, which are forms of the cashier's code and the product's.
 pub data Comparison { typed: Text, meant: Text, slip: Slip }
 
-// Twelve typed digits are compared with a 0 in front. This takes it off both codes, if both have it.
+// Twelve typed digits are compared with a 0 in front. This takes it off both codes, if both have
+// it.
 pub fn Comparison.without_padding(self) -> Comparison? {
   claim if result is some(it) {
     it.typed.size == 12

@@ -28,7 +28,7 @@ LAYOUT = """bars => {
   return {
     clip: {x: x + scrollX, y: y + scrollY, width, height, scale: 1},
     stripes: bars.viewBox.baseVal.width,
-    black: [...bars.children].map(stripe => stripe.x.baseVal.value),
+    black: [...bars.querySelectorAll("rect")].map(stripe => stripe.x.baseVal.value),
   }
 }"""
 

@@ -17,5 +17,9 @@
 .label-words { display: grid; flex: 99 1 7rem; align-content: space-between; padding: 0.6rem 0.8rem; background: #fef08a; overflow-wrap: anywhere }
 .price { font-size: 1.6rem; font-weight: 800; line-height: 1.2 }
 .label-code { display: grid; flex: 1 0 auto; place-content: center; justify-items: center; padding: 0.6rem 0 0.3rem }
+
+/* In a high-contrast theme, this keeps the ends of the bars from running into a black page. */
+.label-code { forced-color-adjust: none; background: #fff; color: #1c1917 }
+
 .label-code .digits { padding-inline: 0.8rem }
 .compare { font-weight: 500 }

@@ -90,6 +90,8 @@ view Bars(code: Barcode) {
     shape-rendering="crispEdges"
     aria-hidden="true"
   >
+    // A theme can recolor a background, but leaves a drawing alone.
+    <path d="M0 0h{width}v24H0z" fill="white"/>
     for i, is_black in stripes key i {
       if is_black { <rect x={margin + i} width="1" height="24"/> }
     }
