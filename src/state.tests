@@ -130,7 +130,7 @@ fn broken_by_naming(first: StoreName, second: StoreName) -> Text? {
   })
 }
 
-fn chars_with(property: Str) -> List<Char> {
+pub fn chars_with(property: Str) -> List<Char> {
   ranges = unicode.property_ranges(property) else panic("Unicode has that property")
   var found = List<Char>()
   for range in ranges.chunks(2) {
