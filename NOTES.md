@@ -16,6 +16,7 @@ There are none.
 ### Barcodes
 - A code that fails its check digit is never a product.
 - However a valid code is written, it has one product and one open case at most.
+- An ignored character never changes which code is read, wherever the code is entered.
 - Eight digits that begin with 0 are always a UPC-E. They stand for a 12-digit code, and pass their check only if it does.
 - A valid EAN-8 that's padded with zeros to 12 or 13 digits is another form of that EAN-8.
 - The suggestions for a code are just the listed products that are one wrong digit, or one swap of neighbors, away from it. A code that fails its check is judged as it was typed, and for a valid one, a slip in any of its forms counts.
@@ -55,7 +56,8 @@ There are none.
 
 ## Other rules that a user would notice
 - There's one price list for the whole chain, in dollars.
-- Spaces and hyphens of any kind in a code are ignored, in a search too. A code of any length but 8, 12 or 13 is refused, and the cashier is asked to count again.
+- Every kind of space, hyphen and dash in a code is ignored, and so are the minus sign and invisible formatting characters. A letter or any other mark gets it refused. In an import, a tab still ends a cell and a line break a row, and in a search a space still ends a word.
+- A code of any length but 8, 12 or 13 is refused, and the cashier is asked to count again.
 - A label's bars are black on white, with a white margin at each side, in any theme.
 - A search takes up to 250 characters, and finds the rows that have all of its words. Digits may be from any form of the row's code.
 - A 12-digit code is the same product as that code with a 0 in front, and is shown that way. So is a valid UPC-E, whose label has the long form's bars.

@@ -33,7 +33,7 @@ Anyone can create an account, but sees nothing until head office puts them in a 
 - A store's report numbers only go up, so none is used twice.
 
 **These are proved of what the server works out.**
-- **Reading a code.** Any 8, 12 or 13 digits are read as just the code that was typed, with plain spaces and hyphens anywhere. Two valid codes count as one just when they have the same long form. Other kinds of space and hyphen are only tested, and so is that the desk, reports, new products, imports and searches all read codes this way.
+- **Reading a code.** Any 8, 12 or 13 digits are read as just the code that was typed, with plain spaces and hyphens anywhere. Two valid codes count as one just when they have the same long form. Which other characters are ignored is only tested, with every character in Unicode, and so is that the desk, reports, new products, imports and searches all read codes this way.
 - **The check digit** agrees with the EAN standard, and catches any one wrong digit in a 12- or 13-digit code. In an 8-digit code it can miss a wrong first digit, if either that or the right one is 0, and a UPC-E's wrong seventh digit. It catches any other wrong digit there, but can miss a swap in any code.
 - **Prices.** A lookup, or a report in a store's list, gets a pack's price and bars just when its own code is a label of the product shown, with a price above zero. Both come from that very label. The product that comes with a lookup or a report has a price just when it isn't a weighed item. A listed item's label finds that item. That any other lookup, or an answer, has the right product and shelf price is only tested, apart from the next rule.
 - **"Not sold here."** While its code is listed, that answer comes with the product's current name and price, and otherwise with no product. A cashier's copy leaves out a price per pound. That each screen then drops the advice not to ring it up is only tested.
@@ -55,7 +55,7 @@ Anyone can create an account, but sees nothing until head office puts them in a 
 - That no other reply tells a cashier a price per pound, and that a desk from before weighed items can't read a reply that has one of those items. The test copies how that page reads a reply, and doesn't run it.
 - People acting at once, screens that are out of date, lost replies and crashes.
 - That a search finds a code by any of its forms, and a weighed item by any whole label. Also which earlier report the desk mentions, and which first lines an import skips.
-- That a code with a letter in it is refused, importing a list of 40,000 products, and that no search is slow.
+- That a code with a letter or another mark in it is refused, importing a list of 40,000 products, and that no search is slow.
 - That the bars read back as their code by the standard's tables, for every first digit, and that Chromium draws them black on white in light, dark and high-contrast themes. They haven't been tried with a real scanner.
 
 ## Reading the code

@@ -1,4 +1,5 @@
 // Barcodes and their check digits. The page uses this as someone types, and the server decides.
+import unicode
 
 // The digits of a UPC-E, an EAN-8 or an EAN-13, which may have been mistyped.
 pub type Code = Text where is_code(it), "A barcode has 8, 12 or 13 digits."
@@ -20,10 +21,19 @@ pub fn without_gaps(typed: Str) -> Text? {
   claim if has_only_digits_and_gaps(typed) { result is not none }
 
   for c in typed.chars {
-    if not (c.is_digit() or c.is_space() or c is '-' | '\u{2010}'..='\u{2013}') { return none }
+    if not (c.is_digit() or is_gap(c)) { return none }
   }
 
   typed.bytes.filter(byte => byte.is_digit()).utf8_lossy()
+}
+
+// A space, a dash or something invisible. Unicode doesn't class the hyphen bullet, the swung dash
+// or the minus sign as dashes, and a few of its invisible characters are letters.
+fn is_gap(c: Char) -> Bool {
+  c.is_space()
+    or c is '-' | '\u{2043}' | '\u{2053}' | '\u{2212}'
+    or unicode.category(c) is :dash_punctuation
+    or (unicode.is_default_ignorable(c) and not unicode.is_letter(c))
 }
 
 // Gives the code to save or look up, which is the same for every form of a valid code.

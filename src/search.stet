@@ -1,7 +1,6 @@
 // What the search boxes find. Each thing that's searched has a code and some words.
 import calls
 import text_search
-import unicode
 import extra/data_table { Query }
 import ../share/barcode
 import ../share/scale
@@ -27,10 +26,11 @@ pub fn terms_in(query: Query) -> List<Term> {
 // A label that's typed with spaces is several words in a row.
 data Label { item: Text, words: List<Text> }
 
-// This can't use `search_words`, which leaves out a word that's repeated.
+// This can't use `search_words`, which leaves out a word that's repeated, but has to split the
+// search at just the same places.
 fn labels_in(search: Str) -> List<Label> {
   folded = text_search.fold(search)
-  words = unicode.words(folded).map(word => Text(word))
+  words = folded.words().list().map(word => Text(word))
   var found = List<Label>()
   for first in 0..words.size {
     var digits = ""
