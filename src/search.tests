@@ -1,10 +1,10 @@
 import extra/data_table { Query }
-import server/scenarios
-import ./chain { gum, ham, ham_1205, ham_310, ham_749, new_chain, send_report, soap }
+import server/scenarios { TestClient }
+import ./chain { gum, ham, ham_1205, ham_310, ham_749, new_chain, pens, send_report, soap }
 import ./main { play }
 import ./product_import
 import ./products
-import ./queues
+import ./queues { Queue }
 import ./reports
 
 test "however a code is spelled, every form takes it and every search finds it" with scenarios {
@@ -65,5 +65,27 @@ test "any whole label finds its item's product, cases and reports, and no others
       expect chain.cleo.send(Server.products.list(Query { search })).total == 0
       expect chain.ann.send(Server.reports.list(search: search)).reports.is_empty()
     }
+  })
+}
+
+fn words_found(clerk: TestClient, queue: Queue, search: Str) -> List<Text> {
+  clerk.send(Server.queues.list(queue, Query { search })).rows.map(it => it.words)
+}
+
+test "a weighed item's case is found by its name, which no other case has" with scenarios {
+  play(() => {
+    chain = new_chain()
+    send_report(chain.ann, "233333016206", "Mince")
+    send_report(chain.ann, pens, "Pens")
+    for search in ["Item 33333", "item 33333", "Item 33333 mince", "Item"] {
+      expect words_found(chain.cleo, :missing, search) == ["Mince"]
+    }
+
+    for search in ["Item 44444", "Item 40063"] {
+      expect words_found(chain.cleo, :missing, search).is_empty()
+    }
+
+    chain.cleo.send(Server.products.add("233333016206", "Beef", 5.00))
+    expect words_found(chain.cleo, :answered, "Item 33333") == ["Mince"]
   })
 }
