@@ -1,5 +1,6 @@
+import test_tabs { css }
 import extra/data_table { Query }
-import server/scenarios { TestClient }
+import server/scenarios { TestClient, wait }
 import ./chain { gum, ham, ham_1205, ham_310, ham_749, new_chain, pens, send_report, soap }
 import ./main { play }
 import ./product_import
@@ -87,5 +88,30 @@ test "a weighed item's case is found by its name, which no other case has" with 
 
     chain.cleo.send(Server.products.add("233333016206", "Beef", 5.00))
     expect words_found(chain.cleo, :answered, "Item 33333") == ["Mince"]
+  })
+}
+
+test "each queue finds each case by what its row calls it" with scenarios, test_tabs {
+  play(() => {
+    chain = new_chain()
+    valid = [ham_749, "254321000007", "2123456007497", "04963406", soap, gum]
+    for code in valid { send_report(chain.ann, code, "First") }
+    for code in valid { chain.cleo.send(Server.products.add(code, "Thing", 1.00)) }
+    for code in valid[..] + ["233333016206", pens, "212345007995", "04963400"] {
+      send_report(chain.ann, code, "Second")
+    }
+
+    for queue in Queue.all {
+      tab = chain.cleo.open_tab("/cases?queue={queue.name}")
+      (names, words) = (tab.texts(css("tbody .digits")), tab.texts(css("tbody a")))
+      expect names.size >= 2
+      for row, name in names {
+        for search in [Text(name), name.upper_ascii(), "{words[row]} {name.lower_ascii()}"] {
+          tab.type("Search by words or digits", search)
+          wait(1s)
+          expect tab.texts(css("tbody .digits")) == [name]
+        }
+      }
+    }
   })
 }
