@@ -68,7 +68,7 @@ There are none.
 - A valid code can have suggestions too, since the check digit misses a swap of two digits that differ by 5.
 - A search for any whole, valid label finds its item's product, cases and reports.
 - Two labels of one item in an import are a repeated code.
-- Clerks see a weighed item's price marked as per pound, with no bars, and each report's label with its pack's price. The queues and the case's screen call it by its number.
+- Clerks see a weighed item's price marked as per pound, with no bars, and each report's label with its pack's price. The queues and the case's screen call it by its number, as in "Item 33333", and a queue's search counts those among its case's words.
 - Wherever a cashier gets a pack's price, they're asked to compare it with the printed one, since the check digit misses some swaps.
 - The earlier report that the desk mentions is the store's latest of the code, or of any of the item's labels.
 - The notice that we don't sell something takes the place of "This isn't on the price list". Close matches and the earlier report come under it, and the code can still be reported.

@@ -54,7 +54,7 @@ Anyone can create an account, but sees nothing until head office puts them in a 
 - That the other calls tell a cashier nothing about another store's reports.
 - That no other reply tells a cashier a price per pound, and that a desk from before weighed items can't read a reply that has one of those items. The test copies how that page reads a reply, and doesn't run it.
 - People acting at once, screens that are out of date, lost replies and crashes.
-- That a search finds a code by any of its forms, and a weighed item by any whole label. Also which earlier report the desk mentions, and which first lines an import skips.
+- That a search finds a code by any of its forms, a weighed item by any whole label, and a case by what its queue calls it. Also which earlier report the desk mentions, and which first lines an import skips.
 - That a code with a letter or another mark in it is refused, importing a list of 40,000 products, and that no search is slow.
 - That the bars read back as their code by the standard's tables, for every first digit, and that Chromium draws them black on white in light, dark and high-contrast themes. They haven't been tried with a real scanner.
 

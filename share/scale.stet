@@ -19,6 +19,9 @@ pub fn item_number(code: Str) -> Text? {
   if is_label(code) { code.bytes[2..7].utf8_lossy() } else { none }
 }
 
+// A weighed item goes by its number, since its code isn't any pack's.
+pub fn item_title(code: Str) -> Text? { "Item {try item_number(code)}" }
+
 pub spec fn are_of_one_item(label: [u8], other: [u8]) -> Bool {
   is_label(label) and is_label(other) and every i in 2..7 { label[i] == other[i] }
 }

@@ -6,11 +6,11 @@ import ../share/barcode
 import ../share/scale
 import ./access
 import ./answers { ShownAnswer }
-import ./case_rows { Case, ReportKey }
+import ./case_rows { Case, Report, ReportKey }
 import ./consistency { are_reports_of }
 import ./products { Product }
 import ./ranking { Standing }
-import ./search
+import ./search { Term }
 import ./state { State }
 import ./suggestions { Suggestion }
 
@@ -68,13 +68,17 @@ export query list(staff: Staff, db: State, queue: Queue, query: Query) -> Server
   var ids = ids_in(db, queue)
   terms = search.terms_in(query)
   if not terms.is_empty() {
-    ids.retain(id => {
-      access.reports_in(db, staff, id).any(((_, it)) => search.has_all(terms, it.code, it.words))
-    })
+    ids.retain(id => access.reports_in(db, staff, id).any(((_, it)) => is_found(it, terms)))
   }
 
   page = query.page_of(ids)
   ServerPage { rows: page.rows.map(id => row_for(db, staff, id)), total: page.total, query }
+}
+
+// A weighed item's case is also found by what the queue calls it.
+fn is_found(report: Report, terms: [Term]) -> Bool {
+  name = scale.item_title(report.code) else return search.has_all(terms, report.code, report.words)
+  search.has_all(terms, report.code, "{name} {report.words}")
 }
 
 // Open cases are ranked, and answered ones come with the latest answer first.

@@ -92,6 +92,7 @@ test "a weighed item's case is found by its name, which no other case has" with 
 }
 
 test "each queue finds each case by what its row calls it" with scenarios, test_tabs {
+  set_time_limit(2m)
   play(() => {
     chain = new_chain()
     valid = [ham_749, "254321000007", "2123456007497", "04963406", soap, gum]

@@ -99,10 +99,12 @@ def check_many_packs():
     call("account/sign_in", **ADMIN)
     [row] = call("queues/list", queue="missing", query={"search": unreported})["rows"]
     assert row["reports"] == PACKS and row["suggested"] == ["Weighed (item 16345)"], row
+    assert call("queues/list", queue="missing", query={"search": "Item 61345"})["rows"] == [row]
     evidence = call("cases/get", id=row["id"])["evidence"]
     assert len(evidence["reports"]) == PACKS
     call("products/add", code=unreported, name="Ham", price="8.99")
     assert call("products/list", query={"search": label(61_345, 1)})["total"] == 1
+    assert call("products/list", query={"search": label(61_345, 1).center(250, "\u200b")})["total"] == 1
     check_is_quick("products/list", query={"search": " ".join("02" * 62)})
 
 

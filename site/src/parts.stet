@@ -13,10 +13,9 @@ pub fn listed_price(product: Product) -> Text {
   money(product.price) + if scale.is_label(product.code) { " per pound" } else { "" }
 }
 
-// A weighed item goes by its number, since its code isn't any pack's.
 pub view ProductDigits(code: Str) {
-  if scale.item_number(code) is some(number) {
-    <span class="digits">"Item {number}"</span>
+  if scale.item_title(code) is some(title) {
+    <span class="digits">{title}</span>
   } else {
     <Digits code={code}/>
   }
