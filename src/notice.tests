@@ -123,7 +123,7 @@ test "close matches are shown under the notice, and confirming one ends it" {
     tab = type_at_desk(chain.ann, "270001004509")
     expect verdicts(tab) == [notice]
     expect tab.texts(css(".findings .alert ~ div .hints li > div"))
-      == ["Tea Digits 2 and 3 are swapped"]
+      == ["Tea Digits 1 and 2 are swapped"]
 
     send_report(chain.ann, "270001004509")
     answer(chain, :matched("0720001004509"))
