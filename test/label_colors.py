@@ -67,6 +67,9 @@ def check_in_each_theme(tab, count, screen):
 
 
 def visit(tab, person, path):
+    # An open page reloads when its cookie changes, which could cancel the visit.
+    tab.send("Page.navigate", url="about:blank")
+    tab.wait_until("location.href == 'about:blank'")
     call("account/sign_in", **person)
     for cookie in cookies:
         tab.send("Network.setCookie", name=cookie.name, value=cookie.value, url=URL)

@@ -42,7 +42,8 @@ class Tab:
             if self.evaluate(condition):
                 return
             time.sleep(0.1)
-        raise SystemExit(f"This never became true: {condition}")
+        screen = self.evaluate("location.href + ' ' + document.body.innerText")
+        raise SystemExit(f"This never became true: {condition}\n{screen}")
 
 
 @contextlib.contextmanager
