@@ -4,10 +4,9 @@ import server/scenarios { TestClient, anonymous }
 import server/two_worlds
 import ../share/barcode { Code }
 import ./account { joined, signed_in }
-import ./case_rows { Outcome }
 import ./chain {
-  Chain, cases_in, first_case, gum, ham, ham_1205, ham_310, ham_749, milk, mistyped_milk, new_chain,
-  pens, reports_of, send_report, soap,
+  Chain, answer_first, cases_in, gum, ham, ham_1205, ham_310, ham_749, milk, mistyped_milk,
+  new_chain, pens, reports_of, seen_case, send_report, soap, withdraw_newest,
 }
 import ./products
 import ./reports
@@ -49,7 +48,7 @@ test "a cashier can't tell whether another store has reported a code" with scena
     }
 
     // Bo's reports leave and join Ann's case in one world, and have their own cases in the other.
-    chain.bo.send(Server.reports.withdraw(Seen.of(reports_of(chain.bo)[0].entry)))
+    withdraw_newest(chain.bo)
     send_report(chain.bo, milk)
     chain.cleo.send(Server.products.add(milk, "Milk", 1.29))
     try_code(chain.bo, milk)
@@ -113,10 +112,13 @@ test "a cashier can't tell what another store was told about a code" with scenar
   set_time_limit(5m)
   two_worlds.run(play, worlds => {
     chain = new_chain()
-    _ = rule_on(chain, chain.bo, pens, :not_sold)
+    send_report(chain.bo, pens)
+    answer_first(chain.cleo, :missing, :not_sold)
     _ = worlds.secretly(owner: chain.ann, outsiders: [copy chain.bo], () => {
-      _ = rule_on(chain, chain.ann, gum, :not_sold)
-      rule_on(chain, chain.ann, pens, :check_again)
+      send_report(chain.ann, gum)
+      answer_first(chain.cleo, :missing, :not_sold)
+      send_report(chain.ann, pens)
+      chain.cleo.post_call(Server.answers.give(seen_case(chain.cleo, :missing), :check_again))
     })
 
     // Neither of those answers may start or end a notice at Southbank.
@@ -125,19 +127,12 @@ test "a cashier can't tell what another store was told about a code" with scenar
   })
 }
 
-fn rule_on(chain: Chain, cashier: TestClient, code: Str, outcome: Outcome) -> scenarios.Reply {
-  send_report(cashier, code)
-  seen = Seen.of(first_case(chain.cleo, :missing).evidence)
-  chain.cleo.post_call(Server.answers.give(seen, outcome))
-}
-
 // Makes 14 reports: a confirmed slip, one that's not sold, one that's withdrawn, a listed code, and
 // a page of others.
 fn make_history_at_northgate(chain: Chain) {
   for code in [mistyped_milk, pens, soap] { send_report(chain.ann, code) }
-  chain.ann.send(Server.reports.withdraw(Seen.of(reports_of(chain.ann)[0].entry)))
-  slip = Seen.of(first_case(chain.cleo, :slips).evidence)
-  chain.cleo.send(Server.answers.give(slip, :matched(milk), note: "Only for Northgate"))
+  withdraw_newest(chain.ann)
+  answer_first(chain.cleo, :slips, :matched(milk), note: "Only for Northgate")
   pens_row = cases_in(chain.cleo, :missing).filter(row => row.code == pens)[0]
   missing = Seen.of(chain.cleo.send(Server.cases.get(pens_row.id)).evidence)
   chain.cleo.send(Server.answers.give(missing, :not_sold))
@@ -184,7 +179,7 @@ fn set_up_users(name: Str) -> Customer {
   (signed_out, admin) = (joined("old-{name}"), signed_in("admin"))
   (user, _) = invited(name, store_id: admin.send(Server.stores.add("{name} street")))
   send_report(user, pens, "{name}'s pens")
-  user.send(Server.reports.withdraw(Seen.of(reports_of(user)[0].entry)))
+  withdraw_newest(user)
   send_report(user, gum, "{name}'s gum")
   expect signed_out.post("/_calls/sign_out", "").status() == 204
   ((clerk, _), (leaver, leaver_id)) =

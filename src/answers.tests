@@ -3,8 +3,8 @@ import tasks
 import server/scenarios
 import ./account { signed_in }
 import ./chain {
-  answers_to, cases_in, first_case, gum, listed, milk, mistyped_milk, new_chain, pens, reports_of,
-  send_report,
+  answer_first, answers_to, cases_in, first_case, gum, listed, milk, mistyped_milk, new_chain, pens,
+  remove_first_product, reports_of, seen_case, seen_report, send_report,
 }
 import ./main { play }
 import ./products { Details }
@@ -17,7 +17,7 @@ test "adding a product, from its case or from the list, answers that case's repo
     chain = new_chain()
     for cashier in [copy chain.ann, copy chain.al, copy chain.bo] { send_report(cashier, milk) }
     send_report(chain.bo, gum)
-    seen = Seen.of(first_case(chain.cleo, :missing).evidence)
+    seen = seen_case(chain.cleo, :missing)
     chain.cleo.send(
       each(Server.answers.add_product(seen, "Milk", 1.29), Server.products.add(milk, "Milk", 1.29))
     )
@@ -33,7 +33,7 @@ test "a slip waits for a clerk, who can't add it or confirm just any product" {
     chain.cleo.send(Server.products.add(milk, "Milk", 1.29))
     chain.cleo.send(Server.products.add(pens, "Pens", 4.00))
     send_report(chain.ann, mistyped_milk)
-    seen = Seen.of(first_case(chain.cleo, :slips).evidence)
+    seen = seen_case(chain.cleo, :slips)
     expect chain.cleo.send(Server.answers.add_product(seen, "Milk", 1.29)) fails e
       and e.message.contains("fails its check digit")
     for outcome in [
@@ -59,7 +59,7 @@ test "of two clerks who answer at once, one succeeds, and every store gets that 
     send_report(chain.ann, milk)
     send_report(chain.bo, milk)
     clerks = [copy chain.cleo, signed_in("admin")]
-    seen = Seen.of(first_case(chain.cleo, :missing).evidence)
+    seen = seen_case(chain.cleo, :missing)
     simulate(only: [], () => {
       replies = tasks.map_index(
         2,
@@ -77,7 +77,7 @@ test "a report that races an answer is never answered unseen" {
   play(() => {
     chain = new_chain()
     send_report(chain.ann, milk)
-    answering = Server.answers.give(Seen.of(first_case(chain.cleo, :missing).evidence), :not_sold)
+    answering = Server.answers.give(seen_case(chain.cleo, :missing), :not_sold)
     clerks_turn = each(0, 1)
     simulate(only: [], () => {
       replies = tasks.map_index(2, i => {
@@ -99,10 +99,8 @@ test "an answered report can't be withdrawn, and a later report opens a new case
   play(() => {
     chain = new_chain()
     send_report(chain.ann, milk)
-    withdrawal = Server.reports.withdraw(Seen.of(reports_of(chain.ann)[0].entry))
-    chain.cleo.send(
-      Server.answers.give(Seen.of(first_case(chain.cleo, :missing).evidence), :not_sold)
-    )
+    withdrawal = Server.reports.withdraw(seen_report(chain.ann))
+    answer_first(chain.cleo, :missing, :not_sold)
     expect chain.ann.send(withdrawal) fails e and e.message.contains("already answered")
 
     send_report(chain.ann, milk)
@@ -121,7 +119,7 @@ test "an answer follows its product's price, and outlasts the product" {
       Edit.of(Details { name: "Milk", price: 12.90 }, Details { name: "Milk", price: 1.29 })
     _ = chain.cleo.send(Server.products.update(milk, correction))
     expect reports_of(chain.ann)[0].answer?.product?.price == 1.29
-    chain.cleo.send(Server.products.remove(Seen.of(listed(chain.cleo)[0])))
+    remove_first_product(chain.cleo)
     expect answers_to(chain.ann) == ["no product"]
   })
 }
@@ -132,8 +130,7 @@ test "a case is answered whole and once, even if the server crashes or its disk 
     chain = new_chain()
     send_report(chain.ann, milk)
     send_report(chain.bo, milk)
-    adding =
-      Server.answers.add_product(Seen.of(first_case(chain.cleo, :missing).evidence), "Milk", 1.29)
+    adding = Server.answers.add_product(seen_case(chain.cleo, :missing), "Milk", 1.29)
     same_call = chain.cleo.with_header("idempotency-key", "answer")
     _ = simulate(() => same_call.post_call(adding))
     expected = if listed(chain.cleo).is_empty() { "waiting" } else { "Milk" }

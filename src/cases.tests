@@ -1,10 +1,11 @@
 // A case's screen, and what cashiers see of its answer.
-import calls { Seen }
+import calls
 import test_tabs { css }
 import server/scenarios { becomes_true, wait }
 import ./account { signed_in }
 import ./chain {
-  answers_to, first_case, gum, listed, milk, mistyped_milk, new_chain, pens, send_report,
+  answer_first, answers_to, first_case, gum, milk, mistyped_milk, new_chain, pens,
+  remove_first_product, seen_case, send_report,
 }
 import ./main { play }
 import ./product_import
@@ -84,8 +85,7 @@ test "a clerk tells a store that a code is listed correctly" {
     expect office.has_text(css(".diagnosis"), "the code is on the price list")
     expect office.texts(css(".price")) == ["$0.89"]
 
-    seen = Seen.of(first_case(chain.cleo, :listed).evidence)
-    expect chain.cleo.send(Server.answers.give(seen, :not_sold)) fails e
+    expect answer_first(chain.cleo, :listed, :not_sold) fails e
       and e.message == "That code is on the list. Remove its product first."
     office.click("It's listed correctly")
     office.click("Answer 1 report")
@@ -100,10 +100,10 @@ test "a swap that passes the check digit can be confirmed as a slip" {
     chain.cleo.send(Server.products.add(pens, "Gel pens", 4.00))
     send_report(chain.ann, "4006831333931")
     send_report(chain.ann, pens)
-    file = first_case(chain.cleo, :missing)
-    expect file.choices == [:added, :matched(pens), :check_again, :not_sold]
+    expect first_case(chain.cleo, :missing).choices
+      == [:added, :matched(pens), :check_again, :not_sold]
     expect first_case(chain.cleo, :listed).choices == [:already_listed, :check_again]
-    chain.cleo.send(Server.answers.give(Seen.of(file.evidence), :matched(pens)))
+    answer_first(chain.cleo, :missing, :matched(pens))
     expect answers_to(chain.ann) == ["waiting", "Gel pens"]
   })
 }
@@ -144,8 +144,7 @@ test "a report that wasn't sold gets its product's label for as long as that's l
   play(() => {
     chain = new_chain()
     send_report(chain.ann, pens, "Gel pens")
-    seen = Seen.of(first_case(chain.cleo, :missing).evidence)
-    chain.cleo.send(Server.answers.give(seen, :not_sold))
+    answer_first(chain.cleo, :missing, :not_sold)
     (desk, advice) = (chain.ann.open_tab("/"), css(".answer p"))
     at_first = desk.texts(css(".reports li"))
     expect desk.texts(advice) == ["This isn't one of our products, so don't ring it up."]
@@ -156,7 +155,7 @@ test "a report that wasn't sold gets its product's label for as long as that's l
     expect desk.texts(css(".reports .badge")) == ["Not sold here", "Since listed"]
     expect desk.texts(css(".answer .label-words > *")) == ["Pens", "$2.50"]
 
-    chain.cleo.send(Server.products.remove(Seen.of(listed(chain.cleo)[0])))
+    remove_first_product(chain.cleo)
     wait(5s)
     expect desk.texts(css(".reports li")) == at_first
   })
@@ -166,10 +165,10 @@ test "every screen that says a code isn't sold also says if it's listed, however
   play(() => {
     chain = new_chain()
     send_report(chain.ann, gum)
-    seen = Seen.of(first_case(chain.cleo, :missing).evidence)
+    seen = seen_case(chain.cleo, :missing)
     chain.cleo.send(Server.answers.give(seen, :not_sold))
     send_report(chain.bo, gum)
-    later = Seen.of(first_case(chain.cleo, :missing).evidence)
+    later = seen_case(chain.cleo, :missing)
 
     tabs = [
       chain.ann.open_tab("/desk"),

@@ -1,13 +1,16 @@
-// The supermarket chain that the scenes are set in.
+// The supermarket chain that the scenes are set in, and the steps that they share.
+import calls { Seen }
 import test_tabs { BrowserTab }
 import extra/data_table { Query }
 import server/scenarios { TestClient, wait }
 import ./account { signed_in }
+import ./answers { Evidence, Note }
+import ./case_rows { Outcome }
 import ./cases { CaseFile }
 import ./people { invited }
 import ./products { Product }
 import ./queues { CaseRow, Queue }
-import ./reports { StoreReport, Words }
+import ./reports { Entry, StoreReport, Words }
 import ./stores
 
 // These all pass their check digits.
@@ -16,14 +19,18 @@ pub const pens = "4006381333931"
 pub const soap = "0036000291452"
 pub const gum = "96385074"
 
-// The 7 and the 8 are swapped.
+// Each of these has two neighbors swapped.
 pub const mistyped_milk = "5012345687900"
+pub const mistyped_pens = "4006381333913"
 
 // Item 12345 is weighed, and these are its labels for packs of $7.49, $12.05 and $3.10.
 pub const ham = "0212345000007"
 pub const ham_749 = "0212345007495"
 pub const ham_1205 = "0212345012055"
 pub const ham_310 = "0212345003107"
+
+// One digit of the $7.49 label's price is wrong.
+pub const mistyped_ham = "0212345007995"
 
 // Cleo is a clerk. Ann and Al work at Northgate, Bo at Southbank, and Wes at Westfield.
 pub data Chain {
@@ -67,8 +74,19 @@ pub fn reports_of(cashier: TestClient) -> List<StoreReport> {
   cashier.send(Server.reports.list()).reports
 }
 
+// What the page would pass back to withdraw the store's newest report.
+pub fn seen_report(cashier: TestClient) -> Seen<Entry> { Seen.of(reports_of(cashier)[0].entry) }
+
+pub fn withdraw_newest(cashier: TestClient) {
+  cashier.send(Server.reports.withdraw(seen_report(cashier)))
+}
+
 pub fn listed(clerk: TestClient) -> List<Product> {
   clerk.send(Server.products.list(Query {})).rows
+}
+
+pub fn remove_first_product(clerk: TestClient) {
+  clerk.send(Server.products.remove(Seen.of(listed(clerk)[0])))
 }
 
 pub fn cases_in(clerk: TestClient, queue: Queue) -> List<CaseRow> {
@@ -77,6 +95,15 @@ pub fn cases_in(clerk: TestClient, queue: Queue) -> List<CaseRow> {
 
 pub fn first_case(clerk: TestClient, queue: Queue) -> CaseFile {
   clerk.send(Server.cases.get(cases_in(clerk, queue)[0].id))
+}
+
+// What the page would pass back to answer the queue's first case.
+pub fn seen_case(clerk: TestClient, queue: Queue) -> Seen<Evidence> {
+  Seen.of(first_case(clerk, queue).evidence)
+}
+
+pub fn answer_first(clerk: TestClient, queue: Queue, outcome: Outcome, note: Note = "") {
+  clerk.send(Server.answers.give(seen_case(clerk, queue), outcome, note: note))
 }
 
 // Names the product in the answer to each of a store's reports, newest first.

@@ -1,12 +1,12 @@
 // Where the desk says that a slip is, which a cashier counts along the digits on the pack.
-import calls { Seen }
+import calls
 import random
 import test_tabs { BrowserTab, css }
 import server/scenarios { wait }
 import ../share/barcode
 import ../share/scale
 import ../share/slips
-import ./chain { gum, listed, milk, new_chain, send_report, soap, type_at_desk }
+import ./chain { gum, milk, new_chain, remove_first_product, send_report, soap, type_at_desk }
 import ./main { play }
 import ./products
 
@@ -125,7 +125,7 @@ test "the place that's named is the marked one, and is where the typing went wro
         tab.close()
       }
 
-      chain.cleo.send(Server.products.remove(Seen.of(listed(chain.cleo)[0])))
+      remove_first_product(chain.cleo)
     }
   })
 }

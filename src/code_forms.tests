@@ -1,12 +1,14 @@
 // A product's code can be written in several forms, and they all have to behave as one code.
-import calls { Seen }
+import calls
 import random
 import test_tabs { css }
 import extra/data_table { Query }
-import server/scenarios { TestClient, wait }
+import server/scenarios
 import ../share/barcode { Code }
 import ../share/slips
-import ./chain { Chain, answers_to, cases_in, listed, new_chain, send_report }
+import ./chain {
+  Chain, answers_to, cases_in, listed, new_chain, remove_first_product, send_report, type_at_desk,
+}
 import ./lookup
 import ./main { play }
 import ./product_import
@@ -20,16 +22,6 @@ with scenarios, test_tabs
 
 const short_cola = "04963406"
 const long_cola = "049000006346"
-
-// Types a code at the desk, and returns the text of what `selector` then finds.
-fn at_desk(cashier: TestClient, digits: Str, selector: Str) -> List<Text> {
-  tab = cashier.open_tab("/desk")
-  tab.type("Digits under the bars", digits)
-  wait(1s)
-  texts = tab.texts(css(".findings {selector}"))
-  tab.close()
-  texts
-}
 
 test "a short code and its long form are one case and one product" {
   play(() => {
@@ -68,7 +60,8 @@ test "the desk finds a product by each kind of short code, and an import can't h
     }
 
     for (short, long) in pairs {
-      expect at_desk(chain.ann, short, "strong") == ["This is on the price list", "Item {long}"]
+      expect type_at_desk(chain.ann, short).texts(css(".findings strong"))
+        == ["This is on the price list", "Item {long}"]
     }
   })
 }
@@ -76,7 +69,8 @@ test "the desk finds a product by each kind of short code, and an import can't h
 test "eight digits that begin with 0 can't pass as an EAN-8" {
   play(() => {
     chain = new_chain()
-    expect at_desk(chain.ann, "04963400", "strong") == ["These digits don't add up"]
+    expect type_at_desk(chain.ann, "04963400").texts(css(".findings strong"))
+      == ["These digits don't add up"]
     expect chain.cleo.send(Server.products.add("04963400", "Cola", 1.50)) fails e
       and e.message == products.failed_check
     expect listed(chain.cleo).is_empty()
@@ -93,9 +87,10 @@ test "a mistyped short code suggests its product's short form, which a clerk can
   play(() => {
     chain = new_chain()
     chain.cleo.send(Server.products.add(long_cola, "Cola", 1.50))
-    expect at_desk(chain.ann, "04963436", "strong") == ["These digits don't add up"]
-    expect at_desk(chain.ann, "04963436", "li > *") == ["Cola Digit 7 differs", short_cola]
-    expect at_desk(chain.ann, "04963046", "li > *")
+    desk = type_at_desk(chain.ann, "04963436")
+    expect desk.texts(css(".findings strong")) == ["These digits don't add up"]
+    expect desk.texts(css(".findings li > *")) == ["Cola Digit 7 differs", short_cola]
+    expect type_at_desk(chain.ann, "04963046").texts(css(".findings li > *"))
       == ["Cola Digits 6 and 7 are swapped", short_cola]
 
     send_report(chain.ann, "04963436", "A can")
@@ -115,8 +110,9 @@ test "a valid code has a suggestion if its short form is one slip away" {
     chain = new_chain()
     chain.cleo.send(Server.products.add(long_cola, "Cola", 1.50))
     typed = each("04963486", "049634000086")
-    expect at_desk(chain.ann, typed, "strong") == ["This isn't on the price list"]
-    expect at_desk(chain.ann, typed, "li > *") == ["Cola Digit 7 differs", short_cola]
+    desk = type_at_desk(chain.ann, typed)
+    expect desk.texts(css(".findings strong")) == ["This isn't on the price list"]
+    expect desk.texts(css(".findings li > *")) == ["Cola Digit 7 differs", short_cola]
 
     send_report(chain.ann, typed, "A can")
     expect cases_in(chain.cleo, :missing).map(it => "{it.code} {it.suggested.join(", ")}")
@@ -132,9 +128,9 @@ test "a slip that both forms explain is suggested once, in the form that was typ
   play(() => {
     chain = new_chain()
     chain.cleo.send(Server.products.add("01634570", "Tea", 1.00))
-    expect at_desk(chain.ann, "06134570", "li > *")
+    expect type_at_desk(chain.ann, "06134570").texts(css(".findings li > *"))
       == ["Tea Digits 2 and 3 are swapped", "01634570"]
-    expect at_desk(chain.ann, "061345000070", "li > *")
+    expect type_at_desk(chain.ann, "061345000070").texts(css(".findings li > *"))
       == ["Tea Digits 2 and 3 are swapped", "016345000070"]
   })
 }
@@ -144,13 +140,14 @@ test "an EAN-8 that was imported with zeros in front is found by each of its for
     chain = new_chain()
     expect chain.cleo.send(Server.product_import.add_all("0000096385074,Gum,0.99")).added == 1
     for typed in ["96385074", "000096385074", "0000096385074"] {
-      expect at_desk(chain.ann, typed, "strong") == ["This is on the price list", "Gum"]
-      expect at_desk(chain.ann, typed, ".digits") == ["96385074"]
+      desk = type_at_desk(chain.ann, typed)
+      expect desk.texts(css(".findings strong")) == ["This is on the price list", "Gum"]
+      expect desk.texts(css(".findings .digits")) == ["96385074"]
     }
 
     expect chain.cleo.send(Server.products.add("96385074", "Mints", 1.00)) fails e
       and e.message == "That code is already listed, as Gum."
-    expect at_desk(chain.ann, "0000096385075", "li > *")
+    expect type_at_desk(chain.ann, "0000096385075").texts(css(".findings li > *"))
       == ["Gum Digit 13 differs", "0000096385074"]
   })
 }
@@ -246,7 +243,7 @@ fn check_one_product(chain: Chain, forms: [Text]) {
     expect found.product?.name == "Item" and found.earlier?.answer?.product?.name == "Item"
   }
 
-  chain.cleo.send(Server.products.remove(Seen.of(listed(chain.cleo)[0])))
+  remove_first_product(chain.cleo)
 }
 
 test "any slip in any form suggests its product once, unless it's still that product" (seed: u64) {

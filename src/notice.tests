@@ -1,12 +1,11 @@
 // The desk's notice that we don't sell something.
-import calls { Seen }
+import calls
 import test_tabs { BrowserTab, css }
 import server/scenarios { becomes_true, move_clock, wait }
-import ./answers { Note }
 import ./case_rows { Outcome }
 import ./chain {
-  Chain, cases_in, first_case, gum, listed, mistyped_milk, new_chain, pens, reports_of, send_report,
-  type_at_desk,
+  answer_first, cases_in, gum, mistyped_milk, new_chain, pens, remove_first_product, reports_of,
+  send_report, type_at_desk,
 }
 import ./main { play }
 import ./queues { Queue }
@@ -14,15 +13,6 @@ import ./products
 import ./lookup
 
 with scenarios, test_tabs
-
-fn answer(chain: Chain, outcome: Outcome, note: Note = "", queue: Queue = :missing) {
-  seen = Seen.of(first_case(chain.cleo, queue).evidence)
-  chain.cleo.send(Server.answers.give(seen, outcome, note: note))
-}
-
-fn remove_product(chain: Chain) {
-  chain.cleo.send(Server.products.remove(Seen.of(listed(chain.cleo)[0])))
-}
 
 fn verdicts(tab: BrowserTab) -> List<Text> { tab.texts(css(".findings .alert strong")) }
 
@@ -40,7 +30,7 @@ test "the notice repeats the clerk's answer, outlasts a new report, and ends wit
     chain = new_chain()
     send_report(chain.ann, pens, "Pens")
     wait(1h)
-    answer(chain, :not_sold, note: "Supplier's sample")
+    answer_first(chain.cleo, :missing, :not_sold, note: "Supplier's sample")
     wait(2h)
     tab = type_at_desk(chain.al, pens)
     expect verdicts(tab) == [notice]
@@ -57,7 +47,7 @@ test "the notice repeats the clerk's answer, outlasts a new report, and ends wit
     expect tab.texts(css(".findings .alert ~ .row > *"))
       == ["al reported this code as “Gel pens”.", "Waiting"]
 
-    answer(chain, :check_again)
+    answer_first(chain.cleo, :missing, :check_again)
     expect verdicts(type_at_desk(chain.al, pens)) == [unlisted]
   })
 }
@@ -67,7 +57,7 @@ test "any form of the code gets the notice in each store of the case, except whi
     chain = new_chain()
     send_report(chain.ann, "04963406")
     send_report(chain.bo, "049000006346")
-    answer(chain, :not_sold)
+    answer_first(chain.cleo, :missing, :not_sold)
     wait(5m)
     for cashier in [copy chain.ann, copy chain.bo] {
       for form in ["0049000006346", "049000006346", "04963406"] {
@@ -85,7 +75,7 @@ test "any form of the code gets the notice in each store of the case, except whi
     expect tab.count(css(".findings .bars")) == 1
     expect chain.ann.send(Server.lookup.find("04963406")).notice is none
 
-    remove_product(chain)
+    remove_first_product(chain.cleo)
     expect becomes_true(15s, () => verdicts(tab) == [notice])
   })
 }
@@ -94,7 +84,7 @@ test "any label of a weighed item gets the notice, with no price and no bars" {
   play(() => {
     chain = new_chain()
     send_report(chain.ann, "233333006153")
-    answer(chain, :not_sold)
+    answer_first(chain.cleo, :missing, :not_sold)
     for label in ["233333002407", "233333000007"] {
       tab = type_at_desk(chain.al, label)
       expect verdicts(tab) == [notice]
@@ -109,7 +99,7 @@ test "a code that fails its check never gets the notice" {
   play(() => {
     chain = new_chain()
     send_report(chain.ann, mistyped_milk)
-    answer(chain, :not_sold, queue: :slips)
+    answer_first(chain.cleo, :slips, :not_sold)
     expect verdicts(type_at_desk(chain.ann, mistyped_milk)) == ["These digits don't add up"]
   })
 }
@@ -119,14 +109,14 @@ test "close matches are shown under the notice, and confirming one ends it" {
     chain = new_chain()
     chain.cleo.send(Server.products.add("720001004509", "Tea", 2.10))
     send_report(chain.ann, "270001004509")
-    answer(chain, :not_sold)
+    answer_first(chain.cleo, :missing, :not_sold)
     tab = type_at_desk(chain.ann, "270001004509")
     expect verdicts(tab) == [notice]
     expect tab.texts(css(".findings .alert ~ div .hints li > div"))
       == ["Tea Digits 1 and 2 are swapped"]
 
     send_report(chain.ann, "270001004509")
-    answer(chain, :matched("0720001004509"))
+    answer_first(chain.cleo, :missing, :matched("0720001004509"))
     expect verdicts(type_at_desk(chain.ann, "270001004509")) == [unlisted]
   })
 }
@@ -135,21 +125,21 @@ test "an answer that a product was added or is listed ends the notice, even once
   play(() => {
     chain = new_chain()
     send_report(chain.ann, gum)
-    answer(chain, :not_sold)
+    answer_first(chain.cleo, :missing, :not_sold)
     if each(true, false) {
       send_report(chain.al, gum)
       chain.cleo.send(Server.products.add(gum, "Gum", 0.89))
     } else {
       chain.cleo.send(Server.products.add(gum, "Gum", 0.89))
       send_report(chain.al, gum)
-      answer(chain, :already_listed, queue: :listed)
+      answer_first(chain.cleo, :listed, :already_listed)
     }
 
-    remove_product(chain)
+    remove_first_product(chain.cleo)
     expect verdicts(type_at_desk(chain.ann, gum)) == [unlisted]
 
     send_report(chain.ann, gum)
-    answer(chain, :not_sold, note: "Discontinued")
+    answer_first(chain.cleo, :missing, :not_sold, note: "Discontinued")
     expect details(type_at_desk(chain.ann, "0000096385074")).has("“Discontinued”")
   })
 }
@@ -161,7 +151,7 @@ test "the answer that was given last counts, even if the clock was put back" {
     for outcome in [Outcome.not_sold, Outcome.check_again, Outcome.not_sold] {
       move_clock(-10m)
       send_report(chain.ann, pens)
-      answer(chain, outcome)
+      answer_first(chain.cleo, :missing, outcome)
       has_notice = chain.ann.send(Server.lookup.find(pens)).notice is not none
       expect has_notice == (outcome is :not_sold)
     }
@@ -172,12 +162,17 @@ test "another store's case doesn't start, change or end a store's notice" {
   play(() => {
     chain = new_chain()
     send_report(chain.ann, pens)
-    answer(chain, :not_sold, note: "For Northgate")
+    answer_first(chain.cleo, :missing, :not_sold, note: "For Northgate")
     expect verdicts(type_at_desk(chain.bo, pens)) == [unlisted]
 
     before = chain.al.send(Server.lookup.find(pens))
     send_report(chain.bo, pens)
-    answer(chain, each(Outcome.not_sold, Outcome.check_again), note: "For Southbank")
+    answer_first(
+      chain.cleo,
+      :missing,
+      each(Outcome.not_sold, Outcome.check_again),
+      note: "For Southbank",
+    )
     expect chain.al.send(Server.lookup.find(pens)) == before
     expect before.notice?.note == "For Northgate"
   })
@@ -187,7 +182,7 @@ test "showing the notice changes no report, case or answer" {
   play(() => {
     chain = new_chain()
     send_report(chain.ann, pens)
-    answer(chain, :not_sold)
+    answer_first(chain.cleo, :missing, :not_sold)
     send_report(chain.al, pens)
     (reports, queues) = (reports_of(chain.al), Queue.all.map(it => cases_in(chain.cleo, it)))
     expect verdicts(type_at_desk(chain.al, pens)) == [notice]

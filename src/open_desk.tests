@@ -1,14 +1,13 @@
 // A desk can stay open through an upgrade, and its old page then draws what the new server sends.
-import calls { Seen }
+import calls
 import json { Json }
 import server/scenarios { TestClient }
 import server/two_worlds
 import ../share/barcode { Code }
 import ./answers
-import ./case_rows { Outcome }
-import ./cases
 import ./chain {
-  Chain, answers_to, cases_in, ham, ham_1205, ham_310, ham_749, milk, new_chain, send_report,
+  Chain, answer_first, answers_to, ham, ham_1205, ham_310, ham_749, milk, mistyped_ham, new_chain,
+  seen_case, send_report,
 }
 import ./lookup
 import ./main { play }
@@ -77,7 +76,9 @@ test "a cashier can't tell what a weighed item costs per pound" {
   set_time_limit(5m)
   two_worlds.run(play, worlds => {
     chain = new_chain()
-    answer_ham_report(chain, ham_310, :not_sold)
+    send_report(chain.ann, ham_310)
+    try_adding_as_cashier(chain, :missing)
+    answer_first(chain.cleo, :missing, :not_sold)
     send_report(chain.ann, ham_749)
     _ = worlds.secretly_either(
       owner: chain.cleo,
@@ -85,8 +86,12 @@ test "a cashier can't tell what a weighed item costs per pound" {
       () => chain.cleo.post_call(Server.products.add(ham, "Ham", 8.99)),
       () => chain.cleo.post_call(Server.products.add(ham, "Ham", 9.49)),
     )
-    answer_ham_report(chain, ham, :already_listed)
-    answer_ham_report(chain, mistyped_ham, :matched(ham))
+    send_report(chain.ann, ham)
+    try_adding_as_cashier(chain, :listed)
+    answer_first(chain.cleo, :listed, :already_listed)
+    send_report(chain.ann, mistyped_ham)
+    try_adding_as_cashier(chain, :slips)
+    answer_first(chain.cleo, :slips, :matched(ham))
 
     // Ann now has each kind of answer that names the item.
     expect answers_to(chain.ann) == ["Ham", "Ham", "Ham", "Ham"]
@@ -95,14 +100,7 @@ test "a cashier can't tell what a weighed item costs per pound" {
   })
 }
 
-const mistyped_ham = "0212345007995"
-
-fn answer_ham_report(chain: Chain, code: Str, outcome: Outcome) {
-  send_report(chain.ann, code)
-  open = [Queue.missing, :slips, :listed].flat_map(queue => cases_in(chain.cleo, queue))
-  seen = Seen.of(chain.cleo.send(Server.cases.get(open[0].id)).evidence)
-
-  // two_worlds can't make up this call's arguments.
-  _ = chain.ann.post_call(Server.answers.add_product(seen, "Ham", 1.00))
-  chain.cleo.send(Server.answers.give(seen, outcome))
+// two_worlds can't make up this call's arguments.
+fn try_adding_as_cashier(chain: Chain, queue: Queue) {
+  _ = chain.ann.post_call(Server.answers.add_product(seen_case(chain.cleo, queue), "Ham", 1.00))
 }

@@ -10,7 +10,7 @@ import ./product_import
 import ./products
 import ./queues
 import ./reports
-import ./state { chars_with }
+import ./unicode_chars { chars_with }
 
 with scenarios, test_tabs
 

@@ -1,10 +1,10 @@
-import calls { Seen }
+import calls
 import tasks
 import test_tabs { css }
 import server/scenarios { becomes_true, wait }
 import ./chain {
-  cases_in, gum, ham, ham_1205, ham_310, ham_749, milk, mistyped_milk, new_chain, pens, reports_of,
-  send_report, soap,
+  cases_in, gum, ham, ham_1205, ham_310, ham_749, milk, mistyped_milk, new_chain, pens, send_report,
+  soap, withdraw_newest,
 }
 import ./main { play }
 import ./products
@@ -60,9 +60,9 @@ test "a withdrawn report no longer counts, and the last one takes its case with 
     chain = new_chain()
     send_report(chain.ann, milk)
     send_report(chain.bo, milk)
-    chain.ann.send(Server.reports.withdraw(Seen.of(reports_of(chain.ann)[0].entry)))
+    withdraw_newest(chain.ann)
     expect cases_in(chain.cleo, :missing).map(it => (it.stores, it.reports)) == [(1, 1)]
-    chain.bo.send(Server.reports.withdraw(Seen.of(reports_of(chain.bo)[0].entry)))
+    withdraw_newest(chain.bo)
     expect chain.cleo.send(Server.queues.counts()) == [0, 0, 0, 0]
   })
 }

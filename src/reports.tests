@@ -1,6 +1,6 @@
 import server/scenarios { anonymous, kill, start }
 import ./account { joined, signed_in }
-import ./chain { gum, milk, new_chain, reports_of, send_report, soap }
+import ./chain { gum, milk, new_chain, reports_of, seen_report, send_report, soap }
 import ./main { play }
 import ./people { invited }
 
@@ -36,7 +36,7 @@ test "a cashier who moves leaves their reports behind" {
     chain = new_chain()
     (di, di_id) = invited("di", store_id: chain.north_id)
     send_report(di, milk)
-    seen = Seen.of(reports_of(di)[0].entry)
+    seen = seen_report(di)
     chain.cleo.send(Server.people.set_store(di_id, chain.south_id))
     expect reports_of(di).is_empty()
     expect di.send(Server.reports.withdraw(seen)) fails e and e.kind is :not_found
@@ -59,7 +59,7 @@ test "only its cashier can withdraw a report, and its number isn't used again" {
     chain = new_chain()
     send_report(chain.ann, milk)
     expect reports_of(chain.ann)[0].may_withdraw and not reports_of(chain.al)[0].may_withdraw
-    withdrawal = Server.reports.withdraw(Seen.of(reports_of(chain.ann)[0].entry))
+    withdrawal = Server.reports.withdraw(seen_report(chain.ann))
     expect chain.al.send(withdrawal) fails e and e.kind is :forbidden
     expect chain.bo.send(withdrawal) fails e and e.kind is :not_found
 

@@ -2,26 +2,22 @@
 // would notice if a rule were weakened or removed.
 import ../share/barcode { Code }
 import ./case_rows { Answer, Outcome }
+import ./chain { gum, ham, ham_749, mistyped_ham, mistyped_pens, pens, soap }
+import ./unicode_chars { chars_with }
 
-const milk = "4006381333931"
-const mistyped_milk = "4006381333913"
-const gum = "96385074"
-const soap = "0036000291452"
-const ham = "0212345000007"
-const ham_pack = "0212345007495"
-const carton = Product { name: "Milk", price: 1.29 }
+const product = Product { name: "An item", price: 1.29 }
 
 // Ann has made three reports. The cases for the gum and the slip are open, and the other is
 // answered.
 fn sample_state() -> State {
   var sample = State {}
-  sample.products.insert(milk, carton)
+  sample.products.insert(pens, product)
   for id in ["north", "south"] { sample.stores.insert(id, Store { name: id }) }
   for (user_id, store_id) in [("ann", "north"), ("al", "north"), ("bo", "south")] {
     sample.workplaces.insert(user_id, store_id)
   }
 
-  for number, (id, code) in [("gum", gum), ("slip", mistyped_milk), ("answered", milk)] {
+  for number, (id, code) in [("gum", gum), ("slip", mistyped_pens), ("answered", pens)] {
     open_case(edit sample, id, code)
     put_report(edit sample, ("north", number), "ann", id, code)
   }
@@ -60,7 +56,7 @@ fn answer(edit db: State, id: Str, outcome: Outcome, clerk_id: Str = "cleo") {
 }
 
 fn add_gum(edit db: State, outcome: Outcome) {
-  db.products.put(gum, carton)
+  db.products.put(gum, product)
   answer(edit db, "gum", outcome)
 }
 
@@ -87,32 +83,32 @@ test "only head office can set someone else's name" {
 
 test "only clerks change the product list" {
   rule = "only clerks change the product list"
-  expect broken_by("cleo", db => db.products.put(soap, carton)) is none
-  expect broken_by("ann", db => db.products.put(gum, carton)) == rule
-  expect broken_by("ann", db => db.products.remove(milk)) == rule
+  expect broken_by("cleo", db => db.products.put(soap, product)) is none
+  expect broken_by("ann", db => db.products.put(gum, product)) == rule
+  expect broken_by("ann", db => db.products.remove(pens)) == rule
 }
 
 test "a code that fails its check is never a product" {
   code = each("4006381333932", "96385075", "036000291452", "0", "")
-  expect broken_by("admin", db => db.products.put(code, carton))
+  expect broken_by("admin", db => db.products.put(code, product))
     == "a code that fails its check is never a product"
 }
 
 test "a product's code is in its main form, and so is a case's" {
   code = each("04963406", "0000096385074")
-  expect broken_by("admin", db => db.products.put(code, carton))
+  expect broken_by("admin", db => db.products.put(code, product))
     == "a product's code is in its main form"
   expect broken_by("bo", db => report_in_new_case(edit db, code))
     == "a case's code is in its main form"
 }
 
 test "a product's code isn't a pack's label, and nor is a case's" {
-  expect broken_by("admin", db => db.products.put(ham, carton)) is none
-  expect broken_by("admin", db => db.products.put(ham_pack, carton))
+  expect broken_by("admin", db => db.products.put(ham, product)) is none
+  expect broken_by("admin", db => db.products.put(ham_749, product))
     == "a product's code isn't a pack's label"
   expect broken_by("bo", db => {
     report_in_new_case(edit db, ham)
-    open_case(edit db, "other", ham_pack)
+    open_case(edit db, "other", ham_749)
   }) == "a case's code isn't a pack's label"
 }
 
@@ -128,16 +124,6 @@ fn broken_by_naming(first: StoreName, second: StoreName) -> Text? {
     _ = db.stores.update("north", it => { it.name = first })
     db.stores.put("east", Store { name: second })
   })
-}
-
-pub fn chars_with(property: Str) -> List<Char> {
-  ranges = unicode.property_ranges(property) else panic("Unicode has that property")
-  var found = List<Char>()
-  for range in ranges.chunks(2) {
-    for point in range[0]..=range[1] { found.push(Char.of(point) else continue) }
-  }
-
-  found
 }
 
 test "no two stores' names look alike, whatever spaces and invisible characters they have" {
@@ -212,7 +198,7 @@ test "a new report gets a number that its store hasn't used" {
 test "a report only joins or leaves an open case for its code" {
   rule = "a report only joins or leaves an open case for its code"
   case_id = each("answered", "gum", "nowhere")
-  expect broken_by("bo", db => put_report(edit db, ("south", 1), "bo", case_id, milk)) == rule
+  expect broken_by("bo", db => put_report(edit db, ("south", 1), "bo", case_id, pens)) == rule
   expect broken_by("ann", db => withdraw_gum(edit db)) is none
   expect broken_by("ann", db => db.reports.remove(("north", 2))) == rule
 }
@@ -223,8 +209,8 @@ fn report_label(edit db: State, label: Code, case_code: Code) {
 }
 
 test "a pack's report only joins its own item's case" {
-  expect broken_by("bo", db => report_label(edit db, ham_pack, ham)) is none
-  for (label, case_code) in [(ham_pack, ham_pack), ("0254321004258", ham), ("0212345007995", ham)] {
+  expect broken_by("bo", db => report_label(edit db, ham_749, ham)) is none
+  for (label, case_code) in [(ham_749, ham_749), ("0254321004258", ham), (mistyped_ham, ham)] {
     expect broken_by("bo", db => report_label(edit db, label, case_code))
       == "a report only joins or leaves an open case for its code"
   }
@@ -233,24 +219,24 @@ test "a pack's report only joins its own item's case" {
 test "a report never loses its case" {
   rule = "a report never loses its case"
   expect broken_by("cleo", db => db.cases.remove("gum")) == rule
-  expect broken_by("cleo", db => open_case(edit db, "gum", milk)) == rule
+  expect broken_by("cleo", db => open_case(edit db, "gum", pens)) == rule
 }
 
 test "a valid code never has two open cases" {
   expect broken_by("bo", db => open_case(edit db, "new", gum))
     == "a valid code never has two open cases"
-  code = each(milk, mistyped_milk)
+  code = each(pens, mistyped_pens)
   expect broken_by("bo", db => report_in_new_case(edit db, code)) is none
 }
 
 test "a case always has a report" {
   rule = "a case always has a report"
-  expect broken_by("bo", db => open_case(edit db, "new", milk)) == rule
+  expect broken_by("bo", db => open_case(edit db, "new", pens)) == rule
   expect broken_by("ann", db => db.reports.remove(("north", 0))) == rule
 }
 
 test "a code that fails its check has a case for each report" {
-  expect broken_by("bo", db => put_report(edit db, ("south", 1), "bo", "slip", mistyped_milk))
+  expect broken_by("bo", db => put_report(edit db, ("south", 1), "bo", "slip", mistyped_pens))
     == "a code that fails its check has a case for each report"
 }
 
@@ -258,26 +244,26 @@ test "adding a product answers its open case" {
   rule = "adding a product answers its open case"
   expect broken_by("cleo", db => add_gum(edit db, :added)) is none
   expect broken_by("cleo", db => add_gum(edit db, :check_again)) == rule
-  expect broken_by("cleo", db => db.products.put(gum, carton)) == rule
+  expect broken_by("cleo", db => db.products.put(gum, product)) == rule
 }
 
 test "an answer never changes" {
   rule = "an answer never changes"
   expect broken_by("cleo", db => answer(edit db, "answered", :check_again)) == rule
-  expect broken_by("admin", db => open_case(edit db, "answered", milk)) == rule
+  expect broken_by("admin", db => open_case(edit db, "answered", pens)) == rule
 }
 
 test "only a clerk answers, in their own name" {
   rule = "only a clerk answers, in their own name"
-  expect broken_by("cleo", db => answer(edit db, "slip", :matched(milk))) is none
-  expect broken_by("ann", db => answer(edit db, "slip", :matched(milk), clerk_id: "ann")) == rule
-  expect broken_by("admin", db => answer(edit db, "slip", :matched(milk))) == rule
+  expect broken_by("cleo", db => answer(edit db, "slip", :matched(pens))) is none
+  expect broken_by("ann", db => answer(edit db, "slip", :matched(pens), clerk_id: "ann")) == rule
+  expect broken_by("admin", db => answer(edit db, "slip", :matched(pens))) == rule
 }
 
 test "an answer agrees with the product list" {
   rule = "an answer agrees with the product list"
   outcome =
-    each(Outcome.added, Outcome.already_listed, Outcome.matched(milk), Outcome.matched("96835074"))
+    each(Outcome.added, Outcome.already_listed, Outcome.matched(pens), Outcome.matched("96835074"))
   expect broken_by("cleo", db => answer(edit db, "gum", outcome)) == rule
   expect broken_by("cleo", db => add_gum(edit db, :not_sold)) == rule
 }
@@ -285,7 +271,7 @@ test "an answer agrees with the product list" {
 test "a match has to be close to each label in its case" {
   tea = "0720001004509"
   var before = sample_state(), tx = saved_state.fake_tx("cleo", Moment.epoch(), Role.clerk.rank())
-  before.products.put(tea, carton)
+  before.products.put(tea, product)
   report_label(edit before, "0270001004509", "0270001000006")
   other_label: Code = each("0270001004509", "0270001009757")
   put_report(edit before, (each("north", "south"), 9), "ann", "new", other_label)
@@ -305,17 +291,17 @@ fn would_start(make_edit: fn(edit State)) -> Bool {
 }
 
 test "a start refuses a report that has lost its case, or a second open case" {
-  code = each(milk, mistyped_milk)
+  code = each(pens, mistyped_pens)
   expect would_start(db => report_in_new_case(edit db, code))
 
   expect not would_start(db => db.cases.remove("gum"))
-  expect not would_start(db => open_case(edit db, "gum", milk))
+  expect not would_start(db => open_case(edit db, "gum", pens))
   expect not would_start(db => report_in_new_case(edit db, gum))
 }
 
 test "a start refuses a case that has no report, or two that are mistyped" {
   expect not would_start(db => db.reports.remove(("north", 0)))
-  expect not would_start(db => put_report(edit db, ("south", 1), "bo", "slip", mistyped_milk))
+  expect not would_start(db => put_report(edit db, ("south", 1), "bo", "slip", mistyped_pens))
 }
 
 test "every row is tested if there were no cases before, as at a start" {
@@ -335,7 +321,7 @@ fn refusal_of(make_edit: fn(edit State)) -> Text? {
 }
 
 test "a start names a case's code that's now read differently" {
-  code = each("04963406", "00001250", "0000096385074", ham_pack)
+  code = each("04963406", "00001250", "0000096385074", ham_749)
   expect refusal_of(db => report_in_new_case(edit db, code)) is some(why) and why.contains(code)
   expect refusal_of(db => answer(edit db, "slip", :matched(code))) is some(why)
     and why.contains(code)
@@ -352,7 +338,7 @@ test "a start takes a code that now fails its check for a slip, and names it if 
 
 test "a start takes a weighed item's case, a mistyped label, and 13 digits that begin with 2" {
   (label, case_code) =
-    each((ham_pack, ham), ("0212345007995", "0212345007995"), ("2123456007497", "2123456007497"))
+    each((ham_749, ham), (mistyped_ham, mistyped_ham), ("2123456007497", "2123456007497"))
   expect refusal_of(db => report_label(edit db, label, case_code)) is none
   expect would_start(db => report_label(edit db, label, case_code))
 }

@@ -1,19 +1,19 @@
 // Weighed items, whose labels each have a pack's price in them.
 import calls { Edit, Seen }
 import test_tabs { BrowserTab, css }
-import server/scenarios { TestClient, wait }
+import server/scenarios { wait }
 import ../share/barcode { Barcode }
 import ../share/bars
 import ./answers
 import ./chain {
-  Chain, answers_to, cases_in, first_case, ham, ham_1205, ham_310, ham_749, listed, milk, new_chain,
-  reports_of, send_report, type_at_desk,
+  Chain, answer_first, answers_to, cases_in, first_case, ham, ham_1205, ham_310, ham_749, listed,
+  milk, new_chain, remove_first_product, reports_of, seen_case, send_report, type_at_desk,
+  withdraw_newest,
 }
 import ./main { play }
 import ./product_import
 import ./products { Details }
 import ./queues { Queue }
-import ./reports
 
 with scenarios, test_tabs
 
@@ -58,7 +58,7 @@ test "an item's labels share a case, and a cashier can report each of them once"
 test "however an item is added, it's one product, and answers the reports of all its labels" {
   play(() => {
     chain = chain_that_met_ham()
-    seen = Seen.of(first_case(chain.cleo, :missing).evidence)
+    seen = seen_case(chain.cleo, :missing)
     match each(0, 1, 2) {
       0 => chain.cleo.send(Server.answers.add_product(seen, "Ham", 8.99))
       1 => chain.cleo.send(Server.products.add("212345016206", "Ham", 8.99))
@@ -142,7 +142,7 @@ test "the form for a new product asks for a price per pound once it has a label"
 test "each report gets its own pack's price and bars, whatever the price per pound" {
   play(() => {
     chain = chain_that_met_ham()
-    seen = Seen.of(first_case(chain.cleo, :missing).evidence)
+    seen = seen_case(chain.cleo, :missing)
     chain.cleo.send(Server.answers.add_product(seen, "Ham", 8.99))
     if each(false, true) {
       change = Edit.of(Details { name: "Ham", price: 8.99 }, Details { name: "Ham", price: 9.49 })
@@ -156,7 +156,7 @@ test "each report gets its own pack's price and bars, whatever the price per pou
     expect labels_on(south, ".reports") == ["Ham", "$12.05", ham_1205]
     expect has_bars(south, ".reports", ham_1205)
 
-    chain.cleo.send(Server.products.remove(Seen.of(listed(chain.cleo)[0])))
+    remove_first_product(chain.cleo)
     expect reports_of(chain.bo)[0].pack is none
   })
 }
@@ -190,8 +190,7 @@ test "an item that's already listed is rung up at its pack's price, if the repor
     chain.cleo.send(Server.products.add(ham, "Ham", 8.99))
     send_report(chain.ann, ham_749)
     send_report(chain.bo, ham)
-    seen = Seen.of(first_case(chain.cleo, :listed).evidence)
-    chain.cleo.send(Server.answers.give(seen, :already_listed))
+    answer_first(chain.cleo, :listed, :already_listed)
     expect labels_on(chain.ann.open_tab("/desk"), ".reports") == ["Ham", "$7.49", ham_749]
 
     south = chain.bo.open_tab("/desk")
@@ -205,7 +204,7 @@ test "reports of an item that wasn't sold each get their own pack once it's list
     chain = new_chain()
     send_report(chain.ann, "233333006153")
     send_report(chain.bo, "233333002407")
-    seen = Seen.of(first_case(chain.cleo, :missing).evidence)
+    seen = seen_case(chain.cleo, :missing)
     chain.cleo.send(Server.answers.give(seen, :not_sold))
     expect reports_of(chain.ann)[0].pack is none
     chain.cleo.send(Server.products.add("233333006153", "Olives", 6.00))
@@ -238,7 +237,7 @@ test "a mistyped label suggests items by name and number, and once confirmed is 
     send_report(chain.bo, "212345007995")
     expect cases_in(chain.cleo, :slips).map(it => it.suggested.join(", "))
       == List.filled(2, Text("Ham (item 12345), Turkey (item 12845)"))
-    seen = Seen.of(first_case(chain.cleo, :slips).evidence)
+    seen = seen_case(chain.cleo, :slips)
     expect chain.cleo.send(Server.answers.give(seen, :matched(ham_749))) fails e
       and e.kind is :invalid
 
@@ -260,8 +259,7 @@ test "a valid label that's confirmed as a slip for another item gets no pack's p
     chain = new_chain()
     chain.cleo.send(Server.products.add("216345000005", "Salami", 11.00))
     send_report(chain.ann, "261345007493")
-    seen = Seen.of(first_case(chain.cleo, :missing).evidence)
-    chain.cleo.send(Server.answers.give(seen, :matched("0216345000005")))
+    answer_first(chain.cleo, :missing, :matched("0216345000005"))
     desk = chain.ann.open_tab("/desk")
     expect labels_on(desk, ".reports") == ["Salami", "Item 16345"] and desk.count(css(".bars")) == 0
   })
@@ -284,7 +282,7 @@ test "a case offers and accepts only a match that's suggested for all of its rep
     expect chain.cleo.send(Server.answers.give(Seen.of(alone.evidence), :matched(tea))) fails e
       and e.code == "changed_elsewhere"
 
-    chain.bo.send(Server.reports.withdraw(Seen.of(reports_of(chain.bo)[0].entry)))
+    withdraw_newest(chain.bo)
     expect cases_in(chain.cleo, :missing)[0].suggested == ["Tea"]
     office = chain.cleo.open_tab("/cases/{alone.evidence.case_id}")
     expect office.texts(css(".comparison .digits")) == ["0270001004509", tea]
