@@ -19,6 +19,10 @@ pub const pens = "4006381333931"
 pub const soap = "0036000291452"
 pub const gum = "96385074"
 
+// These are a UPC-E and the 12 digits that it stands for.
+pub const short_cola = "04963406"
+pub const long_cola = "049000006346"
+
 // Each of these has two neighbors swapped.
 pub const mistyped_milk = "5012345687900"
 pub const mistyped_pens = "4006381333913"

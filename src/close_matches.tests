@@ -1,16 +1,134 @@
-// Where the desk says that a slip is, which a cashier counts along the digits on the pack.
+// Which products are suggested for a code, and where the screens say that the slip is.
 import calls
 import random
 import test_tabs { BrowserTab, css }
 import server/scenarios { wait }
-import ../share/barcode
+import ../share/barcode { Code }
 import ../share/scale
 import ../share/slips
-import ./chain { gum, milk, new_chain, remove_first_product, send_report, soap, type_at_desk }
+import ./chain {
+  answers_to, cases_in, gum, long_cola, milk, new_chain, pens, remove_first_product, send_report,
+  short_cola, soap, type_at_desk,
+}
+import ./drawn_codes { draw_digits, draw_forms, draw_label, listed_under }
 import ./main { play }
 import ./products
+import ./state { State }
+import ./suggestions
 
 with scenarios, test_tabs
+
+test "close matches show where they differ, and have no price" {
+  play(() => {
+    chain = new_chain()
+    chain.cleo.send(Server.products.add(milk, "Oat milk", 1.29))
+    chain.cleo.send(Server.products.add("5012345687902", "Rice milk", 1.49))
+    chain.cleo.send(Server.products.add("5012345678917", "Soy milk", 1.19))
+    chain.cleo.send(Server.products.add(pens, "Gel pens", 4.00))
+    tab = chain.ann.open_tab("/")
+    tab.type("Digits under the bars", "5012345687900")
+    expect tab.texts(css(".hints li > div"))
+      == ["Oat milk Digits 9 and 10 are swapped", "Rice milk Digit 13 differs"]
+    expect tab.texts(css(".hints .marked")) == ["7", "8", "2"]
+    expect not tab.screen().contains("$")
+
+    // This swap passes the check digit.
+    tab.type("Digits under the bars", "4006831333931")
+    expect tab.texts(css(".hints li > div")) == ["Gel pens Digits 5 and 6 are swapped"]
+  })
+}
+
+test "a mistyped short code suggests its product's short form, which a clerk can confirm" {
+  play(() => {
+    chain = new_chain()
+    chain.cleo.send(Server.products.add(long_cola, "Cola", 1.50))
+    desk = type_at_desk(chain.ann, "04963436")
+    expect desk.texts(css(".findings strong")) == ["These digits don't add up"]
+    expect desk.texts(css(".findings li > *")) == ["Cola Digit 7 differs", short_cola]
+    expect type_at_desk(chain.ann, "04963046").texts(css(".findings li > *"))
+      == ["Cola Digits 6 and 7 are swapped", short_cola]
+
+    send_report(chain.ann, "04963436", "A can")
+    office = chain.cleo.open_tab("/cases?queue=slips")
+    office.click("A can")
+    expect office.texts(css(".comparison .digits")) == ["04963436", short_cola]
+    expect office.texts(css(".comparison .marked")) == ["3", "0"]
+    expect answers_to(chain.ann) == ["waiting"]
+    office.click(css(".choice:first-child input"))
+    office.click("Answer 1 report")
+    expect answers_to(chain.ann) == ["Cola"]
+  })
+}
+
+test "a valid code has a suggestion if its short form is one slip away" {
+  play(() => {
+    chain = new_chain()
+    chain.cleo.send(Server.products.add(long_cola, "Cola", 1.50))
+    typed = each("04963486", "049634000086")
+    desk = type_at_desk(chain.ann, typed)
+    expect desk.texts(css(".findings strong")) == ["This isn't on the price list"]
+    expect desk.texts(css(".findings li > *")) == ["Cola Digit 7 differs", short_cola]
+
+    send_report(chain.ann, typed, "A can")
+    expect cases_in(chain.cleo, :missing).map(it => "{it.code} {it.suggested.join(", ")}")
+      == ["0049634000086 Cola"]
+    office = chain.cleo.open_tab("/cases")
+    office.click("A can")
+    expect office.texts(css(".comparison .digits")) == ["04963486", short_cola]
+    expect office.texts(css(".comparison .marked")) == ["8", "0"]
+  })
+}
+
+test "a slip that both forms explain is suggested once, in the form that was typed" {
+  play(() => {
+    chain = new_chain()
+    chain.cleo.send(Server.products.add("01634570", "Tea", 1.00))
+    expect type_at_desk(chain.ann, "06134570").texts(css(".findings li > *"))
+      == ["Tea Digits 2 and 3 are swapped", "01634570"]
+    expect type_at_desk(chain.ann, "061345000070").texts(css(".findings li > *"))
+      == ["Tea Digits 2 and 3 are swapped", "016345000070"]
+  })
+}
+
+test "any slip in any form suggests its product once, unless it's still that product" (seed: u64) {
+  var rng = random.new(seed), db = State {}
+  forms = draw_forms(edit rng)
+  code = barcode.read(forms[0]) else panic("it's a code")
+  db.products.insert(code, state.Product { name: "Item", price: 1.00 })
+  for form in forms {
+    for slipped in slips.neighbors(form) {
+      // A report saves what's read, and the desk asks about what was typed.
+      saved = barcode.read(slipped.utf8_lossy()) else panic("it's a code")
+      typed = barcode.read_as_typed(slipped.utf8_lossy()) else panic("it's a code")
+      expected: List<Text> = if saved == code { [] } else { [code] }
+      expect suggestions.for_code(db, saved).map(it => it.product.code) == expected
+      expect suggestions.for_code(db, typed).map(it => it.product.code) == expected
+    }
+  }
+}
+
+test "near a label, just the other products are suggested, with no guess at a label" (seed: u64) {
+  var rng = random.new(seed)
+  label = draw_label(edit rng, draw_digits(edit rng, 5))
+  near = slips.neighbors(label).map(it => it.utf8_lossy())
+  for digits in [label] + near {
+    // An earlier test has the codes that have short forms.
+    if digits.starts_with("00") { continue }
+    meant = slips.neighbors(digits).filter_map(it => listed_under(it.utf8_lossy()))
+    expected = meant.filter(code => not code.starts_with("00") and code != listed_under(digits))
+
+    typed = Code.of(digits) else panic("it's a code")
+    found =
+      slips.likenesses(typed).filter(it => it.code.size == 13 and not it.code.starts_with("00"))
+    expect Set.of(found.map(it => it.code)) == Set.of(expected)
+      and found.size == Set.of(expected).size
+    for place, it in found {
+      is_weighed = it.code.starts_with("02")
+      expect (it.comparison is none) == is_weighed
+      if is_weighed and it.code[2..7] == digits[2..7] { expect place == 0 }
+    }
+  }
+}
 
 fn is_marked(tab: BrowserTab, place: Int) -> Bool {
   tab.count(css(".hints .marked:nth-child({place + 1})")) == 1

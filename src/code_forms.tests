@@ -5,23 +5,19 @@ import test_tabs { css }
 import extra/data_table { Query }
 import server/scenarios
 import ../share/barcode { Code }
-import ../share/slips
 import ./chain {
-  Chain, answers_to, cases_in, listed, new_chain, remove_first_product, send_report, type_at_desk,
+  Chain, answers_to, cases_in, listed, long_cola, new_chain, remove_first_product, send_report,
+  short_cola, type_at_desk,
 }
+import ./drawn_codes { draw_forms }
 import ./lookup
 import ./main { play }
 import ./product_import
 import ./products
 import ./queues
 import ./reports
-import ./state { State }
-import ./suggestions
 
 with scenarios, test_tabs
-
-const short_cola = "04963406"
-const long_cola = "049000006346"
 
 test "a short code and its long form are one case and one product" {
   play(() => {
@@ -83,58 +79,6 @@ test "eight digits that begin with 0 can't pass as an EAN-8" {
   })
 }
 
-test "a mistyped short code suggests its product's short form, which a clerk can confirm" {
-  play(() => {
-    chain = new_chain()
-    chain.cleo.send(Server.products.add(long_cola, "Cola", 1.50))
-    desk = type_at_desk(chain.ann, "04963436")
-    expect desk.texts(css(".findings strong")) == ["These digits don't add up"]
-    expect desk.texts(css(".findings li > *")) == ["Cola Digit 7 differs", short_cola]
-    expect type_at_desk(chain.ann, "04963046").texts(css(".findings li > *"))
-      == ["Cola Digits 6 and 7 are swapped", short_cola]
-
-    send_report(chain.ann, "04963436", "A can")
-    office = chain.cleo.open_tab("/cases?queue=slips")
-    office.click("A can")
-    expect office.texts(css(".comparison .digits")) == ["04963436", short_cola]
-    expect office.texts(css(".comparison .marked")) == ["3", "0"]
-    expect answers_to(chain.ann) == ["waiting"]
-    office.click(css(".choice:first-child input"))
-    office.click("Answer 1 report")
-    expect answers_to(chain.ann) == ["Cola"]
-  })
-}
-
-test "a valid code has a suggestion if its short form is one slip away" {
-  play(() => {
-    chain = new_chain()
-    chain.cleo.send(Server.products.add(long_cola, "Cola", 1.50))
-    typed = each("04963486", "049634000086")
-    desk = type_at_desk(chain.ann, typed)
-    expect desk.texts(css(".findings strong")) == ["This isn't on the price list"]
-    expect desk.texts(css(".findings li > *")) == ["Cola Digit 7 differs", short_cola]
-
-    send_report(chain.ann, typed, "A can")
-    expect cases_in(chain.cleo, :missing).map(it => "{it.code} {it.suggested.join(", ")}")
-      == ["0049634000086 Cola"]
-    office = chain.cleo.open_tab("/cases")
-    office.click("A can")
-    expect office.texts(css(".comparison .digits")) == ["04963486", short_cola]
-    expect office.texts(css(".comparison .marked")) == ["8", "0"]
-  })
-}
-
-test "a slip that both forms explain is suggested once, in the form that was typed" {
-  play(() => {
-    chain = new_chain()
-    chain.cleo.send(Server.products.add("01634570", "Tea", 1.00))
-    expect type_at_desk(chain.ann, "06134570").texts(css(".findings li > *"))
-      == ["Tea Digits 2 and 3 are swapped", "01634570"]
-    expect type_at_desk(chain.ann, "061345000070").texts(css(".findings li > *"))
-      == ["Tea Digits 2 and 3 are swapped", "016345000070"]
-  })
-}
-
 test "an EAN-8 that was imported with zeros in front is found by each of its forms" {
   play(() => {
     chain = new_chain()
@@ -150,44 +94,6 @@ test "an EAN-8 that was imported with zeros in front is found by each of its for
     expect type_at_desk(chain.ann, "0000096385075").texts(css(".findings li > *"))
       == ["Gum Digit 13 differs", "0000096385074"]
   })
-}
-
-// What the short code 0abcdefk stands for, up to its check digit.
-table long_pattern(f: u8) -> Str {
-  '0'..='2' => "0abf0000cde"
-  '3'       => "0abc00000de"
-  '4'       => "0abcd00000e"
-  else      => "0abcde0000f"
-}
-
-fn check_digit(digits: Str) -> Int {
-  var total = 0
-  for i, digit in digits.bytes.reversed() { total += (Int(digit) - '0') * [3, 1][i % 2] }
-  (10 - total % 10) % 10
-}
-
-// Half of the digits are 0, since that's where one form can be mistaken for another.
-fn draw_digits(edit rng: random.Rng, count: Int) -> Text {
-  var digits = ""
-  for _ in 0..count { digits.add("{rng.below(2) * rng.below(10)}") }
-  digits
-}
-
-// Draws a valid code, and returns ways to write it. This uses none of the program's code.
-fn draw_forms(edit rng: random.Rng) -> List<Text> {
-  six = "{draw_digits(edit rng, 5)}{rng.below(10)}"
-  is_upc_e = rng.below(3) > 0
-  long = if is_upc_e {
-    long_pattern(six[5]).bytes.map(it => if it == '0' { it } else { six[it - 'a'] }).utf8_lossy()
-  } else {
-    "0000{1 + rng.below(9)}{six}"
-  }
-
-  // A UPC-E's long form may be a padded EAN-8 too.
-  var forms: List<Text> = [long, "0{long}"]
-  if is_upc_e { forms.push("0{six}") }
-  if long.starts_with("0000") and long[4] != '0' { forms.push(long[4..]) }
-  forms.map(form => "{form}{check_digit(long)}")
 }
 
 // Sets the digits apart, as a label does.
@@ -244,56 +150,4 @@ fn check_one_product(chain: Chain, forms: [Text]) {
   }
 
   remove_first_product(chain.cleo)
-}
-
-test "any slip in any form suggests its product once, unless it's still that product" (seed: u64) {
-  var rng = random.new(seed), db = State {}
-  forms = draw_forms(edit rng)
-  code = barcode.read(forms[0]) else panic("it's a code")
-  db.products.insert(code, state.Product { name: "Item", price: 1.00 })
-  for form in forms {
-    for slipped in slips.neighbors(form) {
-      // A report saves what's read, and the desk asks about what was typed.
-      saved = barcode.read(slipped.utf8_lossy()) else panic("it's a code")
-      typed = barcode.read_as_typed(slipped.utf8_lossy()) else panic("it's a code")
-      expected: List<Text> = if saved == code { [] } else { [code] }
-      expect suggestions.for_code(db, saved).map(it => it.product.code) == expected
-      expect suggestions.for_code(db, typed).map(it => it.product.code) == expected
-    }
-  }
-}
-
-fn draw_label(edit rng: random.Rng, number: Str) -> Text {
-  digits = "02{number}{draw_digits(edit rng, 5)}"
-  "{digits}{check_digit(digits)}"
-}
-
-// The code that a product with these 13 digits is listed under, if they're valid.
-fn listed_under(digits: Str) -> Text? {
-  if digits[12..] != "{check_digit(digits[..12])}" { return none }
-  start = if digits.starts_with("02") { "{digits[..7]}00000" } else { Text(digits[..12]) }
-  "{start}{check_digit(start)}"
-}
-
-test "near a label, just the other products are suggested, with no guess at a label" (seed: u64) {
-  var rng = random.new(seed)
-  label = draw_label(edit rng, draw_digits(edit rng, 5))
-  near = slips.neighbors(label).map(it => it.utf8_lossy())
-  for digits in [label] + near {
-    // An earlier test has the codes that have short forms.
-    if digits.starts_with("00") { continue }
-    meant = slips.neighbors(digits).filter_map(it => listed_under(it.utf8_lossy()))
-    expected = meant.filter(code => not code.starts_with("00") and code != listed_under(digits))
-
-    typed = Code.of(digits) else panic("it's a code")
-    found =
-      slips.likenesses(typed).filter(it => it.code.size == 13 and not it.code.starts_with("00"))
-    expect Set.of(found.map(it => it.code)) == Set.of(expected)
-      and found.size == Set.of(expected).size
-    for place, it in found {
-      is_weighed = it.code.starts_with("02")
-      expect (it.comparison is none) == is_weighed
-      if is_weighed and it.code[2..7] == digits[2..7] { expect place == 0 }
-    }
-  }
 }

@@ -1,8 +1,10 @@
-import server/scenarios { anonymous, kill, start }
+import test_tabs { css }
+import server/scenarios { anonymous, kill, start, wait }
 import ./account { joined, signed_in }
-import ./chain { gum, milk, new_chain, reports_of, seen_report, send_report, soap }
+import ./chain { pens, gum, milk, new_chain, reports_of, seen_report, send_report, soap }
 import ./main { play }
 import ./people { invited }
+import ./products
 
 with scenarios
 
@@ -79,5 +81,59 @@ test "a report is saved once, even if it's sent again after the server is killed
     start([])
     send_report(same_call, milk)
     expect reports_of(ann).size == 1
+  })
+}
+
+test "a report is sent once, whatever the network does, and can be withdrawn" with test_tabs {
+  play(() => {
+    ann = new_chain().ann
+    tab = ann.open_tab("/")
+    tab.type("Digits under the bars", "5 012345 678900")
+    tab.type("What is it?", "Blue carton")
+    tab.set_network(each(:ok, :lost_request(1), :lost_reply(1)))
+    tab.click("Send to head office")
+    wait(45s)
+    expect tab.texts(css(".reports h3")) == ["Blue carton"]
+    expect tab.texts(css(".reports .digits")) == [milk] and tab.value("Digits under the bars") == ""
+
+    tab.click("Withdraw report 1")
+    tab.click("Withdraw it")
+    expect tab.is_visible("There are no reports to show.") and reports_of(ann).is_empty()
+  })
+}
+
+test "a store's reports come in pages, and can be searched" with test_tabs {
+  play(() => {
+    ann = new_chain().ann
+    for number in 1..=12 {
+      send_report(ann, (number * 1_000).zero_pad(8), "Item {number}")
+    }
+
+    (tab, titles) = (ann.open_tab("/desk?page=2"), css(".reports h3"))
+    expect tab.texts(titles) == ["Item 2", "Item 1"]
+    tab.type("Search reports", "item 7000")
+    wait(1s)
+    expect tab.texts(titles) == ["Item 7"]
+  })
+}
+
+test "a cashier can see just what's waiting, or the latest answers first" with test_tabs {
+  play(() => {
+    chain = new_chain()
+    for (code, words) in [(milk, "Milk"), (pens, "Pens"), (gum, "Gum")] {
+      send_report(chain.ann, code, words)
+    }
+
+    chain.cleo.send(Server.products.add(gum, "Mint gum", 0.89))
+    wait(1h)
+    chain.cleo.send(Server.products.add(milk, "Oat milk", 1.29))
+
+    (tab, titles) = (chain.al.open_tab("/"), css(".reports h3"))
+    expect tab.texts(titles) == ["Gum", "Pens", "Milk"]
+    tab.click("Still waiting")
+    expect tab.texts(titles) == ["Pens"]
+    tab.click("Latest answers")
+    expect tab.texts(titles) == ["Milk", "Gum"]
+    expect chain.cleo.open_tab("/cases?queue=answered").texts(css("tbody a")) == ["Milk", "Gum"]
   })
 }

@@ -116,3 +116,16 @@ test "each queue finds each case by what its row calls it" with scenarios, test_
     }
   })
 }
+
+test "a code can be searched for as it was typed, and pasted with no-break spaces"
+    with scenarios, test_tabs {
+  play(() => {
+    ann = new_chain().ann
+    typed = each("5-012345-678900", "5\u{a0}012345\u{a0}678900")
+    send_report(ann, typed, "Oat milk")
+    tab = ann.open_tab("/desk")
+    tab.type("Search reports", typed)
+    wait(1s)
+    expect tab.texts(css(".reports h3")) == ["Oat milk"]
+  })
+}
