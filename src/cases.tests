@@ -4,7 +4,7 @@ import test_tabs { css }
 import server/scenarios { becomes_true, wait }
 import ./account { signed_in }
 import ./chain {
-  answer_first, answers_to, first_case, gum, milk, mistyped_milk, new_chain, pens,
+  answer_first, answers_to, cases_in, first_case, gum, milk, mistyped_milk, new_chain, pens,
   remove_first_product, seen_case, send_report,
 }
 import ./main { play }
@@ -194,5 +194,41 @@ test "every screen that says a code isn't sold also says if it's listed, however
       expect tab.count(css(".badge", text: "Since listed")) == places
       expect not tab.screen().contains("don't ring it up")
     }
+  })
+}
+
+test "a card whose product has left the list says so, and has no price or bars" {
+  play(() => {
+    chain = new_chain()
+    send_report(chain.ann, milk)
+    chain.cleo.send(Server.products.add(milk, "Milk", 1.29))
+    remove_first_product(chain.cleo)
+    desk = chain.ann.open_tab("/desk")
+    expect desk.texts(css(".reports .badge")) == ["Added to the list"]
+    expect desk.texts(css(".answer p")) == ["This product has since been taken off the list."]
+    expect not desk.screen().contains("$") and desk.count(css(".bars")) == 0
+  })
+}
+
+test "a request to check the digits reaches the cashier, and is shown with the code's next case" {
+  play(() => {
+    chain = new_chain()
+    send_report(chain.ann, pens, "Pens")
+    office = chain.cleo.open_tab("/cases")
+    office.click("Pens")
+    office.click("Ask them to check the digits")
+    office.type("Note for the cashiers", "Which pack?")
+    office.click("Answer 1 report")
+
+    card: List<Text> = ["Compare the digits with the pack, and send a new report.", "“Which pack?”"]
+    desk = chain.ann.open_tab("/desk")
+    expect desk.texts(css(".reports .badge")) == ["Check the digits"]
+    expect desk.texts(css(".answer p")) == card
+
+    send_report(chain.ann, pens)
+    office.visit("/cases/{cases_in(chain.cleo, :missing)[0].id}")
+    expect office.texts(css(".case h3, .case h3 + .badges"))
+      == ["Another case for this code", "Check the digits"]
+    expect office.texts(css(".row + .answer p")) == card
   })
 }

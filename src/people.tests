@@ -1,7 +1,7 @@
 import test_tabs { css }
 import server/scenarios { TestClient, anonymous, checkpoint, wait }
 import ./account { joined, mailed_code, signed_in }
-import ./chain { milk, new_chain, send_report }
+import ./chain { milk, new_chain, reports_of, send_report }
 import ./main { play }
 import ./people
 import ./reports
@@ -62,6 +62,23 @@ test "an admin can disable another, even the first, but not themselves" {
     ann.send(Server.people.set_disabled(id_of(ann, "admin"), true))
     expect first.send(Server.people.list()) fails e and e.kind is :signed_out
     expect ann.send(Server.people.set_disabled(ann_id, true)) fails e and e.kind is :forbidden
+  })
+}
+
+test "a cashier who is disabled can't sign in, and is still at their store once enabled" {
+  play(() => {
+    chain = new_chain()
+    send_report(chain.ann, milk, "Milk")
+    al_id = id_of(chain.cleo, "al")
+    chain.cleo.send(Server.people.set_disabled(al_id, true))
+    expect reports_of(chain.al) fails e and e.kind is :signed_out
+    expect anonymous().send(Server.account.sign_in("al@example.com", "a-password")) fails e
+      and e.message == "That account has been disabled."
+
+    chain.cleo.send(Server.people.set_disabled(al_id, false))
+    al = signed_in("al")
+    expect al.send(Server.account.me()).store == "Northgate"
+    expect reports_of(al).map(it => it.entry.words) == ["Milk"]
   })
 }
 

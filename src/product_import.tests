@@ -1,5 +1,6 @@
 import test_tabs { css }
 import server/scenarios
+import ./account { signed_in }
 import ./chain { answers_to, gum, listed, milk, mistyped_milk, new_chain, pens, send_report, soap }
 import ./main { play }
 
@@ -63,6 +64,26 @@ test "a bad row is refused by its line" {
     "{gum},Gum again,0.99",
   )
   expect read_rows("{gum},Gum,0.89\n{row}") fails BadLine { line: 2, .. }
+}
+
+test "a refused import gives the line and the reason, and adds nothing" with scenarios {
+  play(() => {
+    admin = signed_in("admin")
+    refusals = [
+      (
+        "36000291452,Soap,2.50",
+        "A barcode has 8, 12 or 13 digits. Has a 0 been dropped from the front?",
+      ),
+      ("036000291452,Soap", "A row needs just a barcode, a name and a price."),
+      ("036000291452,Soap,$2.50", "Write the price as in 1.29."),
+      ("036000291452,\"Soap,2.50", "A quotation mark is out of place."),
+    ]
+    for (row, reason) in refusals {
+      expect admin.send(Server.product_import.add_all("96385074,Gum,0.89\n{row}")) fails e
+        and e.message == "Line 2: {reason} Nothing was added."
+      expect listed(admin).is_empty()
+    }
+  })
 }
 
 test "an import adds all of its new products or none, and answers their cases"

@@ -66,6 +66,22 @@ test "the list can be sorted and searched" with test_tabs {
   })
 }
 
+test "the list is sorted by barcode digit by digit, as the codes are shown" with test_tabs {
+  play(() => {
+    admin = signed_in("admin")
+    for code in ["96385074", "5012345678900", "4006381333931", "036000291452", "212345007495"] {
+      admin.send(Server.products.add(code, "An item", 1.00))
+    }
+
+    in_order: List<Text> = [
+      "0036000291452", "0212345000007", "4006381333931", "5012345678900", "96385074",
+    ]
+    codes = css("tbody .digits")
+    expect admin.open_tab("/products?sort=code").texts(codes) == in_order
+    expect admin.open_tab("/products?sort=-code").texts(codes) == in_order.reversed()
+  })
+}
+
 test "a screen that's out of date can't overwrite or remove a new price" {
   play(() => {
     admin = signed_in("admin")

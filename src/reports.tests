@@ -1,7 +1,9 @@
 import test_tabs { css }
 import server/scenarios { anonymous, kill, start, wait }
 import ./account { joined, signed_in }
-import ./chain { pens, gum, milk, new_chain, reports_of, seen_report, send_report, soap }
+import ./answers
+import ./cases
+import ./chain { gum, milk, new_chain, pens, reports_of, seen_case, seen_report, send_report, soap }
 import ./main { play }
 import ./people { invited }
 import ./products
@@ -135,5 +137,23 @@ test "a cashier can see just what's waiting, or the latest answers first" with t
     tab.click("Latest answers")
     expect tab.texts(titles) == ["Milk", "Gum"]
     expect chain.cleo.open_tab("/cases?queue=answered").texts(css("tbody a")) == ["Milk", "Gum"]
+  })
+}
+
+test "a colleague can't withdraw a report, and whoever is too late for it is told why" {
+  play(() => {
+    chain = new_chain()
+    send_report(chain.ann, milk)
+    opened = seen_case(chain.cleo, :missing)
+    withdrawal = Server.reports.withdraw(seen_report(chain.ann))
+    expect chain.al.send(withdrawal) fails e
+      and e.message == "Only the cashier who made a report can withdraw it."
+
+    chain.ann.send(withdrawal)
+    expect chain.ann.send(withdrawal) fails e and e.message == "That report is no longer there."
+    expect chain.cleo.send(Server.answers.give(opened, :not_sold)) fails e
+      and e.message == "That case's reports have been withdrawn."
+    expect chain.cleo.send(Server.cases.get(opened.value.case_id)) fails e
+      and e.message == "There's no such case. Its reports may have been withdrawn."
   })
 }

@@ -199,6 +199,27 @@ test "an item that's already listed is rung up at its pack's price, if the repor
   })
 }
 
+test "a card says that each pack has its own price, and why a label with 00000 has none" {
+  play(() => {
+    chain = new_chain()
+    chain.cleo.send(Server.products.add("212345007495", "Ham", 8.99))
+    send_report(chain.ann, "212345016206")
+    send_report(chain.ann, "212345000007")
+    answer_first(chain.cleo, :listed, :already_listed)
+
+    (desk, advice) =
+      (chain.ann.open_tab("/desk"), "The item is on the list. Each pack has its own price.")
+    (pack, no_pack) = (".reports li:last-child", ".reports li:first-child")
+    expect desk.texts(css("{pack} .answer p")) == [advice, compare]
+    expect labels_on(desk, pack) == ["Ham", "$16.20", "0212345016206"]
+    expect has_bars(desk, pack, "0212345016206")
+    expect desk.texts(css("{no_pack} .answer p"))
+      == [advice, "It's sold by weight, so only a pack's own label gives a price."]
+    expect labels_on(desk, no_pack) == ["Ham", "Item 12345"]
+    expect desk.count(css("{no_pack} .bars")) == 0
+  })
+}
+
 test "reports of an item that wasn't sold each get their own pack once it's listed" {
   play(() => {
     chain = new_chain()
