@@ -10,6 +10,7 @@ import ../share/scale
 import ./case_rows { Case, CaseIndexes, Report, ReportIndexes, ReportKey }
 import ./case_rules
 import ./consistency
+import ./office_rules
 import ./outdated
 import ./roles { Role }
 
@@ -131,133 +132,43 @@ pub State is saved_state.Stored {
   keeps_jobs = true
   staff_role = Role.clerk.rank()  // The lowest rank for an export that takes `Staff`.
 
-  // These run after every change, and nothing is saved if one is broken. Each `proved require`
-  // shows that no mutation can break that rule. state.tests breaks them all on purpose.
+  // These run after every change, and nothing is saved if one is broken. state.tests breaks them
+  // all on purpose.
   fn rules(before: State, after: State, edit tx: saved_state.Tx) {
-    State { names, stores, workplaces, products, cases: _, reports: _ } = after
-    is_clerk = tx.role >= Role.clerk.rank()
+    // A new table won't compile until it's listed here, so that it isn't left without rules.
+    State { names: _, stores: _, workplaces: _, products: _, cases: _, reports: _ } = after
 
-    only_own_name = names.all_changes(before.names, (member_id, _, _) => member_id == tx.user_id)
-    tx.guard_rule("only head office can set someone else's name", only_own_name or is_clerk)
+    // Proved: each of these ends in a `proved require`, so no mutation can break it.
+    office_rules.only_admins_name_stores(before, after, edit tx)
+    office_rules.only_clerks_place_people(before, after, edit tx)
+    office_rules.only_clerks_change_products(before, after, edit tx)
+    case_rules.reports_are_their_cashiers(before, after, edit tx)
+    case_rules.report_numbers_never_go_back(before, after, edit tx)
+    case_rules.new_reports_have_unused_numbers(before, after, edit tx)
+    case_rules.reports_join_and_leave_open_cases(before, after, edit tx)
+    case_rules.reports_keep_their_cases(before, after, edit tx)
+    case_rules.cases_have_main_forms(before, after, edit tx)
+    case_rules.cases_are_not_for_packs(before, after, edit tx)
+    case_rules.valid_codes_have_one_open_case(before, after, edit tx)
+    case_rules.answers_are_final(before, after, edit tx)
+    case_rules.answers_are_from_clerks(before, after, edit tx)
+    case_rules.answers_fit_the_list(before, after, edit tx)
 
-    admins_name_stores = stores.all_changes(before.stores, (_, old_store, new_store) => {
-      new_store is some(saved) and (old_store?.name == saved.name or tx.role >= Role.admin.rank())
-    })
-
-    kept_stores = tx.keeps_rule("only admins name stores, and none is removed", admins_name_stores)
-    proved require kept_stores
-
-    names_differ = stores.all_new_values(
-      before.stores,
-      saved => saved.name,
-      name => { stores.count_by(it => it.name, store_name_key(name)) <= 1 },
-    )
-
-    tx.guard_rule("no two stores' names look alike", names_differ)
-
-    clerks_place_cashiers = workplaces.all_changes(before.workplaces, (_, _, store_id) => {
-      is_clerk and (if store_id is some(id) { stores.has(id) } else { true })
-    })
-
-    kept_places = tx.keeps_rule("only clerks put someone in a store", clerks_place_cashiers)
-    proved require kept_places
-
-    // No screen shows a clerk's store, and a demotion would let them back into it.
-    none_placed = workplaces.all_changes(before.workplaces, (id, _, store_id) => {
-      store_id is none or (tx.members.get(id)?.role else 0) < Role.clerk.rank()
-    })
-
-    none_promoted =
-      tx.members.new_roles().all(it => it.role < Role.clerk.rank() or not workplaces.has(it.id))
-    tx.guard_rule("only cashiers have a store", none_placed and none_promoted)
-
-    clerks_keep_list = products.all_changes(before.products, (_, _, _) => is_clerk)
-    kept_list = tx.keeps_rule("only clerks change the product list", clerks_keep_list)
-    proved require kept_list
-
-    kept_authors = tx.keeps_rule(
-      "a report is its cashier's, at their own store",
-      case_rules.reports_are_their_cashiers(before, after, tx.user_id),
-    )
-    proved require kept_authors
-
-    kept_counters = tx.keeps_rule(
-      "a store's report number never goes back",
-      case_rules.report_numbers_never_go_back(before, after),
-    )
-    proved require kept_counters
-
-    kept_numbers = tx.keeps_rule(
-      "a new report gets a number that its store hasn't used",
-      case_rules.new_reports_have_unused_numbers(before, after),
-    )
-    proved require kept_numbers
-
-    kept_joining = tx.keeps_rule(
-      "a report only joins or leaves an open case for its code",
-      case_rules.reports_join_and_leave_open_cases(before, after),
-    )
-    proved require kept_joining
-
-    kept_cases = tx.keeps_rule(
-      "a report never loses its case",
-      case_rules.reports_keep_their_cases(before, after),
-    )
-    proved require kept_cases
-
-    kept_forms = tx.keeps_rule(
-      "a case's code is in its main form",
-      case_rules.cases_have_main_forms(before, after),
-    )
-    proved require kept_forms
-
-    kept_items = tx.keeps_rule(
-      "a case's code isn't a pack's label",
-      case_rules.cases_are_not_for_packs(before, after),
-    )
-    proved require kept_items
-
-    kept_single = tx.keeps_rule(
-      "a valid code never has two open cases",
-      case_rules.valid_codes_have_one_open_case(before, after),
-    )
-    proved require kept_single
-
-    // `consistency.holds` has these two, and `invariants` proves that.
-    tx.guard_rule("a case always has a report", case_rules.cases_have_reports(before, after))
-    tx.guard_rule(
-      "a code that fails its check has a case for each report",
-      case_rules.mistyped_reports_are_alone(before, after),
-    )
-
-    kept_final =
-      tx.keeps_rule("an answer never changes", case_rules.answers_are_final(before, after))
-    proved require kept_final
-
-    kept_clerks = tx.keeps_rule(
-      "only a clerk answers, in their own name",
-      case_rules.answers_are_from_clerks(before, after, tx.user_id, is_clerk),
-    )
-    proved require kept_clerks
-
-    kept_fit = tx.keeps_rule(
-      "an answer agrees with the product list",
-      case_rules.answers_fit_the_list(before, after),
-    )
-    proved require kept_fit
-
-    tx.guard_rule(
-      "adding a product answers its open case",
-      case_rules.new_products_answer_their_cases(before, after),
-    )
+    // Proved of the rows themselves, by the two lines that follow.
+    case_rules.cases_have_reports(before, after, edit tx)
+    case_rules.mistyped_reports_are_alone(before, after, edit tx)
+    case_rules.new_products_answer_their_cases(before, after, edit tx)
     if not tx.skips_proof {
+      proved require if consistency.holds(before) { consistency.holds(after) }
       proved require if consistency.holds(before) {
         every id: Text { case_rules.is_answered_if_added(before, after, id) }
       }
-
-      // `invariants` leaves rows with an outdated code to `main`, so its proof doesn't cover them.
-      proved require if consistency.holds(before) { consistency.holds(after) }
     }
+
+    // Not proved, and only checked here.
+    office_rules.only_clerks_name_others(before, after, edit tx)
+    office_rules.store_names_look_different(before, after, edit tx)
+    office_rules.only_cashiers_have_stores(before, after, edit tx)
   }
 
   fn invariants(before: State, after: State, edit checks: saved_state.Checks) {
