@@ -72,7 +72,7 @@ spec fn no_valid_code_has_two_open_cases(db: State) -> Bool {
   every id: Text { has_no_rival(db, id) }
 }
 
-spec fn has_no_rival(db: State, id: Str) -> Bool {
+pub spec fn has_no_rival(db: State, id: Str) -> Bool {
   if db.cases.row(id) is some(case) and case.answer is none and barcode.passes_check(case.code) {
     every other_id: Text {
       if is_open_for(db, other_id, case.code) { other_id == id }
@@ -84,35 +84,10 @@ spec fn no_mistyped_reports_share_a_case(db: State) -> Bool {
   every key: ReportKey { is_alone_if_mistyped(db, key) }
 }
 
-spec fn is_alone_if_mistyped(db: State, key: ReportKey) -> Bool {
+pub spec fn is_alone_if_mistyped(db: State, key: ReportKey) -> Bool {
   if report_at(db, key) is some(report) and not barcode.passes_check(report.code) {
     every other: ReportKey {
       if is_in_case(db, other, report.case_id) { other == key }
     }
   }
-}
-
-// A start tests the rows that it finds with this, since another release may have saved them.
-pub fn all_rows_pass(db: State) -> Bool {
-  claim if result { holds(db) }
-
-  db.reports.all().keys().all(key => report_passes(db, key))
-    and db.cases.all().keys().all(id => case_passes(db, id))
-}
-
-fn report_passes(db: State, key: ReportKey) -> Bool {
-  claim if result { is_alone_if_mistyped(db, key) }
-
-  stored = db.reports.get(key) else return true
-  report = stored.read(private_rows.read_as(stored.owner)) else return false
-  db.cases.get(report.case_id)?.code == scale.product_code(report.code)
-    and (barcode.passes_check(report.code) or db.report_count(report.case_id) <= 1)
-}
-
-fn case_passes(db: State, id: Str) -> Bool {
-  claim if result { has_no_rival(db, id) }
-
-  case = db.cases.get(id) else return true
-  if db.report_count(id) == 0 { return false }
-  not barcode.passes_check(case.code) or db.cases.count_by(it => it.open, case.code) <= 1
 }

@@ -13,9 +13,9 @@ import server/http
 import server/private_rows
 import server/saved_state
 import ./access
-import ./outdated
 import ./people
 import ./routes
+import ./startup
 import ./state { database }
 
 // Only these can look inside a saved report. This doesn't cover a copy of what's in one.
@@ -26,7 +26,7 @@ claim never uses private_rows.read_as except [
 ]
 
 fn main() {
-  claim before http.serve() { outdated.refuse_cases() returned _ }
+  claim before http.serve() { startup.refuse_outdated_cases() returned _ }
 
   system.private_file_modes()  // so that this machine's other users can't read what it saves
   host = settings.host("HOST") else "127.0.0.1"
@@ -34,7 +34,7 @@ fn main() {
   routes.config().validate(host)  // so that a bad setting stops it before it upgrades the data
   var page = built_page.load()
   with saved_state.Store = database.open(state.store_options) {
-    outdated.refuse_cases(database.state())
+    startup.refuse_outdated_cases(database.state())
 
     // After a deploy, a returning visitor then downloads only what has changed in the scripts.
     earlier_pages.remember(edit page, database.upload_folder().path)

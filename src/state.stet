@@ -11,8 +11,8 @@ import ./case_rows { Case, CaseIndexes, Report, ReportIndexes, ReportKey }
 import ./case_rules
 import ./consistency
 import ./office_rules
-import ./outdated
 import ./roles { Role }
+import ./startup
 
 // A form shows the message that follows each `where`.
 pub type UserName = Text
@@ -171,41 +171,10 @@ pub State is saved_state.Stored {
     office_rules.only_cashiers_have_stores(before, after, edit tx)
   }
 
+  // These also run at a start, on rows that another release saved.
   fn invariants(before: State, after: State, edit checks: saved_state.Checks) {
-    State { products, .. } = after
-
-    codes_are_valid = products.all_changes(before.products, (code, old_product, _) => {
-      old_product is not none or (barcode.is_code(code) and barcode.passes_check(code))
-    })
-
-    kept_codes =
-      checks.keeps_rule("a code that fails its check is never a product", codes_are_valid)
-    proved require kept_codes
-
-    codes_are_main = products.all_changes(before.products, (code, old_product, _) => {
-      old_product is not none or barcode.is_main_form(code)
-    })
-
-    kept_forms = checks.keeps_rule("a product's code is in its main form", codes_are_main)
-    proved require kept_forms
-
-    none_is_a_pack = products.all_changes(before.products, (code, old_product, _) => {
-      old_product is not none or not scale.is_pack(code)
-    })
-
-    kept_items = checks.keeps_rule("a product's code isn't a pack's label", none_is_a_pack)
-    proved require kept_items
-
-    // A start's `before` is empty. No change needs this walk, since it's proved to keep the rows
-    // consistent.
-    had_rows = before.cases.size() > 0
-    rows_agree = had_rows or consistency.all_rows_pass(after)
-
-    // If an outdated code may be why they don't, `main` refuses to start, and can name the code.
-    checks.guard_rule(
-      "the saved reports and cases agree",
-      rows_agree or outdated.code_in_cases(after) is not none,
-    )
+    startup.check_product_codes(before, after, edit checks)
+    rows_agree = startup.check_reports_and_cases(before, after, edit checks)
     proved require if consistency.holds(before) and rows_agree and checks.have_passed() {
       consistency.holds(after)
     }

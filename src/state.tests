@@ -9,7 +9,7 @@ const product = Product { name: "An item", price: 1.29 }
 
 // Ann has made three reports. The cases for the gum and the slip are open, and the other is
 // answered.
-fn sample_state() -> State {
+pub fn sample_state() -> State {
   var sample = State {}
   sample.products.insert(pens, product)
   for id in ["north", "south"] { sample.stores.insert(id, Store { name: id }) }
@@ -26,11 +26,11 @@ fn sample_state() -> State {
   sample
 }
 
-fn open_case(edit db: State, id: Str, code: Code) {
+pub fn open_case(edit db: State, id: Str, code: Code) {
   db.cases.put(id, Case { code, opened_at: Moment.epoch() })
 }
 
-fn put_report(edit db: State, key: ReportKey, cashier_id: Str, case_id: Str, code: Code) {
+pub fn put_report(edit db: State, key: ReportKey, cashier_id: Str, case_id: Str, code: Code) {
   report = Report { code, words: "An item", cashier_id, case_id, made_at: Moment.epoch() }
   db.reports.put(key, Private(key.0, report))
   _ = db.stores.update(key.0, it => { it.last_report_number = max(it.last_report_number, key.1) })
@@ -40,7 +40,7 @@ fn set_last_number(edit db: State, store_id: Str, number: Int) {
   _ = db.stores.update(store_id, it => { it.last_report_number = number })
 }
 
-fn report_in_new_case(edit db: State, code: Code) {
+pub fn report_in_new_case(edit db: State, code: Code) {
   open_case(edit db, "new", code)
   put_report(edit db, ("south", 1), "bo", "new", code)
 }
@@ -50,7 +50,7 @@ fn withdraw_gum(edit db: State) {
   db.cases.remove("gum")
 }
 
-fn answer(edit db: State, id: Str, outcome: Outcome, clerk_id: Str = "cleo") {
+pub fn answer(edit db: State, id: Str, outcome: Outcome, clerk_id: Str = "cleo") {
   given = Answer { outcome, note: "", clerk_id, given_at: Moment.epoch() }
   _ = db.cases.update(id, case => { case.answer = given })
 }
@@ -203,7 +203,7 @@ test "a report only joins or leaves an open case for its code" {
   expect broken_by("ann", db => db.reports.remove(("north", 2))) == rule
 }
 
-fn report_label(edit db: State, label: Code, case_code: Code) {
+pub fn report_label(edit db: State, label: Code, case_code: Code) {
   open_case(edit db, "new", case_code)
   put_report(edit db, ("south", 1), "bo", "new", label)
 }
@@ -281,64 +281,4 @@ test "a match has to be close to each label in its case" {
   saved_state.run_rules(before, after, edit tx)
   expect tx.broken_rule.map(rule => "{rule.text()}")
     == if other_label == "0270001004509" { none } else { "an answer agrees with the product list" }
-}
-
-// Returns whether the server would start on the sample, if another release had made this edit.
-fn would_start(make_edit: fn(edit State)) -> Bool {
-  var saved = sample_state()
-  make_edit(edit saved)
-  consistency.all_rows_pass(saved)
-}
-
-test "a start refuses a report that has lost its case, or a second open case" {
-  code = each(pens, mistyped_pens)
-  expect would_start(db => report_in_new_case(edit db, code))
-
-  expect not would_start(db => db.cases.remove("gum"))
-  expect not would_start(db => open_case(edit db, "gum", pens))
-  expect not would_start(db => report_in_new_case(edit db, gum))
-}
-
-test "a start refuses a case that has no report, or two that are mistyped" {
-  expect not would_start(db => db.reports.remove(("north", 0)))
-  expect not would_start(db => put_report(edit db, ("south", 1), "bo", "slip", mistyped_pens))
-}
-
-test "every row is tested if there were no cases before, as at a start" {
-  var saved = State {}, tx = saved_state.fake_tx("ann", Moment.epoch())
-  put_report(edit saved, ("north", 1), "ann", "nowhere", gum)
-  saved_state.run_rules(saved, saved, edit tx)
-  expect tx.broken_rule.map(rule => "{rule.text()}") == "the saved reports and cases agree"
-}
-
-// Returns why the server wouldn't start on the sample's cases, if an earlier release had made this
-// edit.
-fn refusal_of(make_edit: fn(edit State)) -> Text? {
-  var saved = sample_state()
-  make_edit(edit saved)
-  outdated.refuse_cases(saved) catch refusal { return "{refusal}" }
-  none
-}
-
-test "a start names a case's code that's now read differently" {
-  code = each("04963406", "00001250", "0000096385074", ham_749)
-  expect refusal_of(db => report_in_new_case(edit db, code)) is some(why) and why.contains(code)
-  expect refusal_of(db => answer(edit db, "slip", :matched(code))) is some(why)
-    and why.contains(code)
-}
-
-test "a start takes a code that now fails its check for a slip, and names it if it can't" {
-  expect refusal_of(db => report_in_new_case(edit db, each("04963400", "04963436", soap))) is none
-
-  var saved = sample_state()
-  report_in_new_case(edit saved, "04963400")
-  put_report(edit saved, ("south", 2), "bo", "new", "04963400")
-  expect outdated.refuse_cases(saved) fails why and "{why}".contains("04963400")
-}
-
-test "a start takes a weighed item's case, a mistyped label, and 13 digits that begin with 2" {
-  (label, case_code) =
-    each((ham_749, ham), (mistyped_ham, mistyped_ham), ("2123456007497", "2123456007497"))
-  expect refusal_of(db => report_label(edit db, label, case_code)) is none
-  expect would_start(db => report_label(edit db, label, case_code))
 }
