@@ -1,10 +1,25 @@
 // Barcodes and their check digits. The page uses this as someone types, and the server decides.
+//
+// A code takes three steps from the keyboard to its product, and is a `Code` after each:
+// 1. As typed, from `read_as_typed`. Gaps are gone, and 12 digits have a 0 in front. The desk looks
+//    this up, so that it can show a slip in the form that was typed.
+// 2. Its main form, from `main_form`, which is the same however a valid code is written. A report
+//    is saved with this. `read` takes both of those steps.
+// 3. Its product code, from `scale.product_code`, which turns a pack's label into its item's code.
+//    Products and cases are kept under this. `scale.product_code_of_typed` takes steps 2 and 3.
+//
+//   Typed          As typed        Main form       Product code
+//   0 496340 6     04963406        0049000006346   0049000006346
+//   000096385074   0000096385074   96385074        96385074
+//   212345007495   0212345007495   0212345007495   0212345000007
+//
+// Steps 2 and 3 leave a code alone if it fails its check.
 import unicode
 
 // The digits of a UPC-E, an EAN-8 or an EAN-13, which may have been mistyped.
 pub type Code = Text where is_code(it), "A barcode has 8, 12 or 13 digits."
 
-// A code whose check digit is right, in the form that its product is listed under.
+// A valid code in its main form, which is what bars are drawn for. It may be a pack's label.
 pub type Barcode = Code
   where passes_check(it) and is_main_form(it), "That can't be a product's code."
 
@@ -18,7 +33,7 @@ pub fn is_code(digits: [u8]) -> Bool {
 // else between the digits.
 pub fn without_gaps(typed: Str) -> Text? {
   claim if result is some(digits) { digits.bytes == digits_in(typed) }
-  claim if has_only_digits_and_gaps(typed) { result is not none }
+  claim if has_only_digits_spaces_and_hyphens(typed) { result is not none }
 
   for c in typed.chars {
     if not (c.is_digit() or is_gap(c)) { return none }
@@ -36,7 +51,7 @@ fn is_gap(c: Char) -> Bool {
     or (unicode.is_default_ignorable(c) and not unicode.is_letter(c))
 }
 
-// Gives the code to save or look up, which is the same for every form of a valid code.
+// Gives the main form of what was typed.
 pub fn read(typed: Str) -> Code? {
   claim match (result, read_as_typed(typed)) {
     (some(code), some(as_typed)) => are_one_code(as_typed, code) and is_main_form(code)
@@ -58,7 +73,7 @@ pub fn read_as_typed(typed: Str) -> Code? {
   }
 
   // Spaces and hyphens are allowed anywhere.
-  claim if has_only_digits_and_gaps(typed) {
+  claim if has_only_digits_spaces_and_hyphens(typed) {
     (result is not none) == (typed_digits.size is 8 | 12 | 13)
   }
 
@@ -68,7 +83,8 @@ pub fn read_as_typed(typed: Str) -> Code? {
 
 spec fn digits_in(typed: [u8]) -> [u8] { typed.filter(byte => byte is '0'..='9') }
 
-spec fn has_only_digits_and_gaps(typed: [u8]) -> Bool {
+// The claims cover just these two gaps. pasted_codes.tests tries all the others in `is_gap`.
+spec fn has_only_digits_spaces_and_hyphens(typed: [u8]) -> Bool {
   typed.all(byte => byte is '0'..='9' | ' ' | '-')
 }
 
@@ -116,8 +132,7 @@ pub fn is_main_form(digits: [u8]) -> Bool {
   not ((is_upc_e(digits) or is_padded_ean_8(digits)) and passes_check(digits))
 }
 
-// Products and cases are kept by main form. So a code has one product however it's written, and two
-// different codes never share one.
+// Every way to write a code has the same main form, and two different codes never share one.
 pub proof fn each_code_has_one_main_form(code: Code, other: Str) {
   claim (is_main_form(other) and are_one_code(code, other)) == (other == main_form(code))
 }

@@ -2,7 +2,7 @@
 // iiiii is the item's number and ppppp is the pack's price in cents.
 import ./barcode { Barcode, Code, is_code, passes_check, value_of }
 
-// A code that a product can be listed under.
+// A code that a product can be listed under. barcode.stet says how a typed code becomes one.
 pub type ProductCode = Barcode where not is_pack(it), "That's a pack's label."
 
 // A label that fails its check is just a mistyped code, so nothing is read from it.
@@ -30,8 +30,8 @@ pub spec fn are_one_product(code: [u8], other: [u8]) -> Bool {
   barcode.are_one_code(code, other) or are_of_one_item(code, other)
 }
 
-// Gives the code that a product and its cases are kept under. That's the item's for a pack's label,
-// and any other code is its own.
+// Takes a code in its main form to the one that its product and its cases are kept under. That's
+// the item's for a pack's label, and any other code is its own.
 pub fn product_code(code: Code) -> Code {
   claim if is_label(code) { are_of_one_item(code, result) } else { result == code }
   claim not is_pack(result) and (is_pack(code) or result == code)
@@ -48,7 +48,9 @@ pub fn product_code(code: Code) -> Code {
   Code.of(digits.utf8_lossy()) else panic("it has 13 digits")
 }
 
-// So an item has one product whichever label names it, and two items never share one.
+pub fn product_code_of_typed(typed: Code) -> Code { product_code(barcode.main_form(typed)) }
+
+// An item has one product whichever label names it, and two items never share one.
 pub proof fn each_item_has_one_code(label: Code, other: Str) {
   require is_label(label)
   claim (are_of_one_item(label, other) and not is_pack(other)) == (other == product_code(label))
@@ -57,7 +59,7 @@ pub proof fn each_item_has_one_code(label: Code, other: Str) {
 // The same goes for any code, in any of its forms.
 pub proof fn each_product_has_one_code(code: Code, other: Str) {
   claim (barcode.is_main_form(other) and not is_pack(other) and are_one_product(code, other))
-    == (other == product_code(barcode.main_form(code)))
+    == (other == product_code_of_typed(code))
 
   barcode.each_code_has_one_main_form(code, other)
   if is_label(code) { each_item_has_one_code(code, other) }

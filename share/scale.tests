@@ -17,6 +17,17 @@ test "nothing is read from a mistyped label, or from any other code that has a 2
   expect item_number(code) is none and product_code(code) == code and pack(code) is none
 }
 
+test "the steps at the top of barcode.stet give the codes in its table" {
+  (typed, as_typed, main_form, kept_under) = each(
+    ("0 496340 6", "04963406", "0049000006346", "0049000006346"),
+    ("000096385074", "0000096385074", "96385074", "96385074"),
+    ("212345007495", "0212345007495", "0212345007495", "0212345000007"),
+  )
+  code = barcode.read_as_typed(typed) else panic("it's a code")
+  expect code == as_typed and read(typed) == main_form
+  expect product_code(read(typed)) == kept_under and product_code_of_typed(code) == kept_under
+}
+
 type FiveDigits = Int where 0 <= it <= 99_999
 
 // This tries each check digit, since just one passes.

@@ -236,8 +236,8 @@ fn likeness(typed: Code, form: [u8], meant: [u8]) -> Likeness? {
 
   if not passes_check(meant) { return none }
   digits = try Code.of(meant.utf8_lossy())
-  code = scale.product_code(barcode.main_form(digits))
-  own_code = scale.product_code(barcode.main_form(typed))
+  code = scale.product_code_of_typed(digits)
+  own_code = scale.product_code_of_typed(typed)
   prove are_one_product(typed, code) == (code == own_code) by {
     scale.each_product_has_one_code(typed, code)
   }

@@ -53,7 +53,7 @@ export mutation add_product(
   price: Price,
   note: Note = "",
 ) {
-  code = products.unlisted_barcode(db, case_to_answer(db, staff, seen).code)
+  code = products.unlisted_product_code(db, case_to_answer(db, staff, seen).code)
   db.products.insert(code, state.Product { name, price })
   record(edit db, tx, seen.value.case_id, :added, note)
 }

@@ -17,9 +17,10 @@ pub type Note = Text where it.char_count() <= 300, "Keep the note to 300 charact
 // cashier how many reports the other stores had made.
 pub type ReportKey = (Text, Int)
 
+// `code` is in its main form, so a pack keeps its own label.
 pub data Report { code: Code, words: Words, cashier_id: Text, case_id: Text, made_at: Moment }
 
-// `store_and_code` has all the labels of a weighed item under the item's code.
+// `store_and_code` is by product code.
 pub data ReportIndexes { case: store.Index<Text>, store_and_code: store.Index<(Text, Text)> }
 
 pub ReportIndexes is store.Indexes<ReportKey, Private<Report>> {
@@ -39,7 +40,7 @@ pub type Outcome =
 
 pub data Answer { outcome: Outcome, note: Note, clerk_id: Text, given_at: Moment }
 
-// A weighed item's case has the item's code, and each of its reports keeps its own label.
+// `code` is a product code, so all of a weighed item's labels share a case.
 pub data Case { code: Code, opened_at: Moment, answer: Answer? = none }
 
 // `open` and `answered` are by code.

@@ -23,6 +23,7 @@ pub data Findings {
   earlier: StoreReport?,
 }
 
+// `code` is as it was typed.
 export query find(user: User, db: State, code: Code) -> Findings {
   claim if succeeds {
     every other: Code {
@@ -51,7 +52,7 @@ export query find(user: User, db: State, code: Code) -> Findings {
   }
 
   // The notice is the latest answer to the store's reports, and comes whenever it's due.
-  spec item = scale.product_code(barcode.main_form(code))
+  spec item = scale.product_code_of_typed(code)
   claim if succeeds and result.notice is some(notice) {
     notice.outcome is :not_sold and any key: ReportKey {
       is_last_answered(db, user, item, key) and repeats(notice, db, key)
@@ -66,7 +67,7 @@ export query find(user: User, db: State, code: Code) -> Findings {
     }
   }
 
-  product_code = scale.product_code(barcode.main_form(code))
+  product_code = scale.product_code_of_typed(code)
   earlier = reports.of_code(db, user, product_code)  // This refuses anyone who isn't in a store.
   product = products.find(db, product_code)?.for_desk()
   proof reports.last_answer_is_found(db, user, product_code)

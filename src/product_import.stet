@@ -95,12 +95,12 @@ fn cells_in(row: Str, line: Int) -> List<Text> {
 fn read_row(cells: [Text], line: Int) -> (ProductCode, Product) {
   [digits, name_cell, price_cell] = cells
     else fail BadLine { line, reason: "A row needs just a barcode, a name and a price." }
-  typed = barcode.read(digits) else fail BadLine {
+  main_form = barcode.read(digits) else fail BadLine {
     line,
     reason: "A barcode has 8, 12 or 13 digits. Has a 0 been dropped from the front?",
   }
 
-  code = ProductCode.of(scale.product_code(typed))
+  code = ProductCode.of(scale.product_code(main_form))
     else fail BadLine { line, reason: products.failed_check }
   name = ProductName.of(unicode.trim(name_cell))
     else fail BadLine { line, reason: "Name the product, in up to 100 characters." }

@@ -38,7 +38,9 @@ fn shown(code: Str, saved: state.Product) -> Product {
   Product { code, name: saved.name, price: saved.price }
 }
 
-pub fn find(db: State, code: Str) -> Product? { shown(code, try db.products.get(code)) }
+pub fn find(db: State, product_code: Str) -> Product? {
+  shown(product_code, try db.products.get(product_code))
+}
 
 export query get(_: Staff, db: State, code: Text) -> Product? { find(db, code) }
 
@@ -66,8 +68,8 @@ export mutation add(
   name: ProductName,
   price: Price,
 ) {
-  digits = barcode.read(code) else fail calls.invalid(barcode.wrong_length, field: "code")
-  new_code = unlisted_barcode(db, scale.product_code(digits))
+  main_form = barcode.read(code) else fail calls.invalid(barcode.wrong_length, field: "code")
+  new_code = unlisted_product_code(db, scale.product_code(main_form))
   add_and_answer(edit db, tx, new_code, state.Product { name, price })
 }
 
@@ -90,8 +92,8 @@ export mutation remove(_: Staff, edit db: State, seen: Seen<Product>) {
   db.products.remove(product.code)
 }
 
-// Refuses a code that can't be a new product's.
-pub fn unlisted_barcode(db: State, code: Code) -> ProductCode {
+// Takes a product code, and refuses it if it's listed or fails its check.
+pub fn unlisted_product_code(db: State, code: Code) -> ProductCode {
   if db.products.get(code) is some(listed) {
     fail calls.invalid("That code is already listed, as {listed.name}.", field: "code")
   }

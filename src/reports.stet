@@ -156,26 +156,29 @@ fn file(edit db: State, edit tx: Tx, key: ReportKey, code: Code, words: Words) {
   prove consistency.is_in_case(db, key, saved.case_id)
 }
 
-// Returns the reports of this code from the user's store, oldest first. A weighed item's code gives
+// Returns the reports of a code from the user's store, oldest first. A weighed item's code gives
 // those of all its labels.
-pub fn of_code(db: State, user: User, code: Str) -> List<StoreReport> {
-  all_shown(db, user, keys_of_code(db, access.workplace(db, user), code))
+pub fn of_code(db: State, user: User, product_code: Str) -> List<StoreReport> {
+  all_shown(db, user, keys_of_code(db, access.workplace(db, user), product_code))
 }
 
 pub fn last_answer(oldest_first: [StoreReport]) -> DeskAnswer? {
   oldest_first.last_where(it => it.answer is not none)?.answer
 }
 
-fn keys_of_code(db: State, store_id: Str, code: Str) -> List<ReportKey> {
-  db.reports.all_with_key(it => it.store_and_code, (Text(store_id), Text(code))).keys()
+fn keys_of_code(db: State, store_id: Str, product_code: Str) -> List<ReportKey> {
+  db.reports.all_with_key(it => it.store_and_code, (Text(store_id), Text(product_code))).keys()
 }
 
 // A valid code joins its open case, if it has one. A mistyped code always gets a new case, since
 // the same wrong digits can come from different products.
-fn case_for(edit db: State, edit tx: Tx, code: Code) -> Text {
-  if barcode.passes_check(code) and db.open_case_id(code) is some(open_id) { return open_id }
+fn case_for(edit db: State, edit tx: Tx, product_code: Code) -> Text {
+  if barcode.passes_check(product_code) and db.open_case_id(product_code) is some(open_id) {
+    return open_id
+  }
+
   id = tx.new_id()
-  db.cases.insert(id, Case { code, opened_at: tx.now })
+  db.cases.insert(id, Case { code: product_code, opened_at: tx.now })
   id
 }
 

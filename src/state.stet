@@ -55,7 +55,7 @@ pub type State {
   pub names: store.Table<Text, UserName> = store.Table(),
   pub stores: store.Table<Text, Store, store.InMemory, StoreIndexes> = store.Table(),
   pub workplaces: store.Table<Text, Text> = store.Table(),   // a store's id, by user id
-  pub products: store.Table<Text, Product> = store.Table(),  // by barcode
+  pub products: store.Table<Text, Product> = store.Table(),  // by product code
   pub cases: store.Table<Text, Case, store.InMemory, CaseIndexes> = store.Table(),
 
   // A report's owner is its store.
@@ -73,14 +73,14 @@ pub fn State.is_open(self, case_id: Str) -> Bool {
 }
 
 // A valid code has at most one open case.
-pub fn State.open_case_id(self, code: Str) -> Text? {
+pub fn State.open_case_id(self, product_code: Str) -> Text? {
   claim if result is some(id) {
-    consistency.is_open_for(self, id, code)
+    consistency.is_open_for(self, id, product_code)
   } else {
-    every id: Text { not consistency.is_open_for(self, id, code) }
+    every id: Text { not consistency.is_open_for(self, id, product_code) }
   }
 
-  @cases.all_with_key(it => it.open, code).keys().first()
+  @cases.all_with_key(it => it.open, product_code).keys().first()
 }
 
 pub fn State.report_keys(self, case_id: Str) -> List<ReportKey> {
