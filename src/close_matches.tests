@@ -4,8 +4,9 @@ import random
 import test_tabs { BrowserTab, css }
 import server/scenarios { wait }
 import ../share/barcode { Code }
+import ../share/likenesses
+import ../share/neighbors
 import ../share/scale
-import ../share/slips
 import ./chain {
   answers_to, cases_in, gum, long_cola, milk, new_chain, pens, remove_first_product, send_report,
   short_cola, soap, type_at_desk,
@@ -96,7 +97,7 @@ test "any slip in any form suggests its product once, unless it's still that pro
   code = barcode.read(forms[0]) else panic("it's a code")
   db.products.insert(code, state.Product { name: "Item", price: 1.00 })
   for form in forms {
-    for slipped in slips.neighbors(form) {
+    for slipped in neighbors.of(form) {
       // A report saves what's read, and the desk asks about what was typed.
       saved = barcode.read(slipped.utf8_lossy()) else panic("it's a code")
       typed = barcode.read_as_typed(slipped.utf8_lossy()) else panic("it's a code")
@@ -110,16 +111,16 @@ test "any slip in any form suggests its product once, unless it's still that pro
 test "near a label, just the other products are suggested, with no guess at a label" (seed: u64) {
   var rng = random.new(seed)
   label = draw_label(edit rng, draw_digits(edit rng, 5))
-  near = slips.neighbors(label).map(it => it.utf8_lossy())
+  near = neighbors.of(label).map(it => it.utf8_lossy())
   for digits in [label] + near {
     // An earlier test has the codes that have short forms.
     if digits.starts_with("00") { continue }
-    meant = slips.neighbors(digits).filter_map(it => listed_under(it.utf8_lossy()))
+    meant = neighbors.of(digits).filter_map(it => listed_under(it.utf8_lossy()))
     expected = meant.filter(code => not code.starts_with("00") and code != listed_under(digits))
 
     typed = Code.of(digits) else panic("it's a code")
     found =
-      slips.likenesses(typed).filter(it => it.code.size == 13 and not it.code.starts_with("00"))
+      likenesses.for_code(typed).filter(it => it.code.size == 13 and not it.code.starts_with("00"))
     expect Set.of(found.map(it => it.code)) == Set.of(expected)
       and found.size == Set.of(expected).size
     for place, it in found {
@@ -234,7 +235,7 @@ test "the place that's named is the marked one, and is where the typing went wro
     for _ in 0..12 {
       printed = draw_printed(edit rng, size)
       chain.cleo.send(Server.products.add(printed, "Item", 1.00))
-      var slipped = slips.neighbors(printed).map(it => it.utf8_lossy())
+      var slipped = neighbors.of(printed).map(it => it.utf8_lossy())
       slipped.retain(it => barcode.read(it) != barcode.read(printed))
       rng.shuffle(edit slipped)
       for typed in slipped[..5] {

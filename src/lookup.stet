@@ -1,8 +1,8 @@
 // What a cashier is told about a code as they type it.
 import server/backend { User }
 import ../share/barcode { Code }
+import ../share/likenesses { Likeness }
 import ../share/scale { Pack, ProductCode }
-import ../share/slips { Likeness }
 import ./answers { DeskAnswer }
 import ./case_rows { ReportKey }
 import ./products { DeskProduct }

@@ -1,11 +1,12 @@
 // Finds the listed products that a cashier may have meant.
 import ../share/barcode { Code }
-import ../share/slips { Likeness }
+import ../share/likenesses { Likeness }
 import ./case_rows { ReportKey }
 import ./consistency { report_at }
 import ./products { Product }
 import ./state { State }
 
+// A likeness whose code is listed.
 pub data Suggestion { product: Product, likeness: Likeness }
 
 // The suggestions are all the listed products that are one slip away, once each, and no others.
@@ -28,20 +29,20 @@ spec fn Suggestion.is_true_of(self, db: State, typed: Str) -> Bool {
 }
 
 pub spec fn is_close_match(db: State, typed: Str, code: Str) -> Bool {
-  db.products.has(code) and slips.is_close(typed, code)
+  db.products.has(code) and likenesses.is_close(typed, code)
 }
 
 pub fn for_code(db: State, typed: Code) -> List<Suggestion> {
   claim are_right(result, db, typed)
 
-  slips.likenesses(typed)
+  likenesses.for_code(typed)
     .filter_map(it => Suggestion { product: try products.find(db, it.code), likeness: it })
 }
 
 fn is_suggested(db: State, typed: Code, code: Str) -> Bool {
   claim result == is_close_match(db, typed, code)
 
-  db.products.has(code) and slips.likenesses(typed).any(it => it.code == code)
+  db.products.has(code) and likenesses.for_code(typed).any(it => it.code == code)
 }
 
 // One answer goes to all of a case's reports, so a match has to be close to each one's own code.

@@ -3,14 +3,14 @@
 import calls
 import router
 import widgets/toasts
-import ../../share/slips { Comparison }
+import ../../share/likenesses { Comparison }
 import ../../src/answers { Evidence }
 import ../../src/case_rows { Outcome }
 import ../../src/cases { CaseFile }
 import ./layout { Field }
 import ./parts { Digits, ProductDigits, listed_price }
 import ./product_forms { NameAndPriceFields }
-import ./wording { choice_title }
+import ./wording { choice_title, slip_description }
 
 pub view AnswerForm(file: CaseFile) {
   live decision = calls.deciding_on(file.evidence)
@@ -83,7 +83,7 @@ view ChoiceText(outcome: Outcome, evidence: Evidence) {
           <small>"Listed"</small>
           <Digits code={meant} marked={slip.places()}/>
         </span>
-        <small>{slip.description()}</small>
+        <small>{slip_description(slip)}</small>
       } else {
         <ProductDigits code={suggestion.product.code}/>
         <small>"The cashier will be asked to type the label again."</small>

@@ -2,14 +2,14 @@
 import icons { Icon }
 import widgets/toasts
 import ../../share/barcode { Code }
+import ../../share/likenesses { Comparison }
 import ../../share/scale
-import ../../share/slips { Comparison }
 import ../../src/lookup { Hint }
 import ../../src/reports
 import ./answer_card { NoteAndClerk, OutcomeBadge }
 import ./layout { Field }
 import ./parts { Digits, ProductDigits, RegisterLabel }
-import ./wording { outcome_advice }
+import ./wording { outcome_advice, slip_description }
 
 pub view ReportForm() {
   var typed = ""
@@ -151,7 +151,7 @@ view Slipped(name: Str, comparison: Comparison, has_typed_12: Bool) {
   description = if has_typed_12 and shown.meant.size == 13 {
     "It has 13 digits, and you typed 12"
   } else {
-    shown.slip.description()
+    slip_description(shown.slip)
   }
 
   <div>{name}<small>{description}</small></div>

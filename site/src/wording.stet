@@ -1,5 +1,6 @@
-// What the screens call each queue, each kind of answer and each kind of price.
+// What the screens call each queue, answer, price and slip.
 import ../../share/scale
+import ../../share/slips { Slip }
 import ../../src/case_rows { Outcome }
 import ../../src/queues { Queue }
 
@@ -58,3 +59,12 @@ pub table weighed_advice(outcome: Outcome) -> Str {
 pub fn price_title(code: Str) -> Str {
   if scale.is_label(code) { "Price per pound" } else { "Shelf price" }
 }
+
+pub fn slip_description(slip: Slip) -> Text {
+  match slip {
+    :wrong_digit(place) => "Digit {place + 1} differs"
+    :swap(place) => "Digits {place + 1} and {place + 2} are swapped"
+  }
+}
+
+expect slip_description(Slip.swap(2)) == "Digits 3 and 4 are swapped"
