@@ -7,7 +7,7 @@
 import ./barcode { Code, are_one_code, is_code, passes_check }
 import ./neighbors
 import ./scale { are_one_product }
-import ./slips { Slip, between, explains }
+import ./slips { Slip, between }
 
 // A weighed item has no `comparison`, which would be a guess at the label, and so at the pack's
 // price.
@@ -15,25 +15,6 @@ pub data Likeness { code: Text, comparison: Comparison? }
 
 // The slip is between `typed` and `meant`, which are forms of the cashier's code and the product's.
 pub data Comparison { typed: Text, meant: Text, slip: Slip }
-
-// Twelve typed digits are compared with a 0 in front. This takes it off both codes, if both have
-// it.
-pub fn Comparison.without_padding(self) -> Comparison? {
-  claim if result is some(it) {
-    it.typed.size == 12
-      and @typed == "0{it.typed}"
-      and @meant == "0{it.meant}"
-      and explains(it.slip, it.typed, it.meant)
-  }
-
-  claim if explains(@slip, @typed, @meant) and @typed.size == 13 {
-    (result is not none) == (@typed[0] == '0' and @meant[0] == '0')
-  }
-
-  if @typed.size != 13 { return none }
-  (typed, meant) = (try @typed.strip_prefix("0"), try @meant.strip_prefix("0"))
-  Comparison { typed, meant, slip: try between(typed, meant) }
-}
 
 // Whether `code` is another product's, and some form or valid label of it is one slip from some
 // form of `typed`.

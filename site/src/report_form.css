@@ -2,4 +2,3 @@
 h1 { margin: 0 }
 .findings { --gap: 0.75rem }
 button { min-height: 2.75rem; width: 100% }
-.hints small { white-space: normal }

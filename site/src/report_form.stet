@@ -2,14 +2,14 @@
 import icons { Icon }
 import widgets/toasts
 import ../../share/barcode { Code }
-import ../../share/likenesses { Comparison }
 import ../../share/scale
-import ../../src/lookup { Hint }
+import ../../src/lookup
 import ../../src/reports
 import ./answer_card { NoteAndClerk, OutcomeBadge }
+import ./close_matches { CloseMatches }
 import ./layout { Field }
-import ./parts { Digits, ProductDigits, RegisterLabel }
-import ./wording { outcome_advice, slip_description }
+import ./parts { RegisterLabel }
+import ./wording { outcome_advice }
 
 pub view ReportForm() {
   var typed = ""
@@ -58,8 +58,8 @@ pub view ReportForm() {
       on.input={note_typing(value)}
     />
     <div class="stack findings" role="status">
-      if @finished_code is some(code) {
-        <Findings code={code} has_typed_12={@digits?.size == 12}/>
+      if @finished_code is some(code) and @digits is some(digits) {
+        <Findings code={code} digits_typed={digits.size}/>
       } else {
         <p class="muted">{progress(@digits)}</p>
       }
@@ -84,7 +84,7 @@ fn progress(typed_digits: Str?) -> Text {
   "That's {digits.size.with_noun("digit", "digits")}. A barcode has 8, 12 or 13."
 }
 
-view Findings(code: Code, has_typed_12: Bool) {
+view Findings(code: Code, digits_typed: Int) {
   live findings = Server.lookup.find(code)
 
   // The page tests the check digit itself, so this shows without waiting for the server.
@@ -112,7 +112,7 @@ view Findings(code: Code, has_typed_12: Bool) {
     </Verdict>
   }
   if found.product is none and not found.hints.is_empty() {
-    <Hints hints={found.hints} has_typed_12={has_typed_12}/>
+    <CloseMatches hints={found.hints} digits_typed={digits_typed}/>
   }
   if found.earlier is some(earlier) {
     subject = if scale.is_label(code) { "item" } else { "code" }
@@ -125,35 +125,4 @@ view Findings(code: Code, has_typed_12: Bool) {
 
 view Verdict(title: Str, children: view(), ...div) {
   <div class="alert" ...><div><strong>{title}</strong>children()</div></div>
-}
-
-view Hints(hints: [Hint], has_typed_12: Bool) {
-  <div>
-    <p class="muted">"Close matches. A clerk has to confirm one before you use it."</p>
-    <ul class="list hints">
-      for hint in hints key hint.likeness.code {
-        <li>
-          if hint.likeness.comparison is some(comparison) {
-            <Slipped name={hint.name} comparison={comparison} has_typed_12={has_typed_12}/>
-          } else {
-            <div>{hint.name}<small>"Sold by weight"</small></div>
-            <ProductDigits code={hint.likeness.code}/>
-          }
-        </li>
-      }
-    </ul>
-  </div>
-}
-
-// A cashier counts along the digits that they typed, so a slip in 12 is shown in 12.
-view Slipped(name: Str, comparison: Comparison, has_typed_12: Bool) {
-  shown = (if has_typed_12 { comparison.without_padding() } else { none }) else comparison
-  description = if has_typed_12 and shown.meant.size == 13 {
-    "It has 13 digits, and you typed 12"
-  } else {
-    slip_description(shown.slip)
-  }
-
-  <div>{name}<small>{description}</small></div>
-  <Digits code={shown.meant} marked={shown.slip.places()}/>
 }

@@ -68,3 +68,5 @@ pub fn slip_description(slip: Slip) -> Text {
 }
 
 expect slip_description(Slip.swap(2)) == "Digits 3 and 4 are swapped"
+
+pub const longer_than_typed = "It has 13 digits, and you typed 12"

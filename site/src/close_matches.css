@@ -1,0 +1,1 @@
+.hints small { white-space: normal }
