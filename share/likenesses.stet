@@ -36,8 +36,8 @@ spec fn is_close_by(typed: [u8], code: [u8], form: [u8], meant: [u8]) -> Bool {
 }
 
 pub spec fn Likeness.is_true_of(self, typed: Str) -> Bool {
-  shown = @comparison else return scale.is_label(@code) and is_close(typed, @code)
-  not scale.is_label(@code)
+  shown = @comparison else return scale.is_weighed(@code) and is_close(typed, @code)
+  not scale.is_weighed(@code)
     and is_close_by(typed, @code, shown.typed, shown.meant)
     and between(shown.typed, shown.meant) == shown.slip
 }
@@ -75,7 +75,7 @@ fn likeliest_first(found: [Likeness], typed: Str) -> List<Likeness> {
 }
 
 fn has_number_as_typed(code: Str, typed: Str) -> Bool {
-  scale.is_label(code) and typed.size == 13 and code.bytes[2..7] == typed.bytes[2..7]
+  scale.is_weighed(code) and typed.size == 13 and code.bytes[2..7] == typed.bytes[2..7]
 }
 
 fn from_one_form(typed: Code, form: [u8]) -> List<Likeness> {
@@ -119,7 +119,7 @@ fn from_one_neighbor(typed: Code, form: [u8], meant: [u8]) -> Likeness? {
 
   if code == own_code { return none }
   slip = try between(form, meant)
-  if scale.is_label(code) { return Likeness { code, comparison: none } }
+  if scale.is_weighed(code) { return Likeness { code, comparison: none } }
   Likeness { code, comparison: Comparison { typed: form.utf8_lossy(), meant: digits, slip } }
 }
 

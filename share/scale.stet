@@ -15,6 +15,14 @@ pub fn is_pack(digits: [u8]) -> Bool {
   is_label(digits) and digits is not [_, _, _, _, _, _, _, '0', '0', '0', '0', '0', _]
 }
 
+// Ask this of a product or a case, and `is_label` of a code that was typed or reported.
+pub fn is_weighed(product_code: [u8]) -> Bool {
+  // Claims about prices call this too, so only this one would notice a mistake in it.
+  claim result == is_label(product_code)
+
+  is_label(product_code)
+}
+
 pub fn item_number(code: Str) -> Text? {
   if is_label(code) { code.bytes[2..7].utf8_lossy() } else { none }
 }

@@ -140,7 +140,7 @@ test "a clerk whose answer is overtaken is told who answered, and how" {
   })
 }
 
-test "a report that wasn't sold gets its product's label for as long as that's listed" {
+test "a report that wasn't sold gets its product's price tag for as long as that's listed" {
   play(() => {
     chain = new_chain()
     send_report(chain.ann, pens, "Gel pens")
@@ -153,7 +153,7 @@ test "a report that wasn't sold gets its product's label for as long as that's l
     wait(5s)
     expect desk.texts(advice) == ["This product has since been listed."]
     expect desk.texts(css(".reports .badge")) == ["Not sold here", "Since listed"]
-    expect desk.texts(css(".answer .label-words > *")) == ["Pens", "$2.50"]
+    expect desk.texts(css(".answer .tag-words > *")) == ["Pens", "$2.50"]
 
     remove_first_product(chain.cleo)
     wait(5s)

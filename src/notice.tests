@@ -71,7 +71,7 @@ test "any form of the code gets the notice in each store of the case, except whi
     tab = type_at_desk(chain.ann, "049000006346")
     chain.cleo.send(Server.products.add("049000006346", "Cola", 1.50))
     expect becomes_true(15s, () => verdicts(tab) == ["This is on the price list"])
-    expect tab.texts(css(".findings .label-words > *")) == ["Cola", "$1.50"]
+    expect tab.texts(css(".findings .tag-words > *")) == ["Cola", "$1.50"]
     expect tab.count(css(".findings .bars")) == 1
     expect chain.ann.send(Server.lookup.find("04963406")).notice is none
 

@@ -30,7 +30,7 @@ test "a code with an unusual hyphen or an invisible character is that code" {
     }
 
     expect listed(chain.cleo).map(it => it.code) == [milk]
-    expect type_at_desk(chain.wes, pasted).texts(css(".label-words strong")) == ["Milk"]
+    expect type_at_desk(chain.wes, pasted).texts(css(".tag-words strong")) == ["Milk"]
     expect chain.cleo.send(Server.products.list(Query { search: pasted })).total == 1
   })
 }

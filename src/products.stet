@@ -24,13 +24,13 @@ pub Product is fields.Fields
 // What a cashier is sent of a product. A price per pound could pass for a pack's, and an open desk
 // may be from any release, so that price stays on the server.
 pub data DeskProduct { code: Text, name: ProductName, price: Price? }
-  where (price is none) == scale.is_label(code)
+  where (price is none) == scale.is_weighed(code)
 
 pub fn Product.for_desk(self) -> DeskProduct {
   claim result.code == @code and result.name == @name
-  claim if scale.is_label(@code) { result.price is none } else { result.price == @price }
+  claim if scale.is_weighed(@code) { result.price is none } else { result.price == @price }
 
-  price = if scale.is_label(@code) { none } else { @price }
+  price = if scale.is_weighed(@code) { none } else { @price }
   DeskProduct { code: @code, name: @name, price }
 }
 

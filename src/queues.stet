@@ -181,7 +181,7 @@ spec fn names_its_suggestions(row: CaseRow, db: State) -> Bool {
 fn title(suggestion: Suggestion) -> Text {
   // The claims on a row call this too, so only these would notice a mistake in it.
   claim result.starts_with(suggestion.product.name)
-  claim scale.is_label(suggestion.product.code) or result == suggestion.product.name
+  claim scale.is_weighed(suggestion.product.code) or result == suggestion.product.name
 
   number = scale.item_number(suggestion.product.code) else return suggestion.product.name
   "{suggestion.product.name} (item {number})"

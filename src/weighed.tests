@@ -25,9 +25,9 @@ fn chain_that_met_ham() -> Chain {
   chain
 }
 
-// Returns the name, the price and the digits of each label in that part of the screen.
-fn labels_on(tab: BrowserTab, part: Str) -> List<Text> {
-  tab.texts(css("{part} .label-words > *, {part} .label-code .digits"))
+// Returns the name, the price and the digits of each price tag in that part of the screen.
+fn tags_on(tab: BrowserTab, part: Str) -> List<Text> {
+  tab.texts(css("{part} .tag-words > *, {part} .tag-code .digits"))
 }
 
 // Whether these are just the bars of this code. bars.tests scans those back to their digits.
@@ -85,7 +85,7 @@ test "two labels of an item in an import are a repeated code, and one answers it
     expect chain.cleo.send(Server.product_import.add_all(twice)) fails e
       and e.message == "Line 2: That code is on an earlier line too. Nothing was added."
     expect chain.cleo.send(Server.product_import.add_all("254321008805,Brie,12.99")).added == 1
-    expect labels_on(chain.ann.open_tab("/desk"), ".reports") == ["Brie", "$4.25", "0254321004258"]
+    expect tags_on(chain.ann.open_tab("/desk"), ".reports") == ["Brie", "$4.25", "0254321004258"]
   })
 }
 
@@ -113,10 +113,10 @@ test "a clerk sees each report's label and pack, and lists the item by the pound
 
     // A new case shows the listed item, and the earlier answer.
     send_report(chain.bo, ham_310)
-    for (queue, labels) in [(Queue.answered, 1), (Queue.listed, 2)] {
+    for (queue, tags) in [(Queue.answered, 1), (Queue.listed, 2)] {
       office.visit("/cases/{cases_in(chain.cleo, queue)[0].id}")
       expect office.has_text(css(".diagnosis"), "a weighed item that is on the price list")
-      expect office.texts(css(".price")) == List.filled(labels, Text("$9.49 per pound"))
+      expect office.texts(css(".price")) == List.filled(tags, Text("$9.49 per pound"))
       expect office.count(css(".bars")) == 0
     }
   })
@@ -150,10 +150,10 @@ test "each report gets its own pack's price and bars, whatever the price per pou
     }
 
     (north, south) = (chain.ann.open_tab("/desk"), chain.bo.open_tab("/desk"))
-    expect labels_on(north, ".reports") == ["Ham", "$3.10", ham_310, "Ham", "$7.49", ham_749]
+    expect tags_on(north, ".reports") == ["Ham", "$3.10", ham_310, "Ham", "$7.49", ham_749]
     expect has_bars(north, ".reports li:first-child", ham_310)
     expect has_bars(north, ".reports li:last-child", ham_749)
-    expect labels_on(south, ".reports") == ["Ham", "$12.05", ham_1205]
+    expect tags_on(south, ".reports") == ["Ham", "$12.05", ham_1205]
     expect has_bars(south, ".reports", ham_1205)
 
     remove_first_product(chain.cleo)
@@ -164,18 +164,18 @@ test "each report gets its own pack's price and bars, whatever the price per pou
 test "the desk gives a listed item's label its own price and bars, and 00000 neither" {
   play(() => {
     chain = chain_that_met_ham()
-    expect labels_on(type_at_desk(chain.bo, ham_749), ".findings").is_empty()
+    expect tags_on(type_at_desk(chain.bo, ham_749), ".findings").is_empty()
     chain.cleo.send(Server.products.add(ham, "Ham", 8.99))
     packs: [(Barcode, Str)] = [("0212345016206", "$16.20"), ("0212345061206", "$61.20")]
     for (label, price) in packs {
       tab = type_at_desk(chain.bo, label[1..])
-      expect labels_on(tab, ".findings") == ["Ham", price, label]
+      expect tags_on(tab, ".findings") == ["Ham", price, label]
       expect has_bars(tab, ".findings", label) and tab.texts(css(".findings .compare")) == [compare]
       expect tab.is_visible("bo reported this item as “Big ham”.")
     }
 
     no_pack = type_at_desk(chain.wes, "212345000007")
-    expect labels_on(no_pack, ".findings") == ["Ham", "Item 12345"]
+    expect tags_on(no_pack, ".findings") == ["Ham", "Item 12345"]
     expect no_pack.count(css(".bars")) == 0 and not no_pack.screen().contains("$")
     expect not no_pack.screen().contains("reported this")
     expect type_at_desk(chain.al, ham_749).is_visible("ann reported this item as “Small ham”.")
@@ -191,10 +191,10 @@ test "an item that's already listed is rung up at its pack's price, if the repor
     send_report(chain.ann, ham_749)
     send_report(chain.bo, ham)
     answer_first(chain.cleo, :listed, :already_listed)
-    expect labels_on(chain.ann.open_tab("/desk"), ".reports") == ["Ham", "$7.49", ham_749]
+    expect tags_on(chain.ann.open_tab("/desk"), ".reports") == ["Ham", "$7.49", ham_749]
 
     south = chain.bo.open_tab("/desk")
-    expect labels_on(south, ".reports") == ["Ham", "Item 12345"] and south.count(css(".bars")) == 0
+    expect tags_on(south, ".reports") == ["Ham", "Item 12345"] and south.count(css(".bars")) == 0
     expect not south.screen().contains("$") and not south.screen().contains("at this price")
   })
 }
@@ -211,11 +211,11 @@ test "a card says that each pack has its own price, and why a label with 00000 h
       (chain.ann.open_tab("/desk"), "The item is on the list. Each pack has its own price.")
     (pack, no_pack) = (".reports li:last-child", ".reports li:first-child")
     expect desk.texts(css("{pack} .answer p")) == [advice, compare]
-    expect labels_on(desk, pack) == ["Ham", "$16.20", "0212345016206"]
+    expect tags_on(desk, pack) == ["Ham", "$16.20", "0212345016206"]
     expect has_bars(desk, pack, "0212345016206")
     expect desk.texts(css("{no_pack} .answer p"))
       == [advice, "It's sold by weight, so only a pack's own label gives a price."]
-    expect labels_on(desk, no_pack) == ["Ham", "Item 12345"]
+    expect tags_on(desk, no_pack) == ["Ham", "Item 12345"]
     expect desk.count(css("{no_pack} .bars")) == 0
   })
 }
@@ -235,12 +235,12 @@ test "reports of an item that wasn't sold each get their own pack once it's list
       expect desk.texts(css(".reports .badge")) == ["Not sold here", "Since listed"]
     }
 
-    expect labels_on(north, ".reports") == ["Olives", "$6.15", "0233333006153"]
-    expect labels_on(south, ".reports") == ["Olives", "$2.40", "0233333002407"]
+    expect tags_on(north, ".reports") == ["Olives", "$6.15", "0233333006153"]
+    expect tags_on(south, ".reports") == ["Olives", "$2.40", "0233333002407"]
     expect has_bars(north, ".reports", "0233333006153")
       and has_bars(south, ".reports", "0233333002407")
     office = chain.cleo.open_tab("/cases/{seen.value.case_id}")
-    expect labels_on(office, ".answer") == ["Olives", "$6.00 per pound", "Item 33333"]
+    expect tags_on(office, ".answer") == ["Olives", "$6.00 per pound", "Item 33333"]
   })
 }
 
@@ -270,7 +270,7 @@ test "a mistyped label suggests items by name and number, and once confirmed is 
     office.click("Answer 1 report")
     wait(5s)
     expect desk.is_visible("The digits were mistyped. This is the item, so type its label again.")
-    expect labels_on(desk, ".reports") == ["Ham", "Item 12345"]
+    expect tags_on(desk, ".reports") == ["Ham", "Item 12345"]
     expect desk.count(css(".bars")) == 0 and not desk.screen().contains("$")
   })
 }
@@ -282,7 +282,7 @@ test "a valid label that's confirmed as a slip for another item gets no pack's p
     send_report(chain.ann, "261345007493")
     answer_first(chain.cleo, :missing, :matched("0216345000005"))
     desk = chain.ann.open_tab("/desk")
-    expect labels_on(desk, ".reports") == ["Salami", "Item 16345"] and desk.count(css(".bars")) == 0
+    expect tags_on(desk, ".reports") == ["Salami", "Item 16345"] and desk.count(css(".bars")) == 0
   })
 }
 
@@ -309,7 +309,7 @@ test "a case offers and accepts only a match that's suggested for all of its rep
     expect office.texts(css(".comparison .digits")) == ["0270001004509", tea]
     office.click(css(".choice:nth-child(2) input"))
     office.click("Answer 1 report")
-    expect labels_on(chain.ann.open_tab("/desk"), ".reports") == ["Tea", "$3.25", tea]
+    expect tags_on(chain.ann.open_tab("/desk"), ".reports") == ["Tea", "$3.25", tea]
   })
 }
 

@@ -3,7 +3,7 @@ import widgets/relative_time { RelativeTime }
 import ../../share/scale { Pack }
 import ../../src/answers { DeskAnswer, ShownAnswer }
 import ../../src/products { Product }
-import ./parts { RegisterLabel, ShelfLabel }
+import ./price_tags { CashierTag, ClerkTag }
 import ./wording { outcome_advice, outcome_title, outcome_tone, weighed_advice }
 
 fn is_since_listed<P>(answer: ShownAnswer<P>) -> Bool {
@@ -25,14 +25,14 @@ pub view OutcomeBadge<P>(answer: ShownAnswer<P>?) {
 
 pub view AnswerCard(answer: ShownAnswer<Product>) {
   <Card answer={answer} product_code={answer.product?.code}>
-    if answer.product is some(product) { <ShelfLabel product={product}/> }
+    if answer.product is some(product) { <ClerkTag product={product}/> }
   </Card>
 }
 
 // `pack` is that of the report which this answers.
 pub view DeskAnswerCard(answer: DeskAnswer, pack: Pack?) {
   <Card answer={answer} product_code={answer.product?.code}>
-    if answer.product is some(product) { <RegisterLabel product={product} pack={pack}/> }
+    if answer.product is some(product) { <CashierTag product={product} pack={pack}/> }
   </Card>
 }
 
@@ -42,7 +42,7 @@ view Card<P>(answer: ShownAnswer<P>, product_code: Str?, children: view()) {
       <p>"This product has since been taken off the list."</p>
     } else if is_since_listed(answer) {
       <p>"This product has since been listed."</p>
-    } else if product_code is some(code) and scale.is_label(code) {
+    } else if product_code is some(code) and scale.is_weighed(code) {
       <p>{weighed_advice(answer.outcome)}</p>
     } else {
       <p>{outcome_advice(answer.outcome)}</p>

@@ -4,6 +4,7 @@ import calls
 import router
 import widgets/toasts
 import ../../share/likenesses { Comparison }
+import ../../share/scale
 import ../../src/answers { Evidence }
 import ../../src/case_rows { Outcome }
 import ../../src/cases { CaseFile }
@@ -50,7 +51,9 @@ pub view AnswerForm(file: CaseFile) {
         </label>
       }
     </div>
-    if @choice == Outcome.added { <NameAndPriceFields code={file.code}/> }
+    if @choice == Outcome.added {
+      <NameAndPriceFields is_weighed={scale.is_weighed(file.code)}/>
+    }
     <div>
       <Field
         label="Note for the cashiers"

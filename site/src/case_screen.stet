@@ -7,7 +7,8 @@ import ../../src/cases { CaseFile, CaseReport }
 import ./answer_card { AnswerCard, OutcomeBadge }
 import ./answer_form { AnswerForm }
 import ./layout { Shell }
-import ./parts { Digits, ProductDigits, ShelfLabel, money }
+import ./parts { Digits, ProductDigits, money }
+import ./price_tags { ClerkTag }
 import ./wording { queue_title }
 
 view CaseScreen(id: Text) at "/cases/{id}" in Shell {
@@ -25,7 +26,7 @@ view CaseScreen(id: Text) at "/cases/{id}" in Shell {
         {diagnosis(@file)}
       </p>
       if @file.answer is none and @file.evidence.listed is some(product) {
-        <ShelfLabel product={product}/>
+        <ClerkTag product={product}/>
       }
       <h2 class="reach">
         "{@file.reports.size.with_noun("report", "reports")} from "
@@ -60,7 +61,7 @@ fn diagnosis(file: CaseFile) -> Text {
     return "The check digit fails: the other digits call for {expected}. This code can't be a product."
   }
 
-  if scale.is_label(file.code) {
+  if scale.is_weighed(file.code) {
     verb = if file.evidence.listed is none { "isn't" } else { "is" }
     return "These are a scale's labels, for a weighed item that {verb} on the price list."
   }

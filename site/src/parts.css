@@ -1,25 +1,3 @@
 .digits { font-family: var(--font-digits); white-space: nowrap }
 .gap { margin-inline-start: 0.5ch }
 .marked { background: #fde047; color: #1c1917; font-weight: 700; box-shadow: 0 2px 0 #a16207 }
-
-/* A label is black on white even in dark mode, as a scanner needs. */
-.shelf-label {
-  display: flex;
-  flex-wrap: wrap;
-  max-width: 30rem;
-  overflow: hidden;
-  border: 1px solid #d6d3d1;
-  border-radius: 6px;
-  background: #fff;
-  color: #1c1917;
-}
-
-.label-words { display: grid; flex: 99 1 7rem; align-content: space-between; padding: 0.6rem 0.8rem; background: #fef08a; overflow-wrap: anywhere }
-.price { font-size: 1.6rem; font-weight: 800; line-height: 1.2 }
-.label-code { display: grid; flex: 1 0 auto; place-content: center; justify-items: center; padding: 0.6rem 0 0.3rem }
-
-/* In a high-contrast theme, this keeps the ends of the bars from running into a black page. */
-.label-code { forced-color-adjust: none; background: #fff; color: #1c1917 }
-
-.label-code .digits { padding-inline: 0.8rem }
-.compare { font-weight: 500 }

@@ -4,6 +4,7 @@ import editing { Draft }
 import widgets/dialog
 import widgets/toasts
 import ../../share/barcode
+import ../../share/scale
 import ../../src/product_import { Summary }
 import ../../src/products { Details, Product }
 import ./layout { Field }
@@ -31,7 +32,7 @@ pub view NewProductDialog(on.close) {
         required
         on.input={@typed = value}
       />
-      <NameAndPriceFields code={barcode.read(@typed) else ""}/>
+      <NameAndPriceFields is_weighed={barcode.read(@typed) is some(code) and scale.is_label(code)}/>
       <footer>
         <button type="button" on.click={on.close()}>"Cancel"</button>
         <button class="primary">"Add to the list"</button>
@@ -40,10 +41,16 @@ pub view NewProductDialog(on.close) {
   </dialog.Dialog>
 }
 
-pub view NameAndPriceFields(code: Str) {
+pub view NameAndPriceFields(is_weighed: Bool) {
   <div class="name-and-price">
     <Field label="Product name" name="name" autocomplete="off" required/>
-    <Field label={price_title(code)} name="price" inputmode="decimal" autocomplete="off" required/>
+    <Field
+      label={price_title(is_weighed)}
+      name="price"
+      inputmode="decimal"
+      autocomplete="off"
+      required
+    />
   </div>
 }
 
@@ -101,7 +108,7 @@ pub view ProductEditor(product: Product, on.close) {
       <div class="name-and-price">
         <Field label="Product name" value={edit @draft.name} required/>
         <Field
-          label={price_title(product.code)}
+          label={price_title(scale.is_weighed(product.code))}
           value={edit @draft.price}
           inputmode="decimal"
           required

@@ -8,7 +8,7 @@ import ../../src/reports
 import ./answer_card { NoteAndClerk, OutcomeBadge }
 import ./close_matches { CloseMatches }
 import ./layout { Field }
-import ./parts { RegisterLabel }
+import ./price_tags { CashierTag }
 import ./wording { outcome_advice }
 
 pub view ReportForm() {
@@ -100,7 +100,7 @@ view Findings(code: Code, digits_typed: Int) {
     <Verdict class="success" title="This is on the price list">
       <p>"If your register still won't take it, send a report."</p>
     </Verdict>
-    <RegisterLabel product={product} pack={found.pack}/>
+    <CashierTag product={product} pack={found.pack}/>
   } else if found.notice is some(answer) {
     <Verdict class="danger" title="We don't sell this">
       <p>{outcome_advice(:not_sold)}</p>

@@ -1,5 +1,4 @@
 // What the screens call each queue, answer, price and slip.
-import ../../share/scale
 import ../../share/slips { Slip }
 import ../../src/case_rows { Outcome }
 import ../../src/queues { Queue }
@@ -56,8 +55,8 @@ pub table weighed_advice(outcome: Outcome) -> Str {
   else            => outcome_advice(outcome)
 }
 
-pub fn price_title(code: Str) -> Str {
-  if scale.is_label(code) { "Price per pound" } else { "Shelf price" }
+pub fn price_title(is_weighed: Bool) -> Str {
+  if is_weighed { "Price per pound" } else { "Shelf price" }
 }
 
 pub fn slip_description(slip: Slip) -> Text {
