@@ -40,6 +40,7 @@ test "a clerk adds a missing product, and each store that met it is told" {
     expect office.texts(css("tbody .outcome")) == ["Added to the list"]
     expect desk.texts(css(".reports .outcome")) == ["Added to the list"]
     expect desk.is_visible("$1.29") and desk.is_visible("“New this week”")
+    expect desk.is_visible("It was missing, and is now on the price list.")
     expect not desk.is_visible("Withdraw report 1")
   })
 }
@@ -72,6 +73,7 @@ test "a clerk confirms one of two matches, and the cashier gets that product" {
     desk = chain.ann.open_tab("/")
     expect desk.texts(css(".reports .digits")) == [mistyped_milk, "5012345687902"]
     expect desk.texts(css(".price")) == ["$1.49"]
+    expect desk.is_visible("The digits were mistyped. This is the product.")
   })
 }
 
@@ -91,6 +93,7 @@ test "a clerk tells a store that a code is listed correctly" {
     office.click("Answer 1 report")
     desk = chain.ann.open_tab("/")
     expect desk.texts(css(".outcome")) == ["Already listed"] and desk.is_visible("$0.89")
+    expect desk.is_visible("The code is right. Ring it up at this price.")
   })
 }
 

@@ -2,13 +2,9 @@
 import widgets/relative_time { RelativeTime }
 import ../../share/scale { Pack }
 import ../../src/answers { DeskAnswer, ShownAnswer }
-import ../../src/products { Product }
+import ../../src/products { DeskProduct, Product }
 import ./price_tags { CashierTag, ClerkTag }
-import ./wording { outcome_advice, outcome_title, outcome_tone, weighed_advice }
-
-fn is_since_listed<P>(answer: ShownAnswer<P>) -> Bool {
-  answer.outcome is :not_sold and answer.product is not none
-}
+import ./wording { Listing, advice, outcome_title, outcome_tone }
 
 pub view OutcomeBadge<P>(answer: ShownAnswer<P>?) {
   if answer is some(given) {
@@ -16,40 +12,50 @@ pub view OutcomeBadge<P>(answer: ShownAnswer<P>?) {
       <span class="badge outcome {outcome_tone(given.outcome)}">
         {outcome_title(given.outcome)}
       </span>
-      if is_since_listed(given) { <span class="badge success">"Since listed"</span> }
+      if given.outcome is :not_sold and given.product is not none {
+        <span class="badge success">"Since listed"</span>
+      }
     </span>
   } else {
     <span class="badge outcome">"Waiting"</span>
   }
 }
 
-pub view AnswerCard(answer: ShownAnswer<Product>) {
-  <Card answer={answer} product_code={answer.product?.code}>
+pub view ClerkAnswerCard(answer: ShownAnswer<Product>) {
+  <Card answer={answer}>
     if answer.product is some(product) { <ClerkTag product={product}/> }
   </Card>
 }
 
 // `pack` is that of the report which this answers.
-pub view DeskAnswerCard(answer: DeskAnswer, pack: Pack?) {
-  <Card answer={answer} product_code={answer.product?.code}>
+pub view CashierAnswerCard(answer: DeskAnswer, pack: Pack?) {
+  <Card answer={answer}>
     if answer.product is some(product) { <CashierTag product={product} pack={pack}/> }
   </Card>
 }
 
-view Card<P>(answer: ShownAnswer<P>, product_code: Str?, children: view()) {
+view Card<P: Listed>(answer: ShownAnswer<P>, children: view()) {
   <div class="answer">
-    if answer.product is none and answer.outcome is :added | :matched(_) | :already_listed {
-      <p>"This product has since been taken off the list."</p>
-    } else if is_since_listed(answer) {
-      <p>"This product has since been listed."</p>
-    } else if product_code is some(code) and scale.is_weighed(code) {
-      <p>{weighed_advice(answer.outcome)}</p>
-    } else {
-      <p>{outcome_advice(answer.outcome)}</p>
-    }
+    <p>{advice(answer.outcome, listing_of(answer.product))}</p>
     children()
     <NoteAndClerk answer={answer}/>
   </div>
+}
+
+// A clerk's answer and a cashier's have different types of product.
+trait Listed { is_weighed(self) -> Bool }
+
+Product is Listed {
+  fn is_weighed(self) -> Bool { scale.is_weighed(@code) }
+}
+
+DeskProduct is Listed {
+  fn is_weighed(self) -> Bool { scale.is_weighed(@code) }
+}
+
+fn listing_of<P: Listed>(product: P?) -> Listing {
+  listed = product else return :unlisted
+  if listed.is_weighed() { :weighed } else { :fixed_price }
 }
 
 pub view NoteAndClerk<P>(answer: ShownAnswer<P>) {

@@ -4,7 +4,7 @@ import widgets/relative_time { RelativeTime }
 import ../../share/barcode
 import ../../share/scale
 import ../../src/cases { CaseFile, CaseReport }
-import ./answer_card { AnswerCard, OutcomeBadge }
+import ./answer_card { ClerkAnswerCard, OutcomeBadge }
 import ./answer_form { AnswerForm }
 import ./layout { Shell }
 import ./parts { Digits, ProductDigits, money }
@@ -41,7 +41,7 @@ view CaseScreen(id: Text) at "/cases/{id}" in Shell {
     <div class="stack">
       if @file.answer is some(answer) {
         <div class="row"><h2>"The answer"</h2><OutcomeBadge answer={answer}/></div>
-        <AnswerCard answer={answer}/>
+        <ClerkAnswerCard answer={answer}/>
       } else {
         <AnswerForm file={@file}/>
       }
@@ -49,7 +49,7 @@ view CaseScreen(id: Text) at "/cases/{id}" in Shell {
         <div class="row">
           <h3>"Another case for this code"</h3><OutcomeBadge answer={other}/>
         </div>
-        <AnswerCard answer={other}/>
+        <ClerkAnswerCard answer={other}/>
       }
     </div>
   </div>

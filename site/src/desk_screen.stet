@@ -7,7 +7,7 @@ import widgets/tabs
 import ../../share/searching { max_search }
 import ../../src/account
 import ../../src/reports { Showing, StoreReport }
-import ./answer_card { DeskAnswerCard, OutcomeBadge }
+import ./answer_card { CashierAnswerCard, OutcomeBadge }
 import ./layout { Shell }
 import ./parts { Digits }
 import ./report_form { ReportForm }
@@ -99,7 +99,7 @@ view ReportCard(report: StoreReport) {
       }
     </div>
     if report.answer is some(answer) {
-      <DeskAnswerCard answer={answer} pack={report.pack}/>
+      <CashierAnswerCard answer={answer} pack={report.pack}/>
     }
   </li>
 }

@@ -9,7 +9,7 @@ import ./answer_card { NoteAndClerk, OutcomeBadge }
 import ./close_matches { CloseMatches }
 import ./layout { Field }
 import ./price_tags { CashierTag }
-import ./wording { outcome_advice }
+import ./wording { advice }
 
 pub view ReportForm() {
   var typed = ""
@@ -103,7 +103,7 @@ view Findings(code: Code, digits_typed: Int) {
     <CashierTag product={product} pack={found.pack}/>
   } else if found.notice is some(answer) {
     <Verdict class="danger" title="We don't sell this">
-      <p>{outcome_advice(:not_sold)}</p>
+      <p>{advice(:not_sold, :unlisted)}</p>
       <NoteAndClerk answer={answer}/>
     </Verdict>
   } else if barcode.passes_check(code) {

@@ -40,19 +40,19 @@ pub table outcome_tone(outcome: Outcome) -> Literal {
   else         => "success"
 }
 
-pub table outcome_advice(outcome: Outcome) -> Str {
-  :added          => "It was missing, and is now on the price list."
-  :matched(_)     => "The digits were mistyped. This is the product."
-  :already_listed => "The code is right. Ring it up at this price."
-  :not_sold       => "This isn't one of our products, so don't ring it up."
-  :check_again    => "Compare the digits with the pack, and send a new report."
-}
+// How an answer's product is listed now, which may have changed since the answer.
+pub type Listing = unlisted | fixed_price | weighed
 
-// A weighed item has no one price to ring up.
-pub table weighed_advice(outcome: Outcome) -> Str {
-  :matched(_)     => "The digits were mistyped. This is the item, so type its label again."
-  :already_listed => "The item is on the list. Each pack has its own price."
-  else            => outcome_advice(outcome)
+pub table advice(outcome: Outcome, listing: Listing) -> Str {
+  :check_again    | _            => "Compare the digits with the pack, and send a new report."
+  :not_sold       | :unlisted    => "This isn't one of our products, so don't ring it up."
+  :not_sold       | _            => "This product has since been listed."
+  _               | :unlisted    => "This product has since been taken off the list."
+  :added          | _            => "It was missing, and is now on the price list."
+  :matched(_)     | :fixed_price => "The digits were mistyped. This is the product."
+  :matched(_)     | :weighed     => "The digits were mistyped. This is the item, so type its label again."
+  :already_listed | :fixed_price => "The code is right. Ring it up at this price."
+  :already_listed | :weighed     => "The item is on the list. Each pack has its own price."
 }
 
 pub fn price_title(is_weighed: Bool) -> Str {
