@@ -1,4 +1,3 @@
-// The desk's notice that we don't sell something.
 import calls
 import test_tabs { BrowserTab, css }
 import server/scenarios { becomes_true, move_clock, wait }
@@ -21,7 +20,7 @@ fn details(tab: BrowserTab) -> List<Text> {
   tab.texts(css(".findings .alert p, .findings .alert small"))
 }
 
-const notice = "We don't sell this"
+const not_sold = "We don't sell this"
 const advice = "This isn't one of our products, so don't ring it up."
 const unlisted = "This isn't on the price list"
 
@@ -33,7 +32,7 @@ test "the notice repeats the clerk's answer, outlasts a new report, and ends wit
     answer_first(chain.cleo, :missing, :not_sold, note: "Supplier's sample")
     wait(2h)
     tab = type_at_desk(chain.al, pens)
-    expect verdicts(tab) == [notice]
+    expect verdicts(tab) == [not_sold]
     expect details(tab) == [advice, "“Supplier's sample”", "cleo answered 2 hours ago"]
     expect not tab.screen().contains("missing")
     expect tab.texts(css(".findings .alert ~ .row > *"))
@@ -43,7 +42,7 @@ test "the notice repeats the clerk's answer, outlasts a new report, and ends wit
     tab.click("Send to head office")
     expect cases_in(chain.cleo, :missing).map(it => (it.code, it.reports)) == [(pens, 1)]
     tab.type("Digits under the bars", pens)
-    expect verdicts(tab) == [notice] and details(tab).has("“Supplier's sample”")
+    expect verdicts(tab) == [not_sold] and details(tab).has("“Supplier's sample”")
     expect tab.texts(css(".findings .alert ~ .row > *"))
       == ["al reported this code as “Gel pens”.", "Waiting"]
 
@@ -62,7 +61,7 @@ test "any form of the code gets the notice in each store of the case, except whi
     for cashier in [copy chain.ann, copy chain.bo] {
       for form in ["0049000006346", "049000006346", "04963406"] {
         desk = type_at_desk(cashier, form)
-        expect verdicts(desk) == [notice]
+        expect verdicts(desk) == [not_sold]
         expect details(desk) == [advice, "cleo answered 5 minutes ago"]
       }
     }
@@ -76,7 +75,7 @@ test "any form of the code gets the notice in each store of the case, except whi
     expect chain.ann.send(Server.lookup.find("04963406")).notice is none
 
     remove_first_product(chain.cleo)
-    expect becomes_true(15s, () => verdicts(tab) == [notice])
+    expect becomes_true(15s, () => verdicts(tab) == [not_sold])
   })
 }
 
@@ -87,7 +86,7 @@ test "any label of a weighed item gets the notice, with no price and no bars" {
     answer_first(chain.cleo, :missing, :not_sold)
     for label in ["233333002407", "233333000007"] {
       tab = type_at_desk(chain.al, label)
-      expect verdicts(tab) == [notice]
+      expect verdicts(tab) == [not_sold]
       expect not tab.screen().contains("$") and tab.count(css(".bars")) == 0
     }
 
@@ -111,7 +110,7 @@ test "close matches are shown under the notice, and confirming one ends it" {
     send_report(chain.ann, "270001004509")
     answer_first(chain.cleo, :missing, :not_sold)
     tab = type_at_desk(chain.ann, "270001004509")
-    expect verdicts(tab) == [notice]
+    expect verdicts(tab) == [not_sold]
     expect tab.texts(css(".findings .alert ~ div .hints li > div"))
       == ["Tea Digits 1 and 2 are swapped"]
 
@@ -185,7 +184,7 @@ test "showing the notice changes no report, case or answer" {
     answer_first(chain.cleo, :missing, :not_sold)
     send_report(chain.al, pens)
     (reports, queues) = (reports_of(chain.al), Queue.all.map(it => cases_in(chain.cleo, it)))
-    expect verdicts(type_at_desk(chain.al, pens)) == [notice]
+    expect verdicts(type_at_desk(chain.al, pens)) == [not_sold]
     expect reports_of(chain.al) == reports
     expect Queue.all.map(it => cases_in(chain.cleo, it)) == queues
   })

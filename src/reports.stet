@@ -1,7 +1,5 @@
 // What a cashier does: report a code, follow their store's reports, and withdraw their own.
 part privacy
-part proofs/last_answer
-part proofs/privacy
 
 import calls { Seen }
 import extra/data_table { Query, ServerPage }
@@ -39,7 +37,7 @@ spec fn StoreReport.has_its_own_pack(self) -> Bool {
   scale.is_right_pack(@pack, @answer?.product?.code, @entry.code)
 }
 
-fn shown(db: State, user: User, key: ReportKey) -> StoreReport? {
+pub fn shown(db: State, user: User, key: ReportKey) -> StoreReport? {
   claim if result is some(it) {
     report_at(db, key)?.code == it.entry.code and it.has_its_own_pack()
   }
@@ -56,7 +54,7 @@ fn shown(db: State, user: User, key: ReportKey) -> StoreReport? {
   }
 }
 
-fn all_shown(db: State, user: User, keys: [ReportKey]) -> List<StoreReport> {
+pub fn all_shown(db: State, user: User, keys: [ReportKey]) -> List<StoreReport> {
   keys.filter_map(key => shown(db, user, key))
 }
 
@@ -162,11 +160,7 @@ pub fn of_code(db: State, user: User, product_code: Str) -> List<StoreReport> {
   all_shown(db, user, keys_of_code(db, access.workplace(db, user), product_code))
 }
 
-pub fn last_answer(oldest_first: [StoreReport]) -> DeskAnswer? {
-  oldest_first.last_where(it => it.answer is not none)?.answer
-}
-
-fn keys_of_code(db: State, store_id: Str, product_code: Str) -> List<ReportKey> {
+pub fn keys_of_code(db: State, store_id: Str, product_code: Str) -> List<ReportKey> {
   db.reports.all_with_key(it => it.store_and_code, (Text(store_id), Text(product_code))).keys()
 }
 
