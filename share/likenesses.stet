@@ -119,6 +119,12 @@ fn from_one_neighbor(typed: Code, form: [u8], meant: [u8]) -> Likeness? {
 
   if code == own_code { return none }
   slip = try between(form, meant)
+  prove if are_one_code(typed, form) and is_code(meant) {
+    is_close_by(typed, code, form, meant)
+  } by {
+    scale.each_product_has_one_code(digits, code)
+  }
+
   if scale.is_weighed(code) { return Likeness { code, comparison: none } }
   Likeness { code, comparison: Comparison { typed: form.utf8_lossy(), meant: digits, slip } }
 }

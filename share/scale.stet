@@ -18,7 +18,7 @@ pub fn is_pack(digits: [u8]) -> Bool {
 // Ask this of a product or a case, and `is_label` of a code that was typed or reported.
 pub fn is_weighed(product_code: [u8]) -> Bool {
   // Claims about prices call this too, so only this one would notice a mistake in it.
-  claim result == is_label(product_code)
+  claim result == any label: List<u8> { are_of_one_item(label, product_code) }
 
   is_label(product_code)
 }
