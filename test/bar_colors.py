@@ -1,5 +1,5 @@
 #!/usr/bin/env python3
-"""Reads labels' bars from Chromium's own pixels, as a scanner would."""
+"""Reads price tags' bars from Chromium's own pixels, as a scanner would."""
 import itertools
 import json
 
@@ -47,7 +47,7 @@ def check_bars(tab, count, where):
         middles = [4 * int((stripe + 0.5) * len(row) / 4 / len(stripes)) for stripe in stripes]
         seen = "".join(shade(row[at : at + 3]) for at in middles)
         meant = "".join("#" if stripe in layout["black"] else "." for stripe in stripes)
-        assert seen == meant, f"{where}, label {index + 1}:\n seen {seen}\nmeant {meant}"
+        assert seen == meant, f"{where}, tag {index + 1}:\n seen {seen}\nmeant {meant}"
         assert seen.startswith("." * MARGIN + "#.#") and seen.endswith("#.#" + "." * MARGIN), seen
 
 
